@@ -1,0 +1,25 @@
+// The choir has a bell for each white key from middle C up to the second G above it.
+
+pub const bell_count = 12
+pub const steps_per_octave = 7
+
+// A pitch counts steps of the scale up from the lowest bell.
+pub type Pitch = Int where 0 <= it < bell_count
+
+const letters: List<Text> = ["C", "D", "E", "F", "G", "A", "B"]
+const semitones_above_c = [0, 2, 4, 5, 7, 9, 11]
+
+// A handbell sounds an octave higher than it's written, so this is the C above middle C.
+const lowest_bell_hertz = 523.2511
+
+// These take any step of the scale, since the choir also hums below its bells.
+pub fn letter(step: Int) -> Text { letters[step.floor_mod(steps_per_octave)] }
+
+pub fn semitones(step: Int) -> Int {
+  12 * step.floor_div(steps_per_octave) + semitones_above_c[step.floor_mod(steps_per_octave)]
+}
+
+pub fn hertz(step: Int) -> F64 { lowest_bell_hertz * (2.0).pow(F64(semitones(step)) / 12.0) }
+
+expect [letter(0), letter(6), letter(11), letter(-2)] == ["C", "B", "G", "A"]
+expect [hertz(5), hertz(-2), hertz(11)].map(it => it.round()) == [880.0, 440.0, 1568.0]
