@@ -1,0 +1,156 @@
+// A tune that's fair to the player. It grows only by `add`, which refuses an unfair phrase.
+import ./melody { Beat, Melody, Pattern, beats_per_phrase }
+import ./pitch { Pitch }
+
+// The player gets this many beats to recognize a phrase before any note can be theirs.
+pub const lead_in = 2
+
+// `source` is the position in the tune of the phrase that this one is made from.
+pub data Link { source: Size, pattern: Pattern }
+
+// A phrase with no link is a new theme.
+pub data Phrase { melody: Melody, link: Link? = none }
+
+// `bell` is the missing pitch. The player owes every note of that pitch.
+pub type Tune { pub readonly bell: Pitch, pub readonly phrases: List<Phrase> }
+  claim every at, phrase in @phrases { is_fair(phrase, @phrases[..at], @bell) }
+
+spec fn is_fair(phrase: Phrase, earlier: [Phrase], bell: Pitch) -> Bool {
+  link_is_true(phrase, earlier)
+    and owes_only_what_was_taught(phrase, earlier, bell)
+    and needs_no_guess(phrase.melody, earlier, bell)
+}
+
+fn link_is_true(phrase: Phrase, earlier: [Phrase]) -> Bool {
+  link = phrase.link else return true
+  link.source < earlier.size and phrase.melody.follows(earlier[link.source].melody, link.pattern)
+}
+
+// Every note that's owed follows from a phrase heard in full, by a pattern already demonstrated.
+spec fn owes_only_what_was_taught(phrase: Phrase, earlier: [Phrase], bell: Pitch) -> Bool {
+  if phrase.melody.has(bell) {
+    phrase.link is some(link)
+      and link.source < earlier.size
+      and not earlier[link.source].melody.has(bell)
+      and is_demonstrated(link.pattern, earlier, bell)
+  }
+}
+
+// The player isn't always told where a phrase comes from. So after the lead-in, any heard phrase
+// and known pattern that fit the beats so far have to be right about whether the next is theirs.
+spec fn needs_no_guess(melody: Melody, earlier: [Phrase], bell: Pitch) -> Bool {
+  (every beat in 0..lead_in { melody.notes[beat] != bell }) and every source in earlier {
+    every pattern: Pattern {
+      if not source.melody.has(bell) and is_demonstrated(pattern, earlier, bell) {
+        never_misleads(source.melody, pattern, melody, bell)
+      }
+    }
+  }
+}
+
+spec fn never_misleads(source: Melody, pattern: Pattern, melody: Melody, bell: Pitch) -> Bool {
+  every beat in lead_in..beats_per_phrase {
+    if melody.begins_like(source, pattern, beat) {
+      (source.moved(pattern, beat) == Int(bell)) == (melody.notes[beat] == bell)
+    }
+  }
+}
+
+spec fn is_demonstrated(pattern: Pattern, phrases: [Phrase], bell: Pitch) -> Bool {
+  any phrase in phrases { demonstrates(phrase, pattern, phrases, bell) }
+}
+
+// A demonstration is a phrase and its source, both heard in full, that no other pattern explains.
+fn demonstrates(phrase: Phrase, pattern: Pattern, phrases: [Phrase], bell: Pitch) -> Bool {
+  link = phrase.link else return false
+  source = phrases.get(link.source) else return false
+  not phrase.melody.has(bell)
+    and not source.melody.has(bell)
+    and Pattern.all.all(other => phrase.melody.follows(source.melody, other) == (other == pattern))
+}
+
+pub fn Tune.new(bell: Pitch) -> Tune { Tune { bell, phrases: [] } }
+
+// Returns false, and leaves the tune as it was, if the phrase would be unfair.
+pub fn Tune.add(edit self, phrase: Phrase) -> Bool {
+  claim result == is_fair(phrase, old @phrases, @bell)
+  claim @phrases == if result { old @phrases + [phrase] } else { old @phrases }
+  claim @bell == old @bell
+
+  if not link_is_true(phrase, @phrases) { return false }
+  if phrase.melody.has(@bell) and not @has_taught(phrase.link) { return false }
+  if @leaves_doubt(phrase.melody) { return false }
+  @phrases.push(phrase)
+  true
+}
+
+// The position of the first phrase that demonstrates this pattern.
+pub fn Tune.demonstration(self, pattern: Pattern) -> Int? {
+  claim (result is not none) == is_demonstrated(pattern, @phrases, @bell)
+
+  @phrases.find_where(phrase => demonstrates(phrase, pattern, @phrases, @bell))
+}
+
+fn Tune.has_taught(self, origin: Link?) -> Bool {
+  link = origin else return false
+  source = @phrases.get(link.source) else return false
+  not source.melody.has(@bell) and @demonstration(link.pattern) is not none
+}
+
+fn Tune.leaves_doubt(self, melody: Melody) -> Bool {
+  claim result == not needs_no_guess(melody, @phrases, @bell)
+
+  if melody.notes[..lead_in].has(some(@bell)) { return true }
+  Pattern.all.any(pattern => {
+    @phrases.any(
+      source => not source.melody.has(@bell) and misleads(source.melody, pattern, melody, @bell)
+    ) and @demonstration(pattern) is not none
+  })
+}
+
+fn misleads(source: Melody, pattern: Pattern, melody: Melody, bell: Pitch) -> Bool {
+  claim result == not never_misleads(source, pattern, melody, bell)
+
+  for beat in lead_in..beats_per_phrase {
+    expects_bell = source.moved(pattern, beat) == Int(bell)
+    is_bell = melody.notes[beat] == bell
+    if expects_bell != is_bell and melody.begins_like(source, pattern, beat) { return true }
+  }
+
+  false
+}
+
+// From here on, beats are counted from the start of the tune.
+pub fn Tune.beat_count(self) -> Int { @phrases.size * beats_per_phrase }
+
+// This is none for a rest, and before and after the tune.
+pub fn Tune.note_on(self, beat: Int) -> Pitch? {
+  if beat < 0 or beat >= @beat_count() { return none }
+  @phrases[beat / beats_per_phrase].melody.notes[beat % beats_per_phrase]
+}
+
+pub fn Tune.is_owed(self, beat: Int) -> Bool { @note_on(beat) == @bell }
+
+pub fn Tune.owed_beats(self) -> List<Int> {
+  claim result == range_list(0, @beat_count()).filter(beat => @is_owed(beat))
+
+  var beats = List<Int>()
+  for beat in 0..@beat_count() {
+    if @is_owed(beat) { beats.push(beat) }
+  }
+
+  beats
+}
+
+// The rule again, from the player's side: each single note that they owe can be worked out.
+pub proof fn owed_note_follows(tune: Tune, beat: Int) {
+  require tune.is_owed(beat)
+
+  spec at = beat / beats_per_phrase
+  claim tune.phrases[at].link is some(link)
+    and link.source < at
+    and (every note in tune.phrases[link.source].melody.notes { note != tune.bell })
+    and is_demonstrated(link.pattern, tune.phrases[..at], tune.bell)
+    and tune.phrases[link.source].melody.moved(link.pattern, beat % beats_per_phrase)
+      == Int(tune.bell)
+}
