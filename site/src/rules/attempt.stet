@@ -1,0 +1,91 @@
+// The player's presses during one tune, and what each was worth. Times are in milliseconds from the
+// tune's first beat.
+import ./tune { Tune }
+
+pub type BeatLength = Int where 200 <= it <= 2000
+
+pub type Verdict = rung | early | late | twice | on_a_rest | over_a_note
+
+// `beat` is the one that's nearest to the press. Only the verdict `rung` credits a note.
+pub data Press { time: Int, beat: Int, verdict: Verdict }
+
+pub type Attempt {
+  pub readonly tune: Tune,
+  pub readonly beat_length: BeatLength,
+  pub readonly presses: List<Press>,
+}
+  // A press is credited only to a note that was owed, and only if it was on time.
+  claim every press in @presses {
+    if press.verdict == :rung {
+      @tune.is_owed(press.beat) and is_on_time(press.time, press.beat, @beat_length)
+    }
+  }
+  // No note is credited twice.
+  claim every later, press in @presses {
+    every earlier in 0..later {
+      not (credits(press, press.beat) and credits(@presses[earlier], press.beat))
+    }
+  }
+
+// A press may be out by two fifths of a beat, either way.
+spec fn is_on_time(time: Int, beat: Int, beat_length: Int) -> Bool {
+  5 * (time - beat * beat_length).abs() <= 2 * beat_length
+}
+
+fn credits(press: Press, beat: Int) -> Bool { press.verdict == :rung and press.beat == beat }
+
+pub fn Attempt.new(tune: Tune, beat_length: BeatLength) -> Attempt {
+  Attempt { tune, beat_length, presses: [] }
+}
+
+pub fn Attempt.is_rung(self, beat: Int) -> Bool { @presses.any(press => credits(press, beat)) }
+
+// A press before or after the tune is free, so it isn't recorded.
+pub fn Attempt.press(edit self, time: Int) {
+  // One press can be credited to only one note.
+  claim every a: Int {
+    every b: Int {
+      if @is_rung(a) and not old @is_rung(a) and @is_rung(b) and not old @is_rung(b) { a == b }
+    }
+  }
+
+  // A press that's on time does earn its note, and no press takes a note away.
+  claim every beat: Int {
+    @is_rung(beat)
+      == (old @is_rung(beat) or (@tune.is_owed(beat) and is_on_time(time, beat, @beat_length)))
+  }
+
+  nearest = (time + @beat_length / 2).floor_div(@beat_length)
+  if nearest < 0 or nearest >= @tune.beat_count() { return }
+  @presses.push(Press { time, beat: nearest, verdict: @judge(time, nearest) })
+}
+
+fn Attempt.judge(self, time: Int, beat: Int) -> Verdict {
+  pitch = @tune.note_on(beat) else return :on_a_rest
+  if pitch != @tune.bell { return :over_a_note }
+  if @is_rung(beat) { return :twice }
+  lateness = time - beat * @beat_length
+  if 5 * lateness.abs() <= 2 * @beat_length { return :rung }
+  if lateness < 0 { :early } else { :late }
+}
+
+pub data Tally { owed: Size, rung: Size, strays: Size }
+
+pub fn Attempt.tally(self) -> Tally {
+  claim result.rung + result.strays == @presses.size
+
+  rung = @presses.count(press => press.verdict == :rung)
+  Tally { owed: @tune.owed_beats().size, rung, strays: @presses.size - rung }
+}
+
+pub type Stars = Int where 0 <= it <= 3
+
+// Stray presses count against the player, so ringing in every silence doesn't pay.
+pub fn Tally.stars(self) -> Stars {
+  claim (result == 3) == (@rung == @owed and @strays == 0)
+
+  chances = @owed + @strays
+  if @rung == @owed and @strays == 0 { return 3 }
+  if 3 * @rung >= 2 * chances { return 2 }
+  if 5 * @rung >= 2 * chances { 1 } else { 0 }
+}
