@@ -29,30 +29,16 @@ pub fn invent(edit rng: Rng) -> List<Melody> {
     }
   }
 
-  var melodies = List<Melody>()
-  for opening in 0..bell_count {
-    if placed(shape, opening) is some(melody) and is_memorable(melody) { melodies.push(melody) }
-  }
+  heights = shape.filter_map(step => step)
+  (lowest, highest) = (heights.min() else 0, heights.max() else 0)
 
-  melodies
+  // The first two notes differ, so that the second already tells whether a phrase is upside down.
+  if heights[0] == heights[1] or not (2 <= highest - lowest <= widest_range) { return [] }
+  List.filled_by(bell_count - (highest - lowest), rise => placed(shape, rise - lowest))
 }
 
-fn placed(shape: [Int?], opening: Int) -> Melody? {
-  var notes = List<Pitch?>()
-  for step in shape {
-    notes.push(if step is some(height) { some(try Pitch.of(opening + height)) } else { none })
-  }
-
-  Melody { notes }
-}
-
-// The first two notes differ, so that the second already tells whether a phrase is upside down.
-fn is_memorable(melody: Melody) -> Bool {
-  pitches = melody.pitches()
-  in_order = pitches.sorted()
-  pitches[0] != pitches[1]
-    and 2 <= in_order[in_order.size - 1] - in_order[0] <= widest_range
-    and Set.of(pitches).size >= 3
+fn placed(shape: [Int?], opening: Int) -> Melody {
+  Melody { notes: shape.map(step => step.map(height => Pitch(opening + height))) }
 }
 
 pub fn is_in_chord(pitch: Int, root: Int) -> Bool {
@@ -68,10 +54,11 @@ pub fn chords_for(melody: Melody) -> List<Int> {
   chord_roots.sorted_by(root => -strong_notes_in_chord(melody, root))
 }
 
-// A melody pleases when its strong beats spell a chord, and it doesn't outline a tritone.
+// A melody pleases when it visits several notes, its strong beats spell a chord, and it doesn't
+// outline a tritone.
 pub fn charm(melody: Melody) -> Int {
   pitches = melody.pitches()
-  var points = 2 * strong_notes_in_chord(melody, chords_for(melody)[0])
+  var points = 2 * Set.of(pitches).size + 2 * strong_notes_in_chord(melody, chords_for(melody)[0])
   for at in 2..pitches.size {
     if (semitones(pitches[at]) - semitones(pitches[at - 2])).abs() == tritone { points -= 3 }
     if pitches[at] == pitches[at - 1] { points -= 1 }
