@@ -33,7 +33,7 @@ pub fn compose(level: Level, seed: Int) -> Tune {
 
 fn extended(tune: Tune, verse: Verse, edit rng: Rng) -> Tune {
   loop {
-    if try_verse(tune, verse, edit rng) is some(longer) { return longer }
+    if try_verse(copy tune, verse, edit rng) is some(longer) { return longer }
   }
 }
 

@@ -1,0 +1,97 @@
+// Every sound that the choir and its conductor make.
+import ./attempt { BeatLength }
+import ./melody { Melody, beats_per_phrase }
+import ./pitch { Pitch, steps_per_octave }
+import ./themes
+import ./tune { Tune }
+
+// A hum is a step of the scale far below the bells, and a tap is the conductor's baton.
+pub type Sound = bell(Pitch) | hum(step: Int) | tap(is_loud: Bool)
+
+const count_in_beats = 4
+const closing_beats = 4
+
+// Some phrases of a tune, to be played in this order. A passage counts its beats from the first of
+// them, so the beats of a count-in are negative.
+pub data Passage {
+  tune: Tune,
+  beat_length: BeatLength,
+  phrases: List<Size>,
+  is_whole: Bool = false,
+} where phrases.all(at => at < tune.phrases.size)
+
+// A whole tune gets a count-in and a closing chord.
+pub fn whole(tune: Tune, beat_length: BeatLength) -> Passage {
+  Passage {
+    tune,
+    beat_length,
+    phrases: List.filled_by(tune.phrases.size, at => Size(at)),
+    is_whole: true,
+  }
+}
+
+pub fn Passage.beat_count(self) -> Int { @phrases.size * beats_per_phrase }
+
+pub fn Passage.first_beat(self) -> Int {
+  if @is_whole { -count_in_beats } else { 0 }
+}
+
+pub fn Passage.end_beat(self) -> Int {
+  @beat_count() + if @is_whole { closing_beats } else { 0 }
+}
+
+// The beat of the tune that's played on this beat of the passage.
+pub fn Passage.tune_beat(self, beat: Int) -> Int? {
+  if beat < 0 or beat >= @beat_count() { return none }
+  @phrases[beat / beats_per_phrase] * beats_per_phrase + beat % beats_per_phrase
+}
+
+pub fn Passage.sounds_on(self, beat: Int) -> List<Sound> {
+  // Nobody else ever rings your pitch, or hums it in any octave.
+  claim not result.has(:bell(@tune.bell))
+  claim every sound in result {
+    if sound is :hum(step) { (step - @tune.bell).floor_mod(steps_per_octave) != 0 }
+  }
+
+  // The choir rings every other note of the melody, and no bell that isn't in it.
+  claim if @tune_beat(beat) is some(at) {
+    every pitch: Pitch {
+      if pitch != @tune.bell { result.has(:bell(pitch)) == (@tune.note_on(at) == pitch) }
+    }
+  }
+
+  // A missing note doesn't give itself away, since it sounds exactly like a real rest.
+  claim if @tune_beat(beat) is some(at) and (@tune.is_owed(at) or @tune.note_on(at) is none) {
+    result == [Sound.tap(is_loud: false)]
+  }
+
+  if beat < 0 { return [:tap(is_loud: true)] }
+  if @is_whole and beat == @beat_count() { return closing_chord(@tune) }
+  position = @tune_beat(beat) else return []
+  var sounds: List<Sound> = [:tap(is_loud: false)]
+  if @tune.note_on(position) is some(note) and note != @tune.bell { sounds.push(:bell(note)) }
+  if position % beats_per_phrase == 0 {
+    melody = @tune.phrases[position / beats_per_phrase].melody
+    sounds.push(hum(chord_root(melody, @tune.bell)))
+  }
+
+  sounds
+}
+
+fn chord_root(melody: Melody, bell: Pitch) -> Int {
+  themes.chords_for(melody).first_where(root => (root - bell).floor_mod(steps_per_octave) != 0)
+    else panic("only one chord has the bell as its root")
+}
+
+fn hum(root: Int) -> Sound { :hum(root - 2 * steps_per_octave) }
+
+fn closing_chord(tune: Tune) -> List<Sound> {
+  last = tune.phrases.last() else return []
+  root = chord_root(last.melody, tune.bell)
+  var sounds: List<Sound> = [hum(root)]
+  for rise in [0, 2, 4, steps_per_octave] {
+    if Pitch.of(root + rise) is some(pitch) and pitch != tune.bell { sounds.push(:bell(pitch)) }
+  }
+
+  sounds
+}
