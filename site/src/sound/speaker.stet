@@ -1,0 +1,134 @@
+// Plays sounds through Web Audio. It's behind a port, so that tests can listen in.
+import browser
+import ../rules/choir { Sound }
+import ../rules/pitch
+import ./timbre
+
+pub port Speaker {
+  // A browser allows sound only after a click or a key press, so this has to be called from one.
+  wake()
+
+  // Has the sound reach the ear at `time`, in milliseconds on the clock that frames and events use.
+  schedule(sound: Sound, time: F64)
+
+  play_now(sound: Sound)
+
+  // Silences all that has been scheduled.
+  hush()
+}
+
+data Voice { samples: AudioBuffer, speed: F64 = 1.0, level: F64, pan: F64 = 0.0 }
+
+// Scheduled sounds pass through `choir`, and then everything goes into `room`. `clock_gap` is how
+// many seconds the audio clock is ahead of the page's.
+data Mixer {
+  context: AudioContext,
+  room: GainNode,
+  choir: GainNode,
+  bell: AudioBuffer,
+  hum: AudioBuffer,
+  tap: AudioBuffer,
+  clock_gap: F64 = 0.0,
+}
+
+pub data WebSpeaker { mixer: Mixer? = none }
+
+pub WebSpeaker is Speaker {
+  fn wake(edit self) {
+    if @mixer is none and window.supports("AudioContext") { @mixer = Mixer() }
+    if @mixer is some(mixer) and mixer.context.state != :running { resume(mixer.context) }
+  }
+
+  fn schedule(edit self, sound: Sound, time: F64) {
+    if edit @mixer is some(mixer) {
+      mixer.compare_clocks()
+      mixer.start(sound, mixer.choir, time / 1000.0 + mixer.clock_gap)
+    }
+  }
+
+  fn play_now(self, sound: Sound) {
+    if @mixer is some(mixer) { mixer.start(sound, mixer.room, 0.0) }
+  }
+
+  fn hush(edit self) {
+    if edit @mixer is some(mixer) {
+      mixer.choir.gain.set_target_at_time(0.0, mixer.context.current_time, 0.03)
+      mixer.choir = GainNode(mixer.context)
+      mixer.choir.connect(mixer.room)
+    }
+  }
+}
+
+action resume(context: AudioContext) {
+  overlap if running
+
+  // If the browser refuses, the next press asks again.
+  await context.resume() catch _ {}
+}
+
+fn Mixer.new() -> Mixer {
+  context = AudioContext(latency_hint: :interactive)
+  room = build_room(context)
+  choir = GainNode(context)
+  choir.connect(room)
+  Mixer {
+    context,
+    room,
+    choir,
+    bell: buffer_of([timbre.bell()], timbre.sample_rate),
+    hum: buffer_of([timbre.hum()], timbre.sample_rate),
+    tap: buffer_of([timbre.tap()], timbre.sample_rate),
+  }
+}
+
+// The room adds an echo, and keeps a chord or a flurry of presses from clipping.
+fn build_room(context: AudioContext) -> GainNode {
+  rate = context.sample_rate
+  echo =
+    ConvolverNode(context, buffer: buffer_of([timbre.echo(rate, 1), timbre.echo(rate, 2)], rate))
+  limiter = DynamicsCompressorNode(context, threshold: -6, knee: 4, ratio: 16, attack: 0.001)
+  room = GainNode(context)
+  room.connect(limiter)
+  room.connect(echo).connect(GainNode(context, gain: 0.3)).connect(limiter)
+  limiter.connect(context.destination)
+  room
+}
+
+fn buffer_of(channels: [List<F32>], rate: F64) -> AudioBuffer {
+  buffer =
+    AudioBuffer(length: channels[0].size, number_of_channels: channels.size, sample_rate: rate)
+  for channel, samples in channels { buffer.copy_to_channel(Float32Array(samples), channel) }
+  buffer
+}
+
+// The audio clock moves in jumps, and following each would make the rhythm uneven. So the gap
+// changes only when it's well out, as after the sound has moved to headphones.
+fn Mixer.compare_clocks(edit self) {
+  latency = if @context.supports("outputLatency") { @context.output_latency } else { 0.0 }
+  gap = @context.current_time - latency - window.performance.now() / 1000.0
+  if (gap - @clock_gap).abs() > 0.04 { @clock_gap = gap }
+}
+
+fn Mixer.voice(self, sound: Sound) -> Voice {
+  match sound {
+    // Each bell is heard from where its ringer stands.
+    :bell(note) => Voice {
+      samples: @bell,
+      speed: pitch.hertz(note) / timbre.bell_hertz,
+      level: 0.55,
+      pan: F64(note) / F64(pitch.bell_count - 1) - 0.5,
+    }
+    :hum(step) => Voice { samples: @hum, speed: pitch.hertz(step) / timbre.hum_hertz, level: 0.11 }
+    :tap(is_loud) => Voice { samples: @tap, level: if is_loud { 0.6 } else { 0.12 } }
+  }
+}
+
+fn Mixer.start(self, sound: Sound, into: GainNode, when: F64) {
+  voice = @voice(sound)
+  source = AudioBufferSourceNode(@context, buffer: voice.samples, playback_rate: voice.speed)
+  source
+    .connect(GainNode(@context, gain: voice.level))
+    .connect(StereoPannerNode(@context, pan: voice.pan))
+    .connect(into)
+  source.start(max(when, 0.0))
+}
