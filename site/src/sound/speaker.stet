@@ -31,27 +31,30 @@ data Mixer {
   clock_gap: F64 = 0.0,
 }
 
-pub data WebSpeaker { mixer: Mixer? = none }
+// This is none until the first press, and in a browser that has no sound.
+var mixer: Mixer? = none
+
+pub data WebSpeaker {}
 
 pub WebSpeaker is Speaker {
-  fn wake(edit self) {
-    if @mixer is none and window.supports("AudioContext") { @mixer = Mixer() }
-    if @mixer is some(mixer) and mixer.context.state != :running { resume(mixer.context) }
+  fn wake(self) {
+    if speaker.mixer is none and window.supports("AudioContext") { speaker.mixer = Mixer() }
+    if speaker.mixer is some(mixer) and mixer.context.state != :running { resume(mixer.context) }
   }
 
-  fn schedule(edit self, sound: Sound, time: F64) {
-    if edit @mixer is some(mixer) {
+  fn schedule(self, sound: Sound, time: F64) {
+    if edit speaker.mixer is some(mixer) {
       mixer.compare_clocks()
       mixer.start(sound, mixer.choir, time / 1000.0 + mixer.clock_gap)
     }
   }
 
   fn play_now(self, sound: Sound) {
-    if @mixer is some(mixer) { mixer.start(sound, mixer.room, 0.0) }
+    if speaker.mixer is some(mixer) { mixer.start(sound, mixer.room, 0.0) }
   }
 
-  fn hush(edit self) {
-    if edit @mixer is some(mixer) {
+  fn hush(self) {
+    if edit speaker.mixer is some(mixer) {
       mixer.choir.gain.set_target_at_time(0.0, mixer.context.current_time, 0.03)
       mixer.choir = GainNode(mixer.context)
       mixer.choir.connect(mixer.room)

@@ -1,0 +1,12 @@
+// The bell in the player's hand.
+import ../rules/pitch { Pitch }
+import ./speaker { Speaker }
+
+// The picture of the bell swings each time that this changes.
+pub var times_rung = 0
+
+pub fn ring(bell: Pitch) {
+  Speaker.wake()
+  Speaker.play_now(:bell(bell))
+  @times_rung += 1
+}
