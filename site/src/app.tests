@@ -1,5 +1,5 @@
-import test_tabs { css, open_tab }
-import ./helpers { SilentSpeaker }
+import test_tabs { css, open_tab, wait }
+import ./helpers { SilentSpeaker, choir_bells }
 
 with test_tabs, Speaker = SilentSpeaker {}
 
@@ -19,4 +19,43 @@ test "a click, a tap or a key rings the bell once, even if it's held" {
   tab.key_up("space")
   expect Speaker.play_now.calls.map(call => call.args.sound)
     == [:bell(6), :bell(6), :bell(6), :bell(6)]
+}
+
+test "an example plays in time, and leaves the player's notes silent" {
+  tab = open_tab("/")
+  tab.click("It reaches your bell")
+  wait(300ms)
+  expect tab.texts(css(".place.sounding")) == ["F"]
+  wait(9s)
+  expect choir_bells(Speaker.schedule.calls.map(call => (call.args.sound, call.args.time))) == [
+    (3, 0), (4, 500), (5, 1000), (5, 2000), (4, 2500), (3, 3000),
+    (4, 4000), (5, 4500), (5, 6500), (4, 7000),
+  ]
+  expect tab.attribute("It reaches your bell", "aria-pressed") == "false"
+  expect Speaker.hush.calls.is_empty()
+}
+
+test "a second click, another example, Escape or hiding the tab silences an example" {
+  tab = open_tab("/")
+  tab.click("It climbs a step")
+  wait(1s)
+  match each(0..4) {
+    0 => tab.click("It climbs a step")
+    1 => tab.click("A phrase repeats")
+    2 => tab.press("escape")
+    else => tab.hide()
+  }
+
+  expect Speaker.hush.calls.size == 1
+  expect tab.attribute("It climbs a step", "aria-pressed") == "false"
+}
+
+test "Space rings along with an example, and doesn't stop it" {
+  tab = open_tab("/")
+  tab.click("It reaches your bell")
+  tab.key_down("space")
+  tab.key_repeat("space")
+  tab.key_up("space")
+  expect Speaker.play_now.calls.size == 1
+  expect tab.attribute("It reaches your bell", "aria-pressed") == "true"
 }

@@ -1,0 +1,100 @@
+// Plays a passage in time, and says where the choir has got to.
+import ../rules/choir { Passage }
+import ../rules/pitch { Pitch }
+import ./speaker { Speaker }
+
+// These are in milliseconds. Sounds are sent ahead, so that a slow frame can't upset the rhythm.
+const lookahead = 700
+const longest_stall = 1000
+const breath = 250
+
+// The player gets longer before a whole tune, since they've just rung their own bell.
+const breath_before_tune = 1000
+
+// However playing is cut short, the sounds that were sent ahead are silenced.
+unique type SoundsAhead {} cleanup Speaker.hush()
+
+pub helper playback(on.finish) {
+  pub var passage: Passage? = none
+
+  // This is in milliseconds from the passage's beat 0.
+  pub var time = 0
+
+  // When beat 0 falls, by the page's clock.
+  var origin: F64? = none
+
+  pub live is_playing = @passage is not none
+  pub live beat: Int? = @passage.map(it => @time.floor_div(it.beat_length))
+  pub live tune_beat: Int? = if @beat is some(beat) { @passage?.tune_beat(beat) } else { none }
+
+  pub live ringing: List<Pitch> = if @passage is some(passage) {
+    raised_bells(passage, @time)
+  } else {
+    []
+  }
+
+  // Turns the time of an event or a frame into a time in the passage.
+  pub fn time_of(page_time: F64) -> Int? { (page_time - (try @origin)).round().to_int() }
+
+  pub action play(chosen: Passage) {
+    restart if running
+
+    Speaker.wake()
+    ahead = SoundsAhead {}
+    @passage = chosen
+    @time = chosen.first_beat() * chosen.beat_length
+      - if chosen.is_whole { breath_before_tune } else { breath }
+    @origin = none
+    first_frame = await Window.next_frame()
+    @origin = first_frame - F64(@time)
+
+    var next_beat = chosen.first_beat()
+    while @time < chosen.end_beat() * chosen.beat_length {
+      while next_beat * chosen.beat_length <= @time + lookahead {
+        send(chosen, next_beat)
+        next_beat += 1
+      }
+
+      now = time_of(await Window.next_frame()) else return
+
+      // After a long stall, notes have gone unheard, and the rest of the tune wouldn't be fair.
+      if now - @time > longest_stall { return clear() }
+      @time = now
+    }
+
+    ahead.cancel_cleanup()
+    clear()
+    on.finish()
+  }
+
+  pub fn stop() {
+    play.stop()
+    clear()
+  }
+
+  fn send(chosen: Passage, due: Int) {
+    start = @origin else return
+    for sound in chosen.sounds_on(due) {
+      Speaker.schedule(sound, start + F64(due * chosen.beat_length))
+    }
+  }
+
+  fn clear() {
+    @passage = none
+    @origin = none
+  }
+
+  task stop_when_hidden {
+    loop {
+      await Window.wait_for(["visibilitychange"])
+      if not Window.is_visible() { stop() }
+    }
+  }
+}
+
+// A ringer holds their bell up for the first half of the beat.
+fn raised_bells(passage: Passage, time: Int) -> List<Pitch> {
+  if time.floor_mod(passage.beat_length) > passage.beat_length / 2 { return [] }
+  passage.sounds_on(time.floor_div(passage.beat_length))
+    .filter_map(sound => if sound is :bell(pitch) { pitch } else { none })
+}

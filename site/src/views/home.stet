@@ -1,0 +1,35 @@
+// The first screen, which explains the game.
+import ../sound/handbell
+import ../sound/playback { playback }
+import ./bell_button { BellButton }
+import ./keys
+import ./primer { Primer }
+import ./stage { Stage }
+
+pub view Home() {
+  live music = playback()
+
+  fn press_key(event: KeyEvent) {
+    match keys.pressed(event) else return {
+      :ring => handbell.ring(primer.bell)
+      :stop => @music.stop()
+    }
+  }
+
+  <main class="dark" on.keydown={if @music.is_playing { press_key(event) }}>
+    <header>
+      <h1>"The Missing Handbell"</h1>
+      <p class="muted">
+        "One ringer hasn’t come, and you have their bell but no music. Some silences are rests, and some are yours. Hear the pattern, and ring where your note belongs."
+      </p>
+    </header>
+    <Stage missing={primer.bell} ringing={@music.ringing}>""</Stage>
+    <div class="start">
+      <BellButton label="Try your bell" on.ring={handbell.ring(primer.bell)}/>
+    </div>
+    <section>
+      <h2>"Hear how a tune is made"</h2>
+      <Primer music={@music}/>
+    </section>
+  </main>
+}
