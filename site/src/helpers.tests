@@ -1,3 +1,4 @@
+import test_tabs { BrowserTab, open_tab, wait }
 import ./rules/choir { Sound }
 import ./sound/speaker { Speaker }
 
@@ -22,4 +23,48 @@ pub fn choir_bells(calls: [(Sound, F64)]) -> List<(Int, Int)> {
   bells.map(
     ((pitch, time)) => (pitch, (time - bells[0].1).round().to_int() else panic("it's finite"))
   )
+}
+
+// Most page tests play this tune, with a digit for each pitch and a dot for each rest. The player
+// has bell 6, and a beat lasts 540 ms.
+pub const fair_address = "/?level=fair&tune=1"
+pub const fair_notes = "210.110. 234.334. 345.445. 456.556. 789.a98. 89a.ba9. 876.567. 35421.1. 31245.5. 42356.6. 210.110."
+pub const fair_owed = [26.0, 30.0, 50.0, 53.0, 76.0, 78.0]
+
+pub data Player { tab: BrowserTab, beat: F64 = 0.0 }
+
+pub fn begin_fair() -> Player {
+  var player = Player { tab: open_tab(fair_address) }
+  player.begin()
+  player
+}
+
+// Rings to begin, and waits out the first frame, the breath and the count-in.
+pub fn Player.begin(edit self) {
+  @tab.set_frame_rate(10)
+  @tab.press("space")
+  wait(50ms + 1s + 540ms * 4)
+  @beat = 0.0
+}
+
+pub fn Player.wait_until(edit self, beat: F64) {
+  wait(Duration.from_ms((540.0 * (beat - @beat)).round().to_int() else panic("it's finite")))
+  @beat = beat
+}
+
+pub fn Player.ring_on(edit self, beats: [F64]) {
+  for beat in beats {
+    @wait_until(beat)
+    @tab.press("space")
+  }
+}
+
+pub fn Player.finish(edit self) { @wait_until(93.0) }
+
+// Plays the whole tune, ringing on these beats.
+pub fn play_fair(beats: [F64]) -> BrowserTab {
+  var player = begin_fair()
+  player.ring_on(beats)
+  player.finish()
+  player.tab
 }

@@ -22,6 +22,7 @@ pub helper playback(on.finish) {
 
   // When beat 0 falls, by the page's clock.
   var origin: F64? = none
+  var times_started = 0
 
   pub live is_playing = @passage is not none
   pub live beat: Int? = @passage.map(it => @time.floor_div(it.beat_length))
@@ -36,52 +37,47 @@ pub helper playback(on.finish) {
   // Turns the time of an event or a frame into a time in the passage.
   pub fn time_of(page_time: F64) -> Int? { (page_time - (try @origin)).round().to_int() }
 
-  pub action play(chosen: Passage) {
-    restart if running
-
+  pub fn play(chosen: Passage) {
     Speaker.wake()
-    ahead = SoundsAhead {}
+    pause = if chosen.is_whole { breath_before_tune } else { breath }
     @passage = chosen
-    @time = chosen.first_beat() * chosen.beat_length
-      - if chosen.is_whole { breath_before_tune } else { breath }
+    @time = chosen.first_beat() * chosen.beat_length - pause
     @origin = none
-    first_frame = await Window.next_frame()
-    @origin = first_frame - F64(@time)
+    @times_started += 1
+  }
 
-    var next_beat = chosen.first_beat()
-    while @time < chosen.end_beat() * chosen.beat_length {
-      while next_beat * chosen.beat_length <= @time + lookahead {
-        send(chosen, next_beat)
+  pub fn stop() {
+    @passage = none
+    @origin = none
+  }
+
+  // This is a task, and not an action, so that it ends when its screen is left.
+  task keep_time {
+    run while @is_playing
+    restart on @times_started
+
+    playing = @passage else return
+    ahead = SoundsAhead {}
+    start = await Window.next_frame() - F64(@time)
+    @origin = start
+
+    var next_beat = playing.first_beat()
+    while @time < playing.end_beat() * playing.beat_length {
+      while next_beat * playing.beat_length <= @time + lookahead {
+        send_beat(playing, next_beat, start)
         next_beat += 1
       }
 
       now = time_of(await Window.next_frame()) else return
 
       // After a long stall, notes have gone unheard, and the rest of the tune wouldn't be fair.
-      if now - @time > longest_stall { return clear() }
+      if now - @time > longest_stall { return stop() }
       @time = now
     }
 
     ahead.cancel_cleanup()
-    clear()
+    stop()
     on.finish()
-  }
-
-  pub fn stop() {
-    play.stop()
-    clear()
-  }
-
-  fn send(chosen: Passage, due: Int) {
-    start = @origin else return
-    for sound in chosen.sounds_on(due) {
-      Speaker.schedule(sound, start + F64(due * chosen.beat_length))
-    }
-  }
-
-  fn clear() {
-    @passage = none
-    @origin = none
   }
 
   task stop_when_hidden {
@@ -89,6 +85,12 @@ pub helper playback(on.finish) {
       await Window.wait_for(["visibilitychange"])
       if not Window.is_visible() { stop() }
     }
+  }
+}
+
+fn send_beat(passage: Passage, beat: Int, origin: F64) {
+  for sound in passage.sounds_on(beat) {
+    Speaker.schedule(sound, origin + F64(beat * passage.beat_length))
   }
 }
 

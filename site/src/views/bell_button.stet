@@ -3,7 +3,7 @@ import ../sound/speaker { Speaker }
 
 // This rings as it goes down, since a click comes too late to keep time by. `on.ring` is given the
 // time of the press, by the page's clock.
-pub view BellButton(label: Str, on.ring: F64, has_autofocus: Bool = false) {
+pub view BellButton(label: Str, on.ring: F64, is_main: Bool = false) {
   fn press_key(event: KeyEvent) {
     if event.key is not " " | "Enter" { return }
     event.prevent_default()
@@ -20,9 +20,8 @@ pub view BellButton(label: Str, on.ring: F64, has_autofocus: Bool = false) {
   }
 
   <button
-    id="bell"
-    class="primary"
-    autofocus={has_autofocus}
+    class.primary={is_main}
+    autofocus={is_main}
     on.pointerdown={if event.button == 0 { on.ring(event.time_stamp) }}
     on.keydown={press_key(event)}
     on.click={click(event)}

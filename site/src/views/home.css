@@ -6,3 +6,4 @@ section { display: grid; gap: 0.75rem }
 h2 { font-size: 1.4rem }
 
 .start { display: flex; flex-wrap: wrap; justify-content: center; gap: 0.75rem }
+.start button { min-height: 3rem; padding-inline: 1.5rem; border-radius: 2rem; font-size: 1.05rem }

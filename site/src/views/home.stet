@@ -1,4 +1,5 @@
 // The first screen, which explains the game.
+import ../address
 import ../sound/handbell
 import ../sound/playback { playback }
 import ./bell_button { BellButton }
@@ -25,6 +26,9 @@ pub view Home() {
     </header>
     <Stage missing={primer.bell} ringing={@music.ringing}>""</Stage>
     <div class="start">
+      <button class="primary" on.click={address.go_to_new_tune(:rehearsal)}>
+        "Take the empty place"
+      </button>
       <BellButton label="Try your bell" on.ring={handbell.ring(primer.bell)}/>
     </div>
     <section>

@@ -16,11 +16,11 @@ pub view Stage(missing: Pitch, ringing: [Pitch], children: view()) {
     <div class="air">children()</div>
     <div class="choir">
       for bell in 0..bell_count {
-        <div class="place" class.yours={bell == missing} class.sounding={ringing.has(bell)}>
+        <div class="place" class.yours={bell == missing} class.sounding={ringing.has(Pitch(bell))}>
           if bell == missing {
             <AbsentRinger bell={bell} swings={handbell.times_rung}/>
           } else {
-            <Ringer bell={bell} is_ringing={ringing.has(bell)}/>
+            <Ringer bell={bell} is_ringing={ringing.has(Pitch(bell))}/>
           }
           <span>{pitch.letter(bell)}</span>
         </div>

@@ -1,0 +1,112 @@
+import test_tabs { css, open_tab, wait }
+import ./helpers {
+  SilentSpeaker, begin_fair, choir_bells, fair_address, fair_notes, fair_owed, play_fair,
+}
+import ./sound/speaker { Speaker }
+
+with test_tabs, Speaker = SilentSpeaker {}
+
+test "the choir waits for the player's first ring" {
+  tab = open_tab(fair_address)
+  wait(10s)
+  expect tab.is_visible("Tonight you have the B bell.") and tab.is_focused("Ring to begin")
+  expect tab.texts(css(".place.yours")) == ["B"]
+  expect Speaker.schedule.calls.is_empty()
+}
+
+test "the choir rings every note on its beat, except the player's" {
+  _ = play_fair([])
+  var expected = List<(Int, Int)>()
+  for beat, mark in fair_notes.replace(" ", "").bytes {
+    if mark.to_digit(16) is some(pitch) and pitch != 6 { expected.push((Int(pitch), 540 * beat)) }
+  }
+
+  for pitch in [0, 2, 4, 7] { expected.push((pitch, 540 * 88)) }
+  expect choir_bells(Speaker.schedule.calls.map(call => (call.args.sound, call.args.time)))
+    == expected
+
+  // The missing bell sounded just once, when the player rang it to begin.
+  expect Speaker.play_now.calls.map(call => call.args.sound) == [:bell(6)]
+}
+
+test "the conductor calls each phrase, and the beads keep count" {
+  var player = begin_fair()
+  var calls = List<Text>()
+  for phrase in 0..11 {
+    player.wait_until(8.0 * F64(phrase) + 2.5)
+    calls += player.tab.texts(css(".conductor h2"))
+    expect player.tab.texts(css("[aria-current]")) == ["{phrase + 1}"]
+    expect player.tab.count(css(".progress .lit")) == 3
+  }
+
+  (theme, flip, climb) =
+    ("A new theme. Remember it.", "The same, upside down.", "The same, a step higher.")
+  expect calls
+    == [theme, flip, climb, climb, theme, climb, flip, theme, flip, climb, "Phrase 1 again."]
+}
+
+test "at Evensong the conductor gives nothing away" {
+  tab = open_tab("/?level=evensong&tune=1")
+  tab.press("space")
+  wait(9s)
+  expect tab.texts(css(".conductor h2")) == ["Phrase 2"]
+}
+
+test "ringing each owed note is a perfect performance, and the count-in is free" {
+  tab = open_tab(fair_address)
+  tab.press("space")
+  wait(1s)
+  tab.click("Ring")
+  wait(540ms * 4)
+  tab.set_frame_rate(10)
+  var player = helpers.Player { tab }
+  player.ring_on(fair_owed)
+  player.finish()
+  expect tab.texts(css(".tally")) == ["You rang 6 of your 6 notes, with 0 stray rings."]
+}
+
+test "a double press, a rest and someone else's note are all stray" {
+  tab = play_fair([26.0, 26.1, 27.0, 28.0, 50.0])
+  expect tab.texts(css(".tally")) == ["You rang 2 of your 6 notes, with 3 stray rings."]
+}
+
+test "an interrupted tune reveals nothing, and starts again with a clean slate" {
+  var player = begin_fair()
+  player.ring_on([3.0, 26.0])
+  if each(true, false) {
+    player.tab.press("escape")
+  } else {
+    player.tab.hide()
+    player.tab.show()
+  }
+
+  sounds = Speaker.schedule.calls.size
+  wait(2m)
+  expect player.tab.is_visible("The choir has stopped.") and player.tab.count(css(".tally")) == 0
+  expect Speaker.hush.calls.size == 1 and Speaker.schedule.calls.size == sounds
+  player.begin()
+  player.ring_on([30.0])
+  player.finish()
+  expect player.tab.texts(css(".tally")) == ["You rang 1 of your 6 notes, with 0 stray rings."]
+}
+
+test "leaving in the middle of a tune silences it, and the next tune is a new one" {
+  tab = open_tab("/")
+  tab.click("Take the empty place")
+  first = tab.address()
+  tab.click("Ring to begin")
+  wait(5s)
+  if each(true, false) { tab.back() } else { tab.click("Levels") }
+  sounds = Speaker.schedule.calls.size
+  wait(5s)
+  expect Speaker.hush.calls.size == 1 and Speaker.schedule.calls.size == sounds
+  tab.click("Take the empty place")
+  expect tab.address() != first and tab.is_visible("Ring to begin")
+}
+
+test "an address that names no tune shows the first screen" {
+  tab = open_tab(
+    each("/?level=fair", "/?level=opera&tune=1", "/?level=fair&tune=0", "/?level=fair&tune=x")
+  )
+  expect tab.texts(css("h1")) == ["The Missing Handbell"]
+}

@@ -1,0 +1,42 @@
+.concert {
+  display: flex;
+  flex-direction: column;
+  gap: 0.9rem;
+  min-height: min(100dvh - 7rem, 52rem);
+}
+
+.conductor { display: grid; align-content: start; justify-items: center; gap: 0.5rem; min-height: 4.5rem; text-align: center }
+h2 { font-size: clamp(1.45rem, 4vw, 2rem); line-height: 1.2 }
+
+.progress { display: flex; align-items: center; gap: 0.3rem; margin: 0; padding: 0; list-style: none }
+
+.progress li {
+  display: flex;
+  align-items: center;
+  justify-content: center;
+  gap: 0.25rem;
+  min-width: 1.5rem;
+  height: 1.5rem;
+  border: 1px solid var(--edge);
+  border-radius: 1rem;
+  color: var(--dim);
+  font-size: 0.75rem;
+}
+
+.progress .done { background: var(--edge) }
+.progress [aria-current] { padding-inline: 0.6rem; border-color: var(--moonlight); color: white }
+i { width: 0.4rem; height: 0.4rem; border-radius: 50%; background: var(--edge) }
+i.lit { background: var(--moonlight) }
+
+.controls { display: grid; grid-template-rows: 4rem; gap: 0.4rem; width: min(100%, 24rem); margin-inline: auto; text-align: center }
+
+@media (width < 36rem) {
+  .conductor { min-height: 5.4rem }
+  .conductor p { font-size: 0.875rem }
+  .progress { gap: 0.1rem }
+  .progress li:not([aria-current]) { min-width: 1.1rem; height: 1.1rem; font-size: 0.6rem }
+}
+
+@media (hover: none) {
+  .controls small { display: none }
+}

@@ -1,0 +1,67 @@
+// What the player sees before and during a tune. None of it shows a note that's still to come.
+import widgets/shortcuts { KeyCaps }
+import ../rules/attempt { Attempt }
+import ../rules/levels { Level }
+import ../rules/melody { beats_per_phrase }
+import ../rules/pitch
+import ../rules/tune { Tune }
+import ../sound/playback { playback }
+import ./bell_button { BellButton }
+import ./stage { Stage }
+import ./words
+
+pub view Concert(level: Level, attempt: Attempt, music: playback, was_stopped: Bool, on.ring: F64) {
+  live letter = pitch.letter(attempt.tune.bell)
+  live label = if music.is_playing { "Ring" } else { "Ring to begin" }
+
+  <div class="concert">
+    <div class="conductor">
+      <h2 aria-live="polite">
+        if music.beat is some(beat) {
+          {announcement(level, attempt.tune, beat)}
+        } else if was_stopped {
+          "The choir has stopped."
+        } else {
+          "Tonight you have the {@letter} bell."
+        }
+      </h2>
+      if music.beat is some(beat) {
+        <Progress phrase_count={attempt.tune.phrases.size} beat={beat}/>
+      } else if was_stopped {
+        <p class="muted">"They’ll take it from the top when you’re ready."</p>
+      } else {
+        <p class="muted">"{levels.summary(level)} Ring whenever the tune leads to your place."</p>
+      }
+    </div>
+    <Stage missing={attempt.tune.bell} ringing={music.ringing}>""</Stage>
+    <div class="controls">
+      <BellButton label={@label} is_main={true} on.ring={on.ring(value)}/>
+      <small class="muted">
+        <KeyCaps keys="space"/>" rings, and "<KeyCaps keys="escape"/>" stops."
+      </small>
+    </div>
+  </div>
+}
+
+fn announcement(level: Level, tune: Tune, beat: Int) -> Text {
+  if beat < 0 { return "Bells up…" }
+  if beat >= tune.beat_count() { return "And that’s the tune." }
+  at = beat / beats_per_phrase
+  if level.has_calls { words.call(tune, at) } else { "Phrase {at + 1}" }
+}
+
+// A numbered bead for each phrase. The one that's playing opens out to show its beats.
+view Progress(phrase_count: Int, beat: Int) {
+  current = beat.floor_div(beats_per_phrase)
+
+  <ol class="progress" aria-label="Phrases">
+    for at in 0..phrase_count {
+      <li class.done={at < current} aria-current={if at == current { "step" }}>
+        <span>"{at + 1}"</span>
+        if at == current {
+          for pulse in 0..beats_per_phrase { <i class.lit={pulse <= beat % beats_per_phrase}></i> }
+        }
+      </li>
+    }
+  </ol>
+}

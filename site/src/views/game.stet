@@ -1,0 +1,66 @@
+// One tune, from the first press to its score.
+import icons { Icon }
+import ../address { Piece }
+import ../rules/attempt { Attempt }
+import ../rules/choir
+import ../rules/composer
+import ../sound/handbell
+import ../sound/playback { playback }
+import ./concert { Concert }
+import ./keys
+
+// A tune that has `begun` but isn't playing was interrupted.
+type Phase = waiting | begun | revealed
+
+pub view Game(piece: Piece) {
+  live tune = composer.compose(piece.level, piece.seed)
+  live music = playback(on.finish: reveal_score())
+  var phase = Phase.waiting
+  var attempt = Attempt(@tune, piece.level.beat_length)
+
+  fn begin() {
+    @attempt = Attempt(@tune, piece.level.beat_length)
+    @phase = :begun
+    @music.play(choir.whole(@tune, piece.level.beat_length))
+  }
+
+  fn reveal_score() { @phase = :revealed }
+
+  fn ring(page_time: F64) {
+    handbell.ring(@tune.bell)
+    if @phase == :revealed { return }
+    if not @music.is_playing { return begin() }
+    if @music.time_of(page_time) is some(time) { @attempt.press(time) }
+  }
+
+  fn press_key(event: KeyEvent) {
+    match keys.pressed(event) else return {
+      :ring => ring(event.time_stamp)
+      :stop => @music.stop()
+    }
+  }
+
+  <main class="dark" on.keydown={if @music.is_playing or @phase != :revealed { press_key(event) }}>
+    <header>
+      <a href="/" class="button"><Icon name={icons.arrow_left}/>"Levels"</a>
+      <hgroup>
+        <h1>{composer.title(piece.seed)}</h1>
+        <p class="muted">"{piece.level.title}, tune {piece.seed}"</p>
+      </hgroup>
+    </header>
+    if @phase == :revealed {
+      tally = @attempt.tally()
+      <p class="tally">
+        "You rang {tally.rung} of your {tally.owed} notes, with {tally.strays.with_noun("stray ring", "stray rings")}."
+      </p>
+    } else {
+      <Concert
+        level={piece.level}
+        attempt={@attempt}
+        music={@music}
+        was_stopped={@phase == :begun}
+        on.ring={ring(value)}
+      />
+    }
+  </main>
+}
