@@ -32,12 +32,12 @@ main {
 }
 
 h1, h2, h3, p { margin: 0 }
-h1, h2, h3 { font-weight: 500; letter-spacing: 0 }
+h1, h2, h3 { font-family: var(--font-heading); font-weight: 500; letter-spacing: 0 }
 [tabindex="-1"]:focus { outline: none }
 .muted { color: var(--dim) }
 
 button, .button {
-  border-color: var(--edge);
+  border: 1px solid var(--edge);
   background: var(--panel);
   color: var(--cream);
 }

@@ -1,4 +1,4 @@
-import test_tabs { css, open_tab, wait }
+import test_tabs { BrowserTab, css, open_tab, wait }
 import ./helpers {
   SilentSpeaker, begin_fair, choir_bells, fair_address, fair_notes, fair_owed, play_fair,
 }
@@ -109,4 +109,30 @@ test "an address that names no tune shows the first screen" {
     each("/?level=fair", "/?level=opera&tune=1", "/?level=fair&tune=0", "/?level=fair&tune=x")
   )
   expect tab.texts(css("h1")) == ["The Missing Handbell"]
+}
+
+// The ringers that the choir's lights are above, oldest first.
+fn lit_places(tab: BrowserTab) -> List<Int> {
+  List.filled_by(tab.count(css(".light")), at => {
+    across = tab.attribute(css(".light:nth-of-type({at + 1}) .core"), "cx") else ""
+    ((across.replace("%", "").to_float() else -1.0) * 0.12).floor().to_int() else -1
+  })
+}
+
+test "lights rise from the notes that have sounded, and never from one that's missed or to come" {
+  var player = begin_fair()
+  player.wait_until(4.5)
+  expect lit_places(player.tab) == [2, 1, 0, 1]
+  player.wait_until(28.5)
+  expect lit_places(player.tab) == [4, 3, 3, 4, 3, 4, 5, 4, 4, 5, 4, 5, 5]
+  expect player.tab.count(css(".rung")) == 0
+  player.ring_on([30.0, 31.0, 32.0])
+  expect player.tab.count(css(".rung")) == 1 and player.tab.count(css(".stray")) == 2
+}
+
+test "there are no lights at midnight" {
+  tab = open_tab("/?level=midnight&tune=1")
+  tab.press("space")
+  wait(5s)
+  expect tab.is_visible("Phrase 1") and tab.count(css(".light")) == 0
 }

@@ -78,6 +78,10 @@ pub fn Passage.sounds_on(self, beat: Int) -> List<Sound> {
   sounds
 }
 
+pub fn Passage.bells_on(self, beat: Int) -> List<Pitch> {
+  @sounds_on(beat).filter_map(sound => if sound is :bell(pitch) { pitch } else { none })
+}
+
 fn chord_root(melody: Melody, bell: Pitch) -> Int {
   themes.chords_for(melody).first_where(root => (root - bell).floor_mod(steps_per_octave) != 0)
     else panic("only one chord has the bell as its root")

@@ -97,6 +97,5 @@ fn send_beat(passage: Passage, beat: Int, origin: F64) {
 // A ringer holds their bell up for the first half of the beat.
 fn raised_bells(passage: Passage, time: Int) -> List<Pitch> {
   if time.floor_mod(passage.beat_length) > passage.beat_length / 2 { return [] }
-  passage.sounds_on(time.floor_div(passage.beat_length))
-    .filter_map(sound => if sound is :bell(pitch) { pitch } else { none })
+  passage.bells_on(time.floor_div(passage.beat_length))
 }

@@ -28,7 +28,7 @@ h2 { font-size: clamp(1.45rem, 4vw, 2rem); line-height: 1.2 }
 i { width: 0.4rem; height: 0.4rem; border-radius: 50%; background: var(--edge) }
 i.lit { background: var(--moonlight) }
 
-.controls { display: grid; grid-template-rows: 4rem; gap: 0.4rem; width: min(100%, 24rem); margin-inline: auto; text-align: center }
+.controls { display: grid; grid-template-rows: 4rem; gap: 0.7rem; width: min(100%, 24rem); margin-inline: auto; text-align: center }
 
 @media (width < 36rem) {
   .conductor { min-height: 5.4rem }

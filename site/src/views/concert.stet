@@ -7,6 +7,7 @@ import ../rules/pitch
 import ../rules/tune { Tune }
 import ../sound/playback { playback }
 import ./bell_button { BellButton }
+import ./lights { Lights }
 import ./stage { Stage }
 import ./words
 
@@ -33,7 +34,11 @@ pub view Concert(level: Level, attempt: Attempt, music: playback, was_stopped: B
         <p class="muted">"{levels.summary(level)} Ring whenever the tune leads to your place."</p>
       }
     </div>
-    <Stage missing={attempt.tune.bell} ringing={music.ringing}>""</Stage>
+    <Stage missing={attempt.tune.bell} ringing={music.ringing}>
+      if level.has_lights and music.passage is some(passage) {
+        <Lights passage={passage} time={music.time} presses={attempt.presses}/>
+      }
+    </Stage>
     <div class="controls">
       <BellButton label={@label} is_main={true} on.ring={on.ring(value)}/>
       <small class="muted">

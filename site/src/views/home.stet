@@ -4,6 +4,7 @@ import ../sound/handbell
 import ../sound/playback { playback }
 import ./bell_button { BellButton }
 import ./keys
+import ./lights { Lights }
 import ./primer { Primer }
 import ./stage { Stage }
 
@@ -24,7 +25,9 @@ pub view Home() {
         "One ringer hasn’t come, and you have their bell but no music. Some silences are rests, and some are yours. Hear the pattern, and ring where your note belongs."
       </p>
     </header>
-    <Stage missing={primer.bell} ringing={@music.ringing}>""</Stage>
+    <Stage missing={primer.bell} ringing={@music.ringing}>
+      if @music.passage is some(passage) { <Lights passage={passage} time={@music.time}/> }
+    </Stage>
     <div class="start">
       <button class="primary" on.click={address.go_to_new_tune(:rehearsal)}>
         "Take the empty place"

@@ -10,7 +10,7 @@ pub const bell = 6
 // Each example is one phrase of a single short tune, after its theme.
 table Example | title: Str             | source: Size | pattern: Pattern | caption: Str {
   repeat      | "A phrase repeats"     | 0            | :repeat          | "Its rests stay where they were."
-  flip        | "It turns upside down" | 1            | :flip            | "Same first note, but up becomes down."
+  flip        | "It turns upside down" | 1            | :flip            | "Same start, but up becomes down."
   climb       | "It climbs a step"     | 0            | :climb           | "Every note moves to the next bell up."
   gap         | "It reaches your bell" | 3            | :climb           | "The gold notes are silent. Ring them!"
 }

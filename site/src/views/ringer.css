@@ -12,7 +12,7 @@ svg { display: block; width: 100%; height: auto; overflow: visible }
 
 .arm { transform-origin: 28px 146px; transition: transform 0.3s ease-in-out }
 .ringing { position: relative; z-index: 1 }
-.ringing .arm { transform: translate(4px, -42px) rotate(16deg); transition-duration: 0.05s }
+.ringing .arm { transform: translate(-6px, -26px) rotate(14deg) scale(1.12); transition-duration: 0.05s }
 .ringing .glow { opacity: 0.75; transition-duration: 0s }
 .ringing .bronze { fill: #f1d08e }
 
@@ -23,7 +23,7 @@ svg { display: block; width: 100%; height: auto; overflow: visible }
 .swung { animation: swing 0.45s ease-in }
 .swung .glow { animation: flare 0.6s ease-in }
 
-@keyframes swing { from { transform: translate(4px, -42px) rotate(16deg) } }
+@keyframes swing { from { transform: translate(-6px, -26px) rotate(14deg) scale(1.12) } }
 @keyframes flare { from { opacity: 1 } }
 
 @media (prefers-reduced-motion: reduce) {
