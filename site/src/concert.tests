@@ -62,7 +62,7 @@ test "ringing each owed note is a perfect performance, and the count-in is free"
   var player = helpers.Player { tab }
   player.ring_on(fair_owed)
   player.finish()
-  expect tab.texts(css(".tally")) == ["You rang 6 of your 6 notes, with 0 stray rings."]
+  expect tab.texts(css(".tally")) == ["You rang 6 of your 6 notes, with no stray rings."]
 }
 
 test "a double press, a rest and someone else's note are all stray" {
@@ -87,7 +87,7 @@ test "an interrupted tune reveals nothing, and starts again with a clean slate" 
   player.begin()
   player.ring_on([30.0])
   player.finish()
-  expect player.tab.texts(css(".tally")) == ["You rang 1 of your 6 notes, with 0 stray rings."]
+  expect player.tab.texts(css(".tally")) == ["You rang 1 of your 6 notes, with no stray rings."]
 }
 
 test "leaving in the middle of a tune silences it, and the next tune is a new one" {

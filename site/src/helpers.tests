@@ -39,11 +39,11 @@ pub fn begin_fair() -> Player {
   player
 }
 
-// Rings to begin, and waits out the first frame, the breath and the count-in.
+// Rings to begin, and waits out the breath and the count-in.
 pub fn Player.begin(edit self) {
   @tab.set_frame_rate(10)
   @tab.press("space")
-  wait(50ms + 1s + 540ms * 4)
+  wait(1s + 540ms * 4)
   @beat = 0.0
 }
 
@@ -64,6 +64,9 @@ pub fn Player.finish(edit self) { @wait_until(93.0) }
 // Plays the whole tune, ringing on these beats.
 pub fn play_fair(beats: [F64]) -> BrowserTab {
   var player = begin_fair()
+
+  // A press is timed by its own clock, so few frames are needed.
+  player.tab.set_frame_rate(2)
   player.ring_on(beats)
   player.finish()
   player.tab

@@ -8,6 +8,7 @@ import ../sound/handbell
 import ../sound/playback { playback }
 import ./concert { Concert }
 import ./keys
+import ./review { Review }
 
 // A tune that has `begun` but isn't playing was interrupted.
 type Phase = waiting | begun | revealed
@@ -49,10 +50,7 @@ pub view Game(piece: Piece) {
       </hgroup>
     </header>
     if @phase == :revealed {
-      tally = @attempt.tally()
-      <p class="tally">
-        "You rang {tally.rung} of your {tally.owed} notes, with {tally.strays.with_noun("stray ring", "stray rings")}."
-      </p>
+      <Review piece={piece} attempt={@attempt} on.retry={@phase = :waiting}/>
     } else {
       <Concert
         level={piece.level}

@@ -1,5 +1,7 @@
 // How the page puts the rules' values into words.
-import ../rules/melody { Pattern }
+import ../rules/attempt { Attempt, Stars, Tally, Verdict }
+import ../rules/melody { Pattern, beats_per_phrase }
+import ../rules/pitch
 import ../rules/tune { Tune }
 
 table manner(pattern: Pattern) -> Str {
@@ -14,4 +16,42 @@ pub fn call(tune: Tune, at: Int) -> Text {
   link = tune.phrases[at].link else return "A new theme. Remember it."
   source = if link.source == at - 1 { "The same" } else { "Phrase {link.source + 1}" }
   "{source}{manner(link.pattern)}."
+}
+
+pub table verdict(given: Verdict) -> Str {
+  :rung        => "rung"
+  :early       => "early"
+  :late        => "late"
+  :twice       => "twice"
+  :on_a_rest   => "a rest"
+  :over_a_note => "not yours"
+}
+
+pub table praise(stars: Stars) -> Str {
+  3    => "Nobody would know a ringer was missing."
+  2    => "Very nearly seamless."
+  1    => "The tune held together."
+  else => "Here’s where your bell belonged."
+}
+
+pub fn summary(tally: Tally) -> Text {
+  strays = if tally.strays == 0 {
+    "no stray rings"
+  } else {
+    tally.strays.with_noun("stray ring", "stray rings")
+  }
+
+  "You rang {tally.rung} of your {tally.owed} notes, with {strays}."
+}
+
+// A phrase's notes, for someone who can't see its staff.
+pub fn spelled(attempt: Attempt, at: Int) -> Text {
+  List
+    .filled_by(beats_per_phrase, place => {
+      beat = at * beats_per_phrase + place
+      letter = pitch.letter(attempt.tune.note_on(beat) else return "rest")
+      if not attempt.tune.is_owed(beat) { return letter }
+      if attempt.is_rung(beat) { "your {letter} (rung)" } else { "your {letter} (missed)" }
+    })
+    .join(", ")
 }

@@ -1,0 +1,66 @@
+import test_tabs { BrowserTab, css }
+import ./helpers { Player, SilentSpeaker, begin_fair, fair_address, fair_owed, play_fair }
+import ./sound/speaker { Speaker }
+
+with test_tabs, Speaker = SilentSpeaker {}
+
+fn in_phrase(number: Int, selector: Str) -> Text { css(".sheet li:nth-child({number}) {selector}") }
+
+test "the score stays hidden until the tune is over" {
+  var player = begin_fair()
+  player.wait_until(87.0)
+  expect player.tab.count(css(".sheet li")) == 0
+  player.finish()
+  expect player.tab.count(css(".sheet li")) == 11
+}
+
+test "a staff shows each note at its pitch, and which of the player's were rung" {
+  tab = play_fair([26.0])
+  expect tab.name_of(in_phrase(4, "[role=img]"))
+    == "G, A, your B (rung), rest, A, A, your B (missed), rest"
+
+  // The second line of the staff, which is G, is at 56, and the middle line is at 46.
+  places = List.filled_by(
+    6,
+    at => tab.attribute(in_phrase(4, ".note:nth-of-type({at + 1})"), "transform") else "",
+  )
+  expect places
+    == ["76 56", "134 51", "192 46", "308 51", "366 51", "424 46"].map(it => "translate({it})")
+  expect tab.attribute(in_phrase(4, ".rung"), "transform") == "translate(192 46)"
+  expect tab.count(in_phrase(4, ".rest")) == 2
+  expect tab.count(css(".note.rung")) == 1 and tab.count(css(".note.missed")) == 5
+}
+
+test "each press is marked where it fell, and a stray one says why" {
+  tab = play_fair([25.0, 26.0, 26.2, 26.3, 27.0, 29.55, 50.45])
+  expect tab.texts(in_phrase(4, "text")) == ["not yours", "twice", "a rest", "early"]
+  expect tab.texts(in_phrase(7, "text")) == ["late"]
+  expect tab.count(css(".mark.stray")) == 6
+  expect tab.attribute(css(".mark:not(.stray)"), "transform") == "translate(192 88)"
+  expect tab.attribute(in_phrase(7, ".mark"), "transform") == "translate(218 88)"
+}
+
+test "the stars follow the notes that were rung" {
+  (rung, stars) = each((6, 3), (4, 2), (3, 1), (0, 0))
+  tab = play_fair(fair_owed[..rung])
+  expect tab.name_of(css(".award .stars")) == "{stars} of 3 stars"
+}
+
+test "one press too many doesn't dismiss the score or change it" {
+  tab = play_fair(fair_owed)
+  tab.press("space")
+  expect tab.texts(css(".tally")) == ["You rang 6 of your 6 notes, with no stray rings."]
+}
+
+test "the same tune can be tried again from nothing, or a new one at the same level" {
+  var player = Player { tab: play_fair([3.0, 26.0]) }
+  player.tab.click("This tune again")
+  expect player.tab.count(css(".sheet")) == 0
+  player.begin()
+  player.ring_on([30.0, 50.0])
+  player.finish()
+  expect player.tab.texts(css(".tally")) == ["You rang 2 of your 6 notes, with no stray rings."]
+  player.tab.click("A new tune")
+  expect player.tab.address().starts_with("/?level=fair&") and player.tab.address() != fair_address
+  expect player.tab.is_focused("Ring to begin")
+}
