@@ -50,3 +50,9 @@ button, .button {
   color: #2a1a03;
   font-weight: 600;
 }
+
+/* Each pattern has its own ink in the score. */
+.by-repeat { --pattern: #66708a }
+.by-climb { --pattern: #14776b }
+.by-leap { --pattern: #1f5fbf }
+.by-flip { --pattern: #8e3fa8 }

@@ -64,3 +64,29 @@ test "the same tune can be tried again from nothing, or a new one at the same le
   expect player.tab.address().starts_with("/?level=fair&") and player.tab.address() != fair_address
   expect player.tab.is_focused("Ring to begin")
 }
+
+test "each phrase names the one that it came from, and an arc joins the two" {
+  tab = play_fair([])
+  expect tab.texts(css(".caption strong")) == [
+    "A new theme", "Phrase 1, upside down", "Phrase 2, a step higher", "Phrase 3, a step higher",
+    "A new theme", "Phrase 5, a step higher", "Phrase 6, upside down",
+    "A new theme", "Phrase 8, upside down", "Phrase 9, a step higher", "Phrase 1 again",
+  ]
+
+  // The middle of the first row is at 50, and each row is 100 lower.
+  expect tab.count(css(".arc")) == 8
+  expect tab.attribute(css(".arc.by-repeat"), "d") == "M100 50C-25 50 -25 1050 100 1050"
+  expect tab.attribute(css(".arc.by-flip:nth-child(5)"), "d") == "M100 550C43 550 43 650 100 650"
+}
+
+test "a phrase that needed the player shows its source's shape, and says where it was taught" {
+  tab = play_fair([])
+  expect tab.attribute(in_phrase(4, ".source"), "points")
+    == "76,61 134,56 192,51 308,56 366,56 424,51"
+  expect [2, 4, 6, 7].flat_map(number => tab.texts(in_phrase(number, "small"))) == [
+    "Heard in full, and shows the pattern.",
+    "Needs your bell. Phrase 3 showed the pattern.",
+    "Heard in full.",
+    "Needs your bell. Phrase 2 showed the pattern.",
+  ]
+}

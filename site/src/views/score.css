@@ -20,5 +20,54 @@ h3 { font-size: 1.8rem; font-style: italic }
 .key-missed { border: 1.5px dashed var(--red-ink) }
 .key-press { color: var(--bronze) }
 .key-stray { color: var(--red-ink) }
+.key-source { width: 1.4rem; border-top: 2px dotted }
 
-ol { display: grid; grid-auto-rows: 1fr; margin: 0; padding: 0; list-style: none }
+.phrases { --margin: clamp(2.4rem, 9vw, 6.5rem); position: relative }
+
+ol {
+  display: grid;
+  grid-auto-rows: 1fr;
+  margin: 0;
+  padding: 0 0 0 calc(var(--margin) - 1rem);
+  list-style: none;
+}
+
+li {
+  position: relative;
+  display: grid;
+  grid-template: "numeral caption staff" / 2rem 13rem minmax(0, 1fr);
+  align-items: center;
+  column-gap: 0.75rem;
+}
+
+.theme { --pattern: #6b5330 }
+
+.numeral {
+  grid-area: numeral;
+  display: grid;
+  place-items: center;
+  aspect-ratio: 1;
+  border: 2px solid var(--pattern);
+  border-radius: 50%;
+  background: var(--pattern);
+  color: var(--paper);
+  font-size: 0.85rem;
+  font-weight: 700;
+}
+
+.theme .numeral { background: var(--paper); color: var(--pattern) }
+
+.caption { grid-area: caption; display: grid; line-height: 1.3 }
+.caption strong { color: var(--pattern); font-family: var(--font-heading) }
+.caption small { color: var(--faded-ink); font-size: 0.78rem }
+.staff { grid-area: staff }
+
+@media (width < 44rem) {
+  li {
+    grid-template: "numeral caption" "numeral staff" / 1.6rem minmax(0, 1fr);
+    column-gap: 0.4rem;
+    padding-block: 0.4rem;
+  }
+
+  .caption small { font-size: 0.7rem }
+}

@@ -4,6 +4,10 @@ svg { display: block; width: 100%; height: auto; overflow: visible }
 .clef, .rest { fill: none; stroke: currentColor; stroke-width: 2; stroke-linecap: round; stroke-linejoin: round }
 .rest { stroke-width: 2.6 }
 
+polyline { fill: none; stroke: var(--pattern); stroke-linecap: round; stroke-linejoin: round }
+.shape { stroke-width: 8; opacity: 0.18 }
+.source { stroke-width: 1.8; stroke-dasharray: 0.5 4.5 }
+
 .note path { stroke: currentColor; stroke-width: 1.3 }
 .note ellipse { fill: currentColor }
 .rung circle { fill: var(--gold); stroke: var(--bronze) }

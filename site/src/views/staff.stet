@@ -1,6 +1,6 @@
 // One phrase in ordinary notation, with the player's presses marked under it.
 import ../rules/attempt { Attempt, Press }
-import ../rules/melody { beats_per_phrase }
+import ../rules/melody { Melody, beats_per_phrase }
 import ../rules/pitch { Pitch }
 import ./words
 
@@ -27,6 +27,10 @@ pub view Staff(attempt: Attempt, at: Int) {
       d="M1 26h518M1 36h518M1 46h518M1 56h518M1 66h518M1 26v40M279 26v40M519 26v40"
     />
     <path class="clef" d={treble_clef}/>
+    <polyline class="shape" points={contour(melody)}/>
+    if attempt.tune.phrases[at].link is some(link) {
+      <polyline class="source" points={contour(attempt.tune.phrases[link.source].melody)}/>
+    }
     for beat, note in melody.notes key beat {
       if note is some(pitch) {
         <Note x={x_of(beat)} pitch={pitch} outcome={outcome_on(attempt, start + beat)}/>
@@ -39,6 +43,15 @@ pub view Staff(attempt: Attempt, at: Int) {
       <Mark x={x_of(0) + offset} press={press} is_named={is_first_stray(attempt.presses, order)}/>
     }
   </svg>
+}
+
+fn contour(melody: Melody) -> Text {
+  var points = List<Text>()
+  for beat, note in melody.notes {
+    if note is some(pitch) { points.push("{x_of(beat)},{y_of(pitch)}") }
+  }
+
+  points.join(" ")
 }
 
 fn outcome_on(attempt: Attempt, beat: Int) -> Outcome {

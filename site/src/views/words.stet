@@ -14,8 +14,26 @@ table manner(pattern: Pattern) -> Str {
 // What the conductor says as a phrase begins. It never tells whether the phrase needs the player.
 pub fn call(tune: Tune, at: Int) -> Text {
   link = tune.phrases[at].link else return "A new theme. Remember it."
-  source = if link.source == at - 1 { "The same" } else { "Phrase {link.source + 1}" }
-  "{source}{manner(link.pattern)}."
+  if link.source == at - 1 { "The same{manner(link.pattern)}." } else { "{origin(tune, at)}." }
+}
+
+pub fn origin(tune: Tune, at: Int) -> Text {
+  link = tune.phrases[at].link else return "A new theme"
+  "Phrase {link.source + 1}{manner(link.pattern)}"
+}
+
+// What a phrase asked of the player, or taught them.
+pub fn role(tune: Tune, at: Int) -> Text {
+  phrase = tune.phrases[at]
+  link = phrase.link else return "Heard in full."
+  shown = tune.demonstration(link.pattern)
+  if phrase.melody.has(tune.bell) {
+    lesson = shown else panic("a pattern is demonstrated before it owes a note")
+    return "Needs your bell. Phrase {lesson + 1} showed the pattern."
+  }
+
+  // A repeat can never owe a note, so there's nothing to learn from one.
+  if shown == at and link.pattern != :repeat { "Heard in full, and shows the pattern." } else { "Heard in full." }
 }
 
 pub table verdict(given: Verdict) -> Str {
