@@ -1,4 +1,4 @@
-import test_tabs { BrowserTab, css }
+import test_tabs { BrowserTab, css, wait }
 import ./helpers { Player, SilentSpeaker, begin_fair, fair_address, fair_owed, play_fair }
 import ./sound/speaker { Speaker }
 
@@ -89,4 +89,51 @@ test "a phrase that needed the player shows its source's shape, and says where i
     "Heard in full.",
     "Needs your bell. Phrase 2 showed the pattern.",
   ]
+}
+
+test "a phrase can be heard after its source, with a cursor, and still without the player's bell" {
+  tab = play_fair([])
+  sounds = Speaker.schedule.calls.size
+  tab.set_frame_rate(10)
+  tab.click("Hear phrase 3, then 4")
+  wait(2s)
+  expect tab.count(in_phrase(3, ".cursor")) == 1 and tab.count(css(".cursor")) == 1
+  wait(4s)
+  expect tab.count(in_phrase(4, ".cursor")) == 1 and tab.count(css(".cursor")) == 1
+  wait(4s)
+  bells = Speaker.schedule.calls[sounds..].filter_map(call => if call.args.sound is :bell(pitch) {
+    Int(pitch)
+  } else {
+    none
+  })
+
+  expect bells == [3, 4, 5, 4, 4, 5, 4, 5, 5, 5]
+}
+
+test "ringing along with the score sounds the bell, and leaves the result alone" {
+  var player = Player { tab: play_fair([26.0]) }
+  player.tab.click("Ring along")
+  wait(1s + 540ms * 4)
+  player.ring_on([3.0, 30.0])
+  expect Speaker.play_now.calls.size == 4 and player.tab.is_visible("Stop the choir")
+  player.finish()
+  expect player.tab.texts(css(".tally")) == ["You rang 1 of your 6 notes, with no stray rings."]
+}
+
+test "trying again while the score is playing stops the choir" {
+  tab = play_fair([])
+  tab.click("Hear phrase 1")
+  wait(1s)
+  tab.click("This tune again")
+  wait(10s)
+  expect Speaker.hush.calls.size == 1 and tab.is_visible("Tonight you have the B bell.")
+}
+
+test "while a phrase plays, Space rings the bell and not the focused button" {
+  tab = play_fair([])
+  tab.click("Hear phrase 1")
+  wait(4s)
+  tab.press("space")
+  wait(2s)
+  expect Speaker.play_now.calls.size == 2 and tab.is_visible("Ring along")
 }

@@ -30,6 +30,12 @@ pub fn whole(tune: Tune, beat_length: BeatLength) -> Passage {
   }
 }
 
+// One phrase, after the one that it came from.
+pub fn with_source(tune: Tune, beat_length: BeatLength, at: Size) -> Passage {
+  phrases: List<Size> = if tune.phrases[at].link is some(link) { [link.source, at] } else { [at] }
+  Passage { tune, beat_length, phrases }
+}
+
 pub fn Passage.beat_count(self) -> Int { @phrases.size * beats_per_phrase }
 
 pub fn Passage.first_beat(self) -> Int {

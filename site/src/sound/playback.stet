@@ -51,6 +51,10 @@ pub helper playback(on.finish) {
     @origin = none
   }
 
+  pub fn toggle(chosen: Passage) {
+    if @passage == chosen { stop() } else { play(chosen) }
+  }
+
   // This is a task, and not an action, so that it ends when its screen is left.
   task keep_time {
     run while @is_playing

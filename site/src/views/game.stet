@@ -1,5 +1,6 @@
 // One tune, from the first press to its score.
 import icons { Icon }
+import widgets/tooltips { Tooltips }
 import ../address { Piece }
 import ../rules/attempt { Attempt }
 import ../rules/choir
@@ -27,6 +28,11 @@ pub view Game(piece: Piece) {
 
   fn reveal_score() { @phase = :revealed }
 
+  fn retry() {
+    @music.stop()
+    @phase = :waiting
+  }
+
   fn ring(page_time: F64) {
     handbell.ring(@tune.bell)
     if @phase == :revealed { return }
@@ -50,7 +56,13 @@ pub view Game(piece: Piece) {
       </hgroup>
     </header>
     if @phase == :revealed {
-      <Review piece={piece} attempt={@attempt} on.retry={@phase = :waiting}/>
+      <Review
+        piece={piece}
+        attempt={@attempt}
+        music={@music}
+        on.ring={ring(value)}
+        on.retry={retry()}
+      />
     } else {
       <Concert
         level={piece.level}
@@ -60,5 +72,6 @@ pub view Game(piece: Piece) {
         on.ring={ring(value)}
       />
     }
+    <Tooltips/>
   </main>
 }

@@ -42,7 +42,7 @@ pub view Primer(music: playback) {
         <button
           aria-label={example.title}
           aria-pressed={is_playing}
-          on.click={if is_playing { music.stop() } else { music.play(passage) }}
+          on.click={music.toggle(passage)}
         >
           <Outline passage={passage} now={if is_playing { music.beat } else { none }}/>
           <strong>

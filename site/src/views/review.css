@@ -3,3 +3,17 @@
 h2 { font-size: clamp(1.45rem, 4vw, 2rem); line-height: 1.2 }
 .choices { display: flex; flex-wrap: wrap; justify-content: center; gap: 0.5rem; margin-top: 0.6rem }
 .choices button { min-height: 2.6rem; padding-inline: 1.1rem }
+
+.desk {
+  position: sticky;
+  bottom: 0.75rem;
+  display: flex;
+  align-self: center;
+  gap: 0.4rem;
+  padding: 0.4rem;
+  border-radius: 2rem;
+  background: var(--night);
+  box-shadow: 0 0.3rem 1.5rem #0006;
+}
+
+.desk button { min-width: 10rem; border-radius: 2rem; font-size: 1.05rem }

@@ -1,12 +1,16 @@
 // What the player sees after a tune: how they did, what to do next, and the score.
+import icons { Icon }
 import ../address { Piece }
 import ../rules/attempt { Attempt }
+import ../rules/choir
 import ../rules/composer
+import ../sound/playback { playback }
+import ./bell_button { BellButton }
 import ./score { Score }
 import ./stars { StarRow }
 import ./words
 
-pub view Review(piece: Piece, attempt: Attempt, on.retry) {
+pub view Review(piece: Piece, attempt: Attempt, music: playback, on.ring: F64, on.retry) {
   live tally = attempt.tally()
 
   // The focus lands here and not on a button, so that one last press of Space does no harm.
@@ -19,5 +23,22 @@ pub view Review(piece: Piece, attempt: Attempt, on.retry) {
       <button on.click={on.retry()}>"This tune again"</button>
     </div>
   </section>
-  <Score title={composer.title(piece.seed)} attempt={attempt}/>
+  <Score title={composer.title(piece.seed)} attempt={attempt} music={music}/>
+
+  // Even now the choir leaves its gaps, so the only way to hear the tune whole is to ring along.
+  <div class="desk">
+    <button
+      on.click={
+        if music.is_playing {
+          music.stop()
+        } else {
+          music.play(choir.whole(attempt.tune, attempt.beat_length))
+        }
+      }
+    >
+      <Icon name={if music.is_playing { icons.square } else { icons.play }}/>
+      if music.is_playing { "Stop the choir" } else { "Ring along" }
+    </button>
+    <BellButton label="Your bell" on.ring={on.ring(value)}/>
+  </div>
 }

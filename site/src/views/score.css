@@ -35,7 +35,8 @@ ol {
 li {
   position: relative;
   display: grid;
-  grid-template: "numeral caption staff" / 2rem 13rem minmax(0, 1fr);
+  grid-template: "numeral caption staff play" / 2rem 13rem minmax(0, 1fr) auto;
+  scroll-margin-block: 2rem 12rem;
   align-items: center;
   column-gap: 0.75rem;
 }
@@ -62,9 +63,23 @@ li {
 .caption small { color: var(--faded-ink); font-size: 0.78rem }
 .staff { grid-area: staff }
 
+li button {
+  grid-area: play;
+  width: 2.25rem;
+  min-height: 2.25rem;
+  padding: 0;
+  border-color: #cdbf9f;
+  border-radius: 50%;
+  background: none;
+  color: var(--pattern);
+}
+
+li button:is(:hover, [aria-pressed="true"]) { background: var(--pattern); color: var(--paper) }
+li button:focus-visible { outline-color: var(--pattern) }
+
 @media (width < 44rem) {
   li {
-    grid-template: "numeral caption" "numeral staff" / 1.6rem minmax(0, 1fr);
+    grid-template: "numeral caption play" "numeral staff staff" / 1.6rem minmax(0, 1fr) auto;
     column-gap: 0.4rem;
     padding-block: 0.4rem;
   }

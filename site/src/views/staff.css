@@ -1,5 +1,6 @@
 svg { display: block; width: 100%; height: auto; overflow: visible }
 
+.cursor { fill: var(--pattern); opacity: 0.2 }
 .lines { stroke: #a2967f }
 .clef, .rest { fill: none; stroke: currentColor; stroke-width: 2; stroke-linecap: round; stroke-linejoin: round }
 .rest { stroke-width: 2.6 }

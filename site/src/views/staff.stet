@@ -17,11 +17,15 @@ fn x_of(beat: Int) -> Int { 76 + beat_width * beat }
 
 fn y_of(pitch: Pitch) -> Int { 76 - 5 * pitch }
 
-pub view Staff(attempt: Attempt, at: Int) {
+// `now` is the beat of this phrase that the choir is playing.
+pub view Staff(attempt: Attempt, at: Int, now: Int?) {
   melody = attempt.tune.phrases[at].melody
   start = at * beats_per_phrase
 
   <svg viewBox="0 0 520 106" role="img" aria-label={words.spelled(attempt, at)}>
+    if now is some(beat) {
+      <rect class="cursor" x={x_of(beat) - 20} y="12" width="40" height="70" rx="8"/>
+    }
     <path
       class="lines"
       d="M1 26h518M1 36h518M1 46h518M1 56h518M1 66h518M1 26v40M279 26v40M519 26v40"

@@ -1,5 +1,6 @@
 // How the page puts the rules' values into words.
 import ../rules/attempt { Attempt, Stars, Tally, Verdict }
+import ../rules/choir { Passage }
 import ../rules/melody { Pattern, beats_per_phrase }
 import ../rules/pitch
 import ../rules/tune { Tune }
@@ -33,7 +34,15 @@ pub fn role(tune: Tune, at: Int) -> Text {
   }
 
   // A repeat can never owe a note, so there's nothing to learn from one.
-  if shown == at and link.pattern != :repeat { "Heard in full, and shows the pattern." } else { "Heard in full." }
+  if shown == at and link.pattern != :repeat {
+    "Heard in full, and shows the pattern."
+  } else {
+    "Heard in full."
+  }
+}
+
+pub fn invitation(passage: Passage) -> Text {
+  "Hear phrase {passage.phrases.map(at => "{at + 1}").join(", then ")}"
 }
 
 pub table verdict(given: Verdict) -> Str {
