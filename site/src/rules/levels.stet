@@ -1,4 +1,5 @@
 // The six levels, and the plans that their tunes are composed to.
+import json { Json }
 import ./attempt { BeatLength }
 import ./melody { Pattern }
 
@@ -12,6 +13,10 @@ pub table Level | title: Str          | beat_length: BeatLength | has_calls: Boo
   evensong      | "Evensong"          | 520                     | false           | true
   midnight      | "Midnight Concert"  | 480                     | false           | false
 }
+
+Level is Json
+
+pub fn Level.next(self) -> Level? { Level.all.get(Int(self) + 1) }
 
 pub table summary(level: Level) -> Str {
   :rehearsal => "Phrases repeat, or climb a step."

@@ -5,6 +5,8 @@ import ../address { Piece }
 import ../rules/attempt { Attempt }
 import ../rules/choir
 import ../rules/composer
+import ../rules/diary { Entry }
+import ../saved
 import ../sound/handbell
 import ../sound/playback { playback }
 import ./concert { Concert }
@@ -18,6 +20,7 @@ pub view Game(piece: Piece) {
   live tune = composer.compose(piece.level, piece.seed)
   live music = playback(on.finish: reveal_score())
   var phase = Phase.waiting
+  var is_practice = false
   var attempt = Attempt(@tune, piece.level.beat_length)
 
   fn begin() {
@@ -26,7 +29,15 @@ pub view Game(piece: Piece) {
     @music.play(choir.whole(@tune, piece.level.beat_length))
   }
 
-  fn reveal_score() { @phase = :revealed }
+  fn reveal_score() {
+    if @phase != :begun { return }
+    @phase = :revealed
+    @is_practice = not saved.record(Entry {
+      level: piece.level,
+      seed: piece.seed,
+      stars: @attempt.tally().stars(),
+    })
+  }
 
   fn retry() {
     @music.stop()
@@ -58,6 +69,7 @@ pub view Game(piece: Piece) {
     if @phase == :revealed {
       <Review
         piece={piece}
+        is_practice={@is_practice}
         attempt={@attempt}
         music={@music}
         on.ring={ring(value)}

@@ -1,9 +1,11 @@
 // The first screen, which explains the game.
 import ../address
+import ../saved
 import ../sound/handbell
 import ../sound/playback { playback }
 import ./bell_button { BellButton }
 import ./keys
+import ./level_list { LevelList }
 import ./lights { Lights }
 import ./primer { Primer }
 import ./stage { Stage }
@@ -29,7 +31,7 @@ pub view Home() {
       if @music.passage is some(passage) { <Lights passage={passage} time={@music.time}/> }
     </Stage>
     <div class="start">
-      <button class="primary" on.click={address.go_to_new_tune(:rehearsal)}>
+      <button class="primary" on.click={address.go_to_new_tune(saved.results.suggested_level())}>
         "Take the empty place"
       </button>
       <BellButton label="Try your bell" on.ring={handbell.ring(primer.bell)}/>
@@ -37,6 +39,10 @@ pub view Home() {
     <section>
       <h2>"Hear how a tune is made"</h2>
       <Primer music={@music}/>
+    </section>
+    <section>
+      <h2>"Six levels, with a new tune every time"</h2>
+      <LevelList/>
     </section>
   </main>
 }

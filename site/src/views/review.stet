@@ -4,22 +4,45 @@ import ../address { Piece }
 import ../rules/attempt { Attempt }
 import ../rules/choir
 import ../rules/composer
+import ../rules/diary { pass_mark }
 import ../sound/playback { playback }
 import ./bell_button { BellButton }
 import ./score { Score }
 import ./stars { StarRow }
 import ./words
 
-pub view Review(piece: Piece, attempt: Attempt, music: playback, on.ring: F64, on.retry) {
+pub view Review(
+  piece: Piece,
+  is_practice: Bool,
+  attempt: Attempt,
+  music: playback,
+  on.ring: F64,
+  on.retry,
+) {
   live tally = attempt.tally()
+  live next_level = if @tally.stars() >= pass_mark and not is_practice {
+    piece.level.next()
+  } else {
+    none
+  }
 
   // The focus lands here and not on a button, so that one last press of Space does no harm.
   <section class="result" tabindex="-1" autofocus>
     <p class="award"><StarRow stars={@tally.stars()}/></p>
     <h2>{words.praise(@tally.stars())}</h2>
     <p class="tally muted">{words.summary(@tally)}</p>
+    if is_practice {
+      <small class="practice muted">"You had seen this score, so these stars aren’t kept."</small>
+    }
     <div class="choices">
-      <button class="primary" on.click={address.go_to_new_tune(piece.level)}>"A new tune"</button>
+      if @next_level is some(level) {
+        <button class="primary" on.click={address.go_to_new_tune(level)}>
+          "On to {level.title}"
+        </button>
+      }
+      <button class.primary={@next_level is none} on.click={address.go_to_new_tune(piece.level)}>
+        "A new tune"
+      </button>
       <button on.click={on.retry()}>"This tune again"</button>
     </div>
   </section>

@@ -1,0 +1,50 @@
+import test_tabs { BrowserTab, css, open_blank_tab }
+import ./helpers { Player, SilentSpeaker, begin_fair, fair_owed, play_fair }
+import ./sound/speaker { Speaker }
+
+with test_tabs, Speaker = SilentSpeaker {}
+
+fn stars_by_level(tab: BrowserTab) -> List<Int> {
+  expect tab.count(css(".levels li")) == 6
+  List.filled_by(6, at => tab.count(css(".levels li:nth-child({at + 1}) .earned")))
+}
+
+test "stars outlast a reload, and the first screen then offers the next level" {
+  tab = play_fair(fair_owed[..4])
+  tab.click("On to The Belfry Stairs")
+  expect tab.address().starts_with("/?level=belfry&")
+  tab.visit("/")
+  expect stars_by_level(tab) == [0, 0, 2, 0, 0, 0]
+  tab.click("Take the empty place")
+  expect tab.address().starts_with("/?level=belfry&")
+}
+
+test "a tune whose score has been seen is only practice, even after a reload" {
+  var player = Player { tab: play_fair(fair_owed[..3]) }
+  expect player.tab.count(css(".practice")) == 0
+  expect player.tab.texts(css(".choices .primary")) == ["A new tune"]
+  player.tab.reload()
+  player.begin()
+  player.ring_on(fair_owed)
+  player.finish()
+  expect player.tab.name_of(css(".award .stars")) == "3 of 3 stars"
+  expect player.tab.count(css(".practice")) == 1
+  player.tab.click("Levels")
+  expect stars_by_level(player.tab) == [0, 0, 1, 0, 0, 0]
+}
+
+test "the score is revealed even if the stars can't be saved" {
+  var player = begin_fair()
+  player.tab.set_storage_full(true)
+  player.finish()
+  expect player.tab.count(css(".sheet li")) == 11
+}
+
+test "any level can be chosen, even if what was saved is damaged" {
+  tab = open_blank_tab()
+  tab.store(:local, "diary", `{"entries":[{"level":"fair","seed":1,"stars":9}]}`)
+  tab.visit("/")
+  expect stars_by_level(tab) == [0, 0, 0, 0, 0, 0]
+  tab.click(css(".levels button", showing: "Midnight Concert"))
+  expect tab.address().starts_with("/?level=midnight&")
+}
