@@ -1,4 +1,4 @@
-import test_tabs { BrowserTab, css, wait }
+import test_tabs { BrowserTab, css, open_tab, wait }
 import ./helpers { Player, SilentSpeaker, begin_fair, fair_address, fair_owed, play_fair }
 import ./sound/speaker { Speaker }
 
@@ -136,4 +136,13 @@ test "while a phrase plays, Space rings the bell and not the focused button" {
   tab.press("space")
   wait(2s)
   expect Speaker.play_now.calls.size == 2 and tab.is_visible("Ring along")
+}
+
+test "a copied link gives a friend the same tune, without its score" {
+  tab = play_fair([])
+  tab.click("Copy a link")
+  link = tab.copied() else ""
+  expect link.starts_with("http") and link.ends_with(fair_address)
+  friend = open_tab(fair_address, browser: "friend")
+  expect friend.texts(css("h1")) == tab.texts(css("h1")) and friend.count(css(".sheet")) == 0
 }

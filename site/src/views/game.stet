@@ -1,5 +1,6 @@
 // One tune, from the first press to its score.
 import icons { Icon }
+import widgets/toasts { ToastList }
 import widgets/tooltips { Tooltips }
 import ../address { Piece }
 import ../rules/attempt { Attempt }
@@ -85,5 +86,6 @@ pub view Game(piece: Piece) {
       />
     }
     <Tooltips/>
+    <ToastList/>
   </main>
 }

@@ -1,5 +1,7 @@
 // What the player sees after a tune: how they did, what to do next, and the score.
+import browser
 import icons { Icon }
+import widgets/toasts
 import ../address { Piece }
 import ../rules/attempt { Attempt }
 import ../rules/choir
@@ -44,6 +46,7 @@ pub view Review(
         "A new tune"
       </button>
       <button on.click={on.retry()}>"This tune again"</button>
+      <button on.click={await copy_link()}><Icon name={icons.link}/>"Copy a link"</button>
     </div>
   </section>
   <Score title={composer.title(piece.seed)} attempt={attempt} music={music}/>
@@ -64,4 +67,12 @@ pub view Review(
     </button>
     <BellButton label="Your bell" on.ring={on.ring(value)}/>
   </div>
+}
+
+fn copy_link() {
+  if await Clipboard.write(window.location.href) {
+    toasts.show("Copied. A friend who opens it gets this tune, without the score.", kind: :success)
+  } else {
+    toasts.show("This browser wouldn’t copy it. The address bar has the same link.", kind: :warning)
+  }
 }
