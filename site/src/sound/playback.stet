@@ -93,6 +93,8 @@ pub helper playback(on.finish) {
 }
 
 fn send_beat(passage: Passage, beat: Int, origin: F64) {
+  claim before Speaker.schedule(sent, _) { sent != :bell(passage.tune.bell) }
+
   for sound in passage.sounds_on(beat) {
     Speaker.schedule(sound, origin + F64(beat * passage.beat_length))
   }
