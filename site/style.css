@@ -35,6 +35,7 @@ h1, h2, h3, p { margin: 0 }
 h1, h2, h3 { font-family: var(--font-heading); font-weight: 500; letter-spacing: 0 }
 [tabindex="-1"]:focus { outline: none }
 .muted { color: var(--dim) }
+.toast { background: var(--panel) }
 
 button, .button {
   border: 1px solid var(--edge);

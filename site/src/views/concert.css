@@ -40,3 +40,14 @@ i.lit { background: var(--moonlight) }
 @media (hover: none) {
   .controls small { display: none }
 }
+
+/* On a phone that's held sideways, the bell goes beside the stage. */
+@media (height < 32rem) and (orientation: landscape) {
+  .concert { --least-air: 3rem; display: grid; grid-template: auto 1fr / 1fr 8rem; gap: 0.5rem; min-height: calc(100dvh - 6rem) }
+  .conductor { grid-column: span 2; gap: 0.2rem; min-height: 3.3rem }
+  .conductor p { font-size: 0.8rem }
+  h2 { font-size: 1.3rem }
+  .controls { grid-template-rows: 1fr }
+  .controls small { display: none }
+  .controls :global(button) { flex-direction: column; white-space: normal }
+}

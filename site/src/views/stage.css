@@ -34,7 +34,7 @@
 
 .windows div:nth-child(3) { width: 14%; height: 100% }
 
-.air { position: relative; flex: 1; min-height: 9rem }
+.air { position: relative; flex: 1; min-height: var(--least-air, 9rem) }
 
 .choir { position: relative; display: grid; grid-template-columns: repeat(12, minmax(0, 1fr)) }
 

@@ -1,0 +1,39 @@
+// These tests run in Chromium, with the real speaker.
+import test_tabs { css, open_tab, wait }
+import ./helpers { play_fair }
+
+with test_tabs
+
+test "the whole choir and the bell are in view during a tune, on any screen" {
+  set_time_limit(120s)
+  (width, height) = each((360, 640), (740, 360), (1280, 640))
+  tab = open_tab("/")
+  tab.resize(width, height)
+  expect not tab.overflows_horizontally(css("html"))
+  tab.visit("/?level=midnight&tune=1")
+  tab.set_frame_rate(2)
+  tab.click("Ring to begin")
+  wait(5s)
+  button = tab.bounding_box("Ring")
+  stage = tab.bounding_box(css(".stage"))
+  expect button.y + button.height <= F64(height) and not button.overlaps(stage)
+  expect stage.y >= 0.0 and stage.y + stage.height <= F64(height)
+  expect not tab.overflows_horizontally(css("html"))
+}
+
+test "on a phone the score fits, and its rows are level with the arcs' ends" {
+  set_time_limit(120s)
+  tab = play_fair([26.0, 27.0])
+  tab.resize(360, 640)
+  expect not tab.overflows_horizontally(css("html"))
+  arcs = tab.bounding_box(css(".phrases > svg"))
+  for at, numeral in tab.bounding_boxes(css(".numeral")) {
+    arc_end = arcs.y + arcs.height * (F64(at) + 0.5) / 11.0
+    expect (numeral.y + numeral.height / 2.0 - arc_end).abs() < 2.0
+  }
+}
+
+test "nothing breaks under random use" {
+  set_time_limit(120s)
+  open_tab("/").run_random_steps(30)
+}
