@@ -59,3 +59,13 @@ test "Space rings along with an example, and doesn't stop it" {
   expect Speaker.play_now.calls.size == 1
   expect tab.attribute("It reaches your bell", "aria-pressed") == "true"
 }
+
+test "an example's picture has higher notes higher up, and the player's in gold" {
+  tab = open_tab("/")
+  heights = [1, 2, 3, 7, 8, 9].map(
+    dot => tab.attribute(css(".primer li:nth-child(2) circle:nth-of-type({dot})"), "cy") else ""
+  )
+  expect heights == ["40", "32", "24", "40", "48", "56"]
+  expect tab.count(css(".primer .yours")) == 2
+    and tab.count(css(".primer li:last-child .yours")) == 2
+}

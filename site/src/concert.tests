@@ -136,3 +136,37 @@ test "there are no lights at midnight" {
   wait(5s)
   expect tab.is_visible("Phrase 1") and tab.count(css(".light")) == 0
 }
+
+test "a light is half way up after nine beats" {
+  var player = begin_fair()
+  player.wait_until(9.0)
+  height = player.tab.attribute(css(".light:nth-of-type(1) .core"), "cy") else ""
+  expect height.starts_with("45")
+}
+
+test "the bell that sounds is the one that this tune leaves out" {
+  tab = open_tab("/?level=fair&tune=3")
+  expect tab.is_visible("Tonight you have the D bell.")
+  expect tab.count(css(".place.yours:nth-child(9)")) == 1
+  tab.press("space")
+  expect Speaker.play_now.calls.map(call => call.args.sound) == [:bell(8)]
+}
+
+test "the button is judged as it goes down, however long it's held" {
+  set_time_limit(120s)
+  var player = begin_fair()
+  player.tab.set_frame_rate(2)
+  player.tab.hover("Ring")
+  player.wait_until(26.0)
+  player.tab.pointer_down()
+  player.wait_until(27.0)
+  player.tab.pointer_up()
+  expect player.tab.count(css(".rung")) == 1 and player.tab.count(css(".stray")) == 0
+}
+
+test "the choir stops if the page freezes for long enough to lose a note" {
+  player = begin_fair()
+  player.tab.set_frame_rate(1)
+  wait(3s)
+  expect player.tab.is_visible("The choir has stopped.") and Speaker.hush.calls.size == 1
+}

@@ -99,7 +99,9 @@ test "a phrase can be heard after its source, with a cursor, and still without t
   wait(2s)
   expect tab.count(in_phrase(3, ".cursor")) == 1 and tab.count(css(".cursor")) == 1
   wait(4s)
-  expect tab.count(in_phrase(4, ".cursor")) == 1 and tab.count(css(".cursor")) == 1
+
+  // This is the third beat, whose note is at 192, and the cursor is 40 wide.
+  expect tab.attribute(in_phrase(4, ".cursor"), "x") == "172" and tab.count(css(".cursor")) == 1
   wait(4s)
   bells = Speaker.schedule.calls[sounds..].filter_map(call => if call.args.sound is :bell(pitch) {
     Int(pitch)
@@ -118,6 +120,7 @@ test "ringing along with the score sounds the bell, and leaves the result alone"
   expect Speaker.play_now.calls.size == 4 and player.tab.is_visible("Stop the choir")
   player.finish()
   expect player.tab.texts(css(".tally")) == ["You rang 1 of your 6 notes, with no stray rings."]
+  expect player.tab.is_visible("Ring along") and player.tab.count(css(".practice")) == 0
 }
 
 test "trying again while the score is playing stops the choir" {

@@ -5,7 +5,7 @@ import ./speaker { Speaker }
 
 // These are in milliseconds. Sounds are sent ahead, so that a slow frame can't upset the rhythm.
 const lookahead = 700
-const longest_stall = 1000
+const longest_stall = lookahead + 100
 const breath = 250
 
 // The player gets longer before a whole tune, since they've just rung their own bell.
