@@ -1,5 +1,5 @@
 // A tune that's fair to the player. It grows only by `add`, which refuses an unfair phrase.
-import ./melody { Beat, Melody, Pattern, beats_per_phrase }
+import ./melody { Melody, Pattern, beats_per_phrase }
 import ./pitch { Pitch }
 
 // The player gets this many beats to recognize a phrase before any note can be theirs.
@@ -142,15 +142,30 @@ pub fn Tune.owed_beats(self) -> List<Int> {
   beats
 }
 
-// The rule again, from the player's side: each single note that they owe can be worked out.
+spec fn is_heard_in_full(phrase: Phrase, bell: Pitch) -> Bool {
+  every note in phrase.melody.notes { note != bell }
+}
+
+// The rule again, from the player's side, and without the helpers that `add` uses.
 pub proof fn owed_note_follows(tune: Tune, beat: Int) {
   require tune.is_owed(beat)
 
   spec at = beat / beats_per_phrase
+
+  // The note follows from an earlier phrase, which was heard in full.
   claim tune.phrases[at].link is some(link)
     and link.source < at
-    and (every note in tune.phrases[link.source].melody.notes { note != tune.bell })
-    and is_demonstrated(link.pattern, tune.phrases[..at], tune.bell)
+    and is_heard_in_full(tune.phrases[link.source], tune.bell)
     and tune.phrases[link.source].melody.moved(link.pattern, beat % beats_per_phrase)
       == Int(tune.bell)
+
+  // The same pattern has already led from one phrase that was heard in full to another.
+  claim any shown in tune.phrases[..at] {
+    tune.phrases[at].link is some(link)
+      and shown.link is some(lesson)
+      and lesson.source < at
+      and is_heard_in_full(shown, tune.bell)
+      and is_heard_in_full(tune.phrases[lesson.source], tune.bell)
+      and shown.melody.follows(tune.phrases[lesson.source].melody, link.pattern)
+  }
 }
