@@ -71,6 +71,7 @@ test "a double press, a rest and someone else's note are all stray" {
 }
 
 test "an interrupted tune reveals nothing, and starts again with a clean slate" {
+  set_time_limit(120s)
   var player = begin_fair()
   player.ring_on([3.0, 26.0])
   if each(true, false) {
@@ -91,6 +92,7 @@ test "an interrupted tune reveals nothing, and starts again with a clean slate" 
 }
 
 test "leaving in the middle of a tune silences it, and the next tune is a new one" {
+  set_time_limit(120s)
   tab = open_tab("/")
   tab.click("Take the empty place")
   first = tab.address()

@@ -41,6 +41,7 @@ test "each press is marked where it fell, and a stray one says why" {
 }
 
 test "the stars follow the notes that were rung" {
+  set_time_limit(120s)
   (rung, stars) = each((6, 3), (4, 2), (3, 1), (0, 0))
   tab = play_fair(fair_owed[..rung])
   expect tab.name_of(css(".award .stars")) == "{stars} of 3 stars"

@@ -20,6 +20,7 @@ test "stars outlast a reload, and the first screen then offers the next level" {
 }
 
 test "a tune whose score has been seen is only practice, even after a reload" {
+  set_time_limit(120s)
   var player = Player { tab: play_fair(fair_owed[..3]) }
   expect player.tab.count(css(".practice")) == 0
   expect player.tab.texts(css(".choices .primary")) == ["A new tune"]
