@@ -1,3 +1,5 @@
+import codec
+import sha256
 import ./attempt { Attempt }
 
 // What reaches the player's ears, where an owed note is as silent as a rest.
@@ -83,3 +85,52 @@ test "a seed always gives the same tune, and the next seed another" (level: Leve
 }
 
 expect title(0) == "The Miller’s Round" and title(14) == "The Verger’s Delight"
+
+// The tests from here on hold each link to the tune that it gave when the page was first published.
+// If one fails, links that people have sent, and the tunes in their diaries, have changed. So undo
+// the change, and don't paste in the new answer.
+
+// A hex digit for each pitch and a dot for each rest, and then how the phrase was made.
+fn written(phrase: Phrase) -> Text {
+  notes = phrase.melody.notes.map(note => note.map(pitch => pitch.hex(1)) else ".").join("")
+  if phrase.link is some(link) { "{notes} {link.pattern.name} {link.source}" } else { notes }
+}
+
+test "a link to tune 1 of The Belfry Stairs still gives that tune" {
+  tune = compose(:belfry, 1)
+  expect tune.bell == 6
+  expect tune.phrases.map(written) == [
+    "012.010.", "123.121. climb 0", "345.343. leap 1",
+    "2133.24.", "3244.35. climb 3", "5466.57. leap 4",
+    "75.4324.", "97.6546. leap 6", "23.45.5.", "34.56.6. climb 8",
+    "012.010. repeat 0",
+  ]
+}
+
+// A thousand of a level's 99,999 tunes, spread from the first to the last.
+const sample_seeds = List.filled_by(1000, at => 1 + at * 99_998 / 999)
+
+fn fingerprint(level: Level) -> Text {
+  var songbook = ""
+  for seed in sample_seeds {
+    tune = compose(level, seed)
+    songbook.add("{title(seed)}, bell {tune.bell}: {tune.phrases.map(written).join(", ")}\n")
+  }
+
+  codec.hex(sha256.sha256(songbook)[..8])
+}
+
+test "links to every level still give the same titles and tunes, at the same speed" {
+  set_time_limit(120s)
+  (name, beat_length, published) = each(
+    ("rehearsal", 600, "8e41422c8ff03f77"),
+    ("mirror", 600, "b7dd96dac72783df"),
+    ("fair", 540, "88b6a610914cbac4"),
+    ("belfry", 500, "de705abb0bb6db10"),
+    ("evensong", 520, "1f6e959e27f9bd66"),
+    ("midnight", 480, "c3b9f5740607885e"),
+  )
+  level = Level.from_name(name) else panic("a link names its level")
+  expect level.beat_length == beat_length
+  expect fingerprint(level) == published
+}
