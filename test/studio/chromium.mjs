@@ -1,0 +1,95 @@
+// Serves the built site, and opens it in headless Chromium with clocks.js in place.
+import { spawn } from "node:child_process";
+import { once } from "node:events";
+import { mkdtemp, readFile, rm } from "node:fs/promises";
+import { createServer } from "node:http";
+import { tmpdir } from "node:os";
+import { extname, join } from "node:path";
+
+const contentTypes = { ".html": "text/html", ".js": "text/javascript", ".svg": "image/svg+xml" };
+
+async function serve(site) {
+  const server = createServer(async (request, response) => {
+    const [path] = request.url.split("?");
+    const file = join(site, join("/", path === "/" ? "index.html" : path));
+    const body = await readFile(file).catch(() => null);
+    const type = contentTypes[extname(file)] ?? "text/plain";
+    response.writeHead(body ? 200 : 404, { "content-type": type }).end(body);
+  });
+  await once(server.listen(0, "127.0.0.1"), "listening");
+  return server;
+}
+
+// Returns a function that makes one call of the DevTools protocol.
+function connect(chromium) {
+  const waiting = new Map();
+  let lastId = 0;
+  let unread = "";
+  chromium.stdio[4].setEncoding("utf8").on("data", text => {
+    const messages = text.split("\0");
+    messages[0] = unread + messages[0];
+    unread = messages.pop();
+    for (const reply of messages.map(message => JSON.parse(message))) {
+      waiting.get(reply.id)?.(reply);
+      waiting.delete(reply.id);
+    }
+  });
+  chromium.on("close", () => waiting.forEach(answer => answer({ error: { message: "it quit" } })));
+
+  return async (method, params = {}, sessionId) => {
+    const id = ++lastId;
+    chromium.stdio[3].write(JSON.stringify({ id, method, params, sessionId }) + "\0");
+    const { result, error } = await new Promise(answer => waiting.set(id, answer));
+    if (error) throw new Error(`Chromium failed at ${method}: ${error.message}`);
+    return result;
+  };
+}
+
+export async function startChromium(site) {
+  const clocks = await readFile(new URL("clocks.js", import.meta.url), "utf8");
+  const server = await serve(site);
+  const profile = await mkdtemp(join(tmpdir(), "handbell-"));
+  const flags = ["--headless", "--remote-debugging-pipe", `--user-data-dir=${profile}`];
+
+  // Chromium won't start its own sandbox as root. It only ever loads this project's page.
+  if (process.getuid?.() === 0) flags.push("--no-sandbox");
+  const chromium = spawn(
+    process.env.CHROME_PATH ?? "chromium",
+    [...flags, "--disable-background-networking"],
+    { stdio: ["ignore", "ignore", "ignore", "pipe", "pipe"] },
+  );
+  const closed = once(chromium, "close");
+  const call = connect(chromium);
+
+  return {
+    // Runs `scene` inside the page, where it's passed the studio, and returns what was heard.
+    async record(address, device, scene, ...values) {
+      const { targetId } = await call("Target.createTarget", { url: "about:blank" });
+      const { sessionId } = await call("Target.attachToTarget", { targetId, flatten: true });
+      const tab = (method, params) => call(method, params, sessionId);
+      await tab("Page.enable");
+      await tab("Page.addScriptToEvaluateOnNewDocument", {
+        source: `${clocks}\nglobalThis.studio = takeOverClocks(${JSON.stringify(device)});`,
+      });
+      await tab("Page.navigate", { url: `http://127.0.0.1:${server.address().port}${address}` });
+      const { result, exceptionDetails } = await tab("Runtime.evaluate", {
+        expression: `studio.record(${scene}, ${JSON.stringify(values)})`,
+        awaitPromise: true,
+        returnByValue: true,
+      });
+      await call("Target.closeTarget", { targetId });
+      if (exceptionDetails) throw new Error(exceptionDetails.exception.description);
+      const ears = result.value.ears.map(
+        text => new Float32Array(new Uint8Array(Buffer.from(text, "base64")).buffer),
+      );
+      return { ...result.value, ears };
+    },
+
+    async stop() {
+      server.close();
+      await call("Browser.close").catch(() => chromium.kill());
+      await closed;
+      await rm(profile, { recursive: true, force: true, maxRetries: 10 });
+    },
+  };
+}

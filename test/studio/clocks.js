@@ -1,0 +1,113 @@
+// This runs in the page before the page's own script. Time then passes only when a test waits, and
+// Chromium's real Web Audio renders into a recording. So a slow machine hears the same as a fast one.
+//
+// Times are in milliseconds. A sound takes `latency` to get from the device to the ear, and the
+// device takes `warmUp` to start once it's been asked to.
+function takeOverClocks({ latency = 0, warmUp = 0, tellsLatency = true }) {
+  // This isn't the rate that the bells are made at, since a real device's needn't be. A frame is a
+  // whole number of Web Audio's blocks of 128 samples.
+  const samplesPerMs = 32;
+  const frameLength = 40;
+  const longestRecording = 60_000;
+
+  // The page has been open for a while, so its clock is nowhere near the device's.
+  const opened = 7000;
+  let now = opened;
+  performance.now = () => now;
+  Object.defineProperty(Event.prototype, "timeStamp", { get: () => now });
+
+  const frames = new Map();
+  let lastFrameId = 0;
+  window.requestAnimationFrame = draw => (frames.set(++lastFrameId, draw), lastFrameId);
+  window.cancelAnimationFrame = id => frames.delete(id);
+
+  let device;
+  window.AudioContext = class extends OfflineAudioContext {
+    startsAt = Infinity;
+    rendering;
+
+    constructor() {
+      super(2, longestRecording * samplesPerMs, 1000 * samplesPerMs);
+      if (device) throw new Error("The page opened a second AudioContext.");
+      if (tellsLatency) this.outputLatency = latency / 1000;
+      device = this;
+    }
+
+    get state() {
+      return now >= this.startsAt ? "running" : "suspended";
+    }
+
+    async resume() {
+      this.startsAt = Math.min(this.startsAt, now + warmUp);
+    }
+
+    async catchUp() {
+      if (now <= this.startsAt) return;
+
+      // Chromium rounds this up to the end of a block.
+      const paused = super.suspend((now - this.startsAt - 1) / 1000);
+      if (this.rendering) super.resume();
+      else this.rendering = this.startRendering();
+      await paused;
+    }
+
+    // What has reached each ear since the scene began.
+    async ears() {
+      if (!this.rendering) throw new Error("The page never resumed its AudioContext.");
+      super.resume();
+      const rendered = await this.rendering;
+      const delay = (this.startsAt + latency - opened) * samplesPerMs;
+      return [0, 1].map(channel => {
+        const heard = new Float32Array((now - opened) * samplesPerMs);
+        heard.set(rendered.getChannelData(channel).subarray(0, heard.length - delay), delay);
+        return heard;
+      });
+    }
+  };
+
+  const settle = () => scheduler.postTask(() => {});
+
+  const base64 = samples => new Promise(done => {
+    const reader = new FileReader();
+    reader.onload = () => done(reader.result.split(",")[1]);
+    reader.readAsDataURL(new Blob([samples]));
+  });
+
+  return {
+    // A scene's times count from its start, and fall on frames.
+    async waitUntil(time) {
+      while (now + frameLength / 2 <= opened + time) {
+        await settle();
+        now += frameLength;
+        await device?.catchUp();
+        const due = [...frames.values()];
+        frames.clear();
+        for (const draw of due) draw(now);
+      }
+      await settle();
+    },
+
+    press(code) {
+      const key = code === "Space" ? " " : code;
+      for (const type of ["keydown", "keyup"]) {
+        const event = new KeyboardEvent(type, { key, code, bubbles: true, cancelable: true });
+        document.activeElement.dispatchEvent(event);
+      }
+    },
+
+    click(label) {
+      const controls = [...document.querySelectorAll("a, button")];
+      controls.find(control => (control.ariaLabel ?? control.textContent) === label).click();
+    },
+
+    async record(scene, values) {
+      for (let tries = 0; !document.querySelector("main"); tries++) {
+        if (tries === 3000) throw new Error("The page didn't load.");
+        await new Promise(wake => setTimeout(wake, 20));
+      }
+      await scene(this, ...values);
+      const ears = await Promise.all((await device.ears()).map(base64));
+      return { ears, samplesPerMs, screen: document.body.innerText };
+    },
+  };
+}
