@@ -4,7 +4,7 @@
 import assert from "node:assert/strict";
 import { after, test } from "node:test";
 import { startChromium } from "./studio/chromium.mjs";
-import { bellHertz, peak, strength, strikes } from "./studio/ear.mjs";
+import { bellHertz, loudness, peak, strength, strikes } from "./studio/ear.mjs";
 
 const chromium = await startChromium(process.env.SITE);
 after(() => chromium.stop());
@@ -62,4 +62,79 @@ test("the choir sounds each of its notes on the beat, and never your pitch", asy
     }
   }
   assert.ok(strength(recording, bellHertz[0] / 4, due(1), due(2)) > 0.02, "nobody hums the C");
+});
+
+test("on slow headphones, a press on the beat that's heard earns its note", async () => {
+  // This is more than a press may be out by.
+  const latency = 240;
+  const presses = melody.filter(note => note.bell === yourBell).map(note => note.time);
+  const recording = await chromium.record(fair, { latency }, ringAt, [0, ...presses], due(93));
+  const yourPart = presses.map(time => ({ bell: yourBell, time: time + latency }));
+  assertHeard(recording, due(-4), [...choirsPart, ...yourPart, ...closingChord]);
+  assert.match(recording.screen, /You rang 6 of your 6 notes, with no stray rings/);
+});
+
+const firstPhrase = choirsPart.filter(note => note.time < due(8));
+
+for (const [kind, device] of [
+  ["on a device that's slow to start", { warmUp: 600 }],
+  ["in a browser that doesn't tell its latency", { tellsLatency: false }],
+]) {
+  test(`the choir is on the beat ${kind}`, async () => {
+    assertHeard(await chromium.record(fair, device, ringAt, [0], due(7)), due(-2), firstPhrase);
+  });
+}
+
+test("the count-in is four taps, on the beat", async () => {
+  const recording = await chromium.record(fair, {}, ringAt, [0], due(0));
+  for (const time of [-4, -3, -2, -1].map(due)) {
+    assert.ok(loudness(recording, time - 200, time) < 0.05, `it isn't quiet before ${time}`);
+    assert.ok(loudness(recording, time, time + 20) > 0.2, `there's no tap at ${time}`);
+  }
+});
+
+// By now one bell and the hum are sounding, and the next two bells have been sent ahead.
+const stopTime = due(0) + 440;
+
+for (const way of ["Escape", "Levels"]) {
+  test(`${way} silences the choir, with the notes that were sent ahead`, async () => {
+    const recording = await chromium.record(fair, {}, async (studio, way, stopTime) => {
+      studio.press("Space");
+      await studio.waitUntil(stopTime);
+      if (way === "Escape") studio.press(way);
+      else studio.click(way);
+      await studio.waitUntil(stopTime + 3000);
+    }, way, stopTime);
+    assertHeard(recording, due(-4), [choirsPart[0]]);
+    assert.ok(loudness(recording, stopTime + 200, stopTime + 1400) < 0.015, "it's more than an echo");
+    assert.ok(loudness(recording, stopTime + 1400, stopTime + 3000) < 0.0001, "it doesn't die away");
+  });
+}
+
+test("a choir that was stopped starts again from the top, without its old notes", async () => {
+  const restart = stopTime + 40;
+  const recording = await chromium.record(fair, {}, async (studio, stopTime, restart, end) => {
+    studio.press("Space");
+    await studio.waitUntil(stopTime);
+    studio.press("Escape");
+    await studio.waitUntil(restart);
+    studio.press("Space");
+    await studio.waitUntil(end);
+  }, stopTime, restart, restart + due(7));
+  assertHeard(recording, due(-4), [
+    choirsPart[0],
+    { bell: yourBell, time: restart },
+    ...firstPhrase.map(note => ({ ...note, time: restart + note.time })),
+  ]);
+});
+
+test("stopping the choir lets your own bell ring on", async () => {
+  const recording = await chromium.record(fair, {}, async (studio, stopTime) => {
+    studio.press("Space");
+    await studio.waitUntil(stopTime);
+    studio.press("Space");
+    studio.press("Escape");
+    await studio.waitUntil(stopTime + 400);
+  }, stopTime);
+  assert.ok(strength(recording, bellHertz[yourBell], stopTime + 200, stopTime + 400) > 0.08);
 });
