@@ -22,6 +22,16 @@ pub fn Melody.moved(self, pattern: Pattern, beat: Beat) -> Int? {
   // No pattern changes the rhythm.
   claim (result is none) == (@notes[beat] is none)
 
+  // Upside down, a note is as far below the first note as it was above it.
+  claim if result is some(step) and @notes[beat] is some(note) and @notes[0] is some(first) {
+    match pattern {
+      :repeat => step == note
+      :climb => step - note == 1
+      :leap => step - note == 2
+      :flip => first - step == note - first
+    }
+  }
+
   pitch: Int = try @notes[beat]
   match pattern {
     :repeat => pitch
@@ -44,9 +54,15 @@ pub fn Melody.begins_like(self, source: Melody, pattern: Pattern, beats: Int) ->
 }
 
 // The note on this beat as a plain step, to compare with what `moved` gives.
-pub fn Melody.step(self, beat: Beat) -> Int? { Int(try @notes[beat]) }
+pub fn Melody.step(self, beat: Beat) -> Int? {
+  claim if @notes[beat] is some(note) { result == Int(note) } else { result is none }
+
+  Int(try @notes[beat])
+}
 
 pub fn Melody.follows(self, source: Melody, pattern: Pattern) -> Bool {
+  claim result == every beat: Beat { @step(beat) == source.moved(pattern, beat) }
+
   @begins_like(source, pattern, beats_per_phrase)
 }
 

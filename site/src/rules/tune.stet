@@ -1,5 +1,5 @@
 // A tune that's fair to the player. It grows only by `add`, which refuses an unfair phrase.
-import ./melody { Melody, Pattern, beats_per_phrase }
+import ./melody { Beat, Melody, Pattern, beats_per_phrase }
 import ./pitch { Pitch }
 
 // The player gets this many beats to recognize a phrase before any note can be theirs.
@@ -125,11 +125,23 @@ pub fn Tune.beat_count(self) -> Int { @phrases.size * beats_per_phrase }
 
 // This is none for a rest, and before and after the tune.
 pub fn Tune.note_on(self, beat: Int) -> Pitch? {
+  claim every at, phrase in @phrases {
+    every place, note in phrase.melody.notes {
+      if beat == at * beats_per_phrase + place { result == note }
+    }
+  }
+
+  claim if beat < 0 or beat >= @phrases.size * beats_per_phrase { result is none }
+
   if beat < 0 or beat >= @beat_count() { return none }
   @phrases[beat / beats_per_phrase].melody.notes[beat % beats_per_phrase]
 }
 
-pub fn Tune.is_owed(self, beat: Int) -> Bool { @note_on(beat) == @bell }
+pub fn Tune.is_owed(self, beat: Int) -> Bool {
+  claim result == (@note_on(beat) is some(pitch) and pitch == @bell)
+
+  @note_on(beat) == @bell
+}
 
 pub fn Tune.owed_beats(self) -> List<Int> {
   claim result == range_list(0, @beat_count()).filter(beat => @is_owed(beat))
@@ -159,13 +171,50 @@ pub proof fn owed_note_follows(tune: Tune, beat: Int) {
     and tune.phrases[link.source].melody.moved(link.pattern, beat % beats_per_phrase)
       == Int(tune.bell)
 
-  // The same pattern has already led from one phrase that was heard in full to another.
+  // The same pattern has already led from one phrase that was heard in full to another, and no
+  // other pattern would have.
   claim any shown in tune.phrases[..at] {
     tune.phrases[at].link is some(link)
       and shown.link is some(lesson)
       and lesson.source < at
       and is_heard_in_full(shown, tune.bell)
       and is_heard_in_full(tune.phrases[lesson.source], tune.bell)
-      and shown.melody.follows(tune.phrases[lesson.source].melody, link.pattern)
+      and every pattern: Pattern {
+        shown.melody.follows(tune.phrases[lesson.source].melody, pattern)
+          == (pattern == link.pattern)
+      }
   }
+}
+
+// What the choir makes of a step. The player's own note is as silent as a rest.
+spec fn by_ear(step: Int?, bell: Pitch) -> Int? {
+  if step == Int(bell) { none } else { step }
+}
+
+// The player needn't guess, though they can't hear which silences so far were their own. They take
+// the phrase at `at` to be what a pattern that they've been shown makes of a phrase that they've
+// heard in full. The 2 here is the README's, so that a change to `lead_in` can't move it.
+pub proof fn guess_by_ear_is_right(tune: Tune, at: Size, guess: Link, beat: Beat) {
+  require guess.source < at < tune.phrases.size
+  require is_heard_in_full(tune.phrases[guess.source], tune.bell)
+  require is_demonstrated(guess.pattern, tune.phrases[..at], tune.bell)
+
+  spec playing = tune.phrases[at].melody
+  spec source = tune.phrases[guess.source].melody
+  spec opens_without_bell = every early in 0..2 {
+    source.moved(guess.pattern, early) != Int(tune.bell)
+  }
+
+  spec sounds_alike = every past in 0..beat {
+    by_ear(source.moved(guess.pattern, past), tune.bell) == by_ear(playing.step(past), tune.bell)
+  }
+
+  claim if beat < 2 { not tune.is_owed(at * beats_per_phrase + beat) }
+  claim if opens_without_bell and sounds_alike {
+    tune.is_owed(at * beats_per_phrase + beat)
+        == (source.moved(guess.pattern, beat) == Int(tune.bell))
+      and playing.begins_like(source, guess.pattern, beat)
+  }
+
+  if beat > 0 { guess_by_ear_is_right(tune, at, guess, beat - 1) }
 }
