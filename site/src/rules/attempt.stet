@@ -32,13 +32,24 @@ spec fn is_on_time(time: Int, beat: Int, beat_length: Int) -> Bool {
   5 * (time - beat * beat_length).abs() <= 2 * beat_length
 }
 
+// Each beat reaches half way to its neighbors.
+spec fn is_during_tune(time: Int, tune: Tune, beat_length: Int) -> Bool {
+  -beat_length <= 2 * time < (2 * tune.beat_count() - 1) * beat_length
+}
+
 fn credits(press: Press, beat: Int) -> Bool { press.verdict == :rung and press.beat == beat }
 
 pub fn Attempt.new(tune: Tune, beat_length: BeatLength) -> Attempt {
+  claim result.presses.is_empty() and result.tune == tune and result.beat_length == beat_length
+
   Attempt { tune, beat_length, presses: [] }
 }
 
-pub fn Attempt.is_rung(self, beat: Int) -> Bool { @presses.any(press => credits(press, beat)) }
+pub fn Attempt.is_rung(self, beat: Int) -> Bool {
+  claim result == any press in @presses { press.verdict == :rung and press.beat == beat }
+
+  @presses.any(press => credits(press, beat))
+}
 
 // A press before or after the tune is free, so it isn't recorded.
 pub fn Attempt.press(edit self, time: Int) {
@@ -54,6 +65,15 @@ pub fn Attempt.press(edit self, time: Int) {
     @is_rung(beat)
       == (old @is_rung(beat) or (@tune.is_owed(beat) and is_on_time(time, beat, @beat_length)))
   }
+
+  // A press during the tune is recorded once, and the earlier ones stay as they were.
+  claim if is_during_tune(time, @tune, @beat_length) {
+    @presses.last() is some(latest) and latest.time == time and @presses == old @presses + [latest]
+  } else {
+    @presses == old @presses
+  }
+
+  claim @tune == old @tune and @beat_length == old @beat_length
 
   nearest = (time + @beat_length / 2).floor_div(@beat_length)
   if nearest < 0 or nearest >= @tune.beat_count() { return }
@@ -74,8 +94,39 @@ pub data Tally { owed: Size, rung: Size, strays: Size }
 pub fn Attempt.tally(self) -> Tally {
   claim result.rung + result.strays == @presses.size
 
+  // The code counts presses, but the player is told of notes. There are just as many of each.
+  claim result.owed == range_list(0, @tune.beat_count()).count(beat => @tune.is_owed(beat))
+  claim result.rung == range_list(0, @tune.beat_count()).count(beat => @is_rung(beat))
+  claim result.rung <= result.owed
+
+  proof credits_match_notes(self, @presses.size)
   rung = @presses.count(press => press.verdict == :rung)
   Tally { owed: @tune.owed_beats().size, rung, strays: @presses.size - rung }
+}
+
+// Each of the first `size` presses that's credited adds one note that the earlier ones hadn't rung.
+proof fn credits_match_notes(attempt: Attempt, size: Size) {
+  require size <= attempt.presses.size
+
+  spec beats = range_list(0, attempt.tune.beat_count())
+  claim attempt.presses[..size].count(press => press.verdict == :rung)
+    == beats.count(beat => is_credited(beat, attempt.presses[..size]))
+
+  if size == 0 { return }
+  credits_match_notes(attempt, size - 1)
+  latest = attempt.presses[size - 1]
+  if latest.verdict == :rung {
+    count_differs_at(
+      beats,
+      latest.beat,
+      beat => is_credited(beat, attempt.presses[..size]),
+      beat => is_credited(beat, attempt.presses[..size - 1]),
+    )
+  }
+}
+
+spec fn is_credited(beat: Int, presses: [Press]) -> Bool {
+  any press in presses { press.verdict == :rung and press.beat == beat }
 }
 
 pub type Stars = Int where 0 <= it <= 3
@@ -83,9 +134,18 @@ pub type Stars = Int where 0 <= it <= 3
 // Stray presses count against the player, so ringing in every silence doesn't pay.
 pub fn Tally.stars(self) -> Stars {
   claim (result == 3) == (@rung == @owed and @strays == 0)
+  claim (result >= 2) == (3 * @rung >= 2 * (@owed + @strays))
+  claim (result >= 1) == (5 * @rung >= 2 * (@owed + @strays))
 
   chances = @owed + @strays
   if @rung == @owed and @strays == 0 { return 3 }
   if 3 * @rung >= 2 * chances { return 2 }
   if 5 * @rung >= 2 * chances { 1 } else { 0 }
+}
+
+// Nobody loses a star by ringing more of their notes, or gains one by a stray.
+pub proof fn better_play_never_costs_stars(worse: Tally, better: Tally) {
+  require worse.owed == better.owed
+  require worse.rung <= better.rung <= better.owed and better.strays <= worse.strays
+  claim better.stars() >= worse.stars()
 }

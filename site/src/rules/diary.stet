@@ -24,6 +24,12 @@ pub fn Diary.record(edit self, entry: Entry) -> Bool {
 }
 
 pub fn Diary.best(self, level: Level) -> Stars {
+  claim every entry in @entries {
+    if entry.level == level { entry.stars <= result }
+  }
+
+  claim result == 0 or any entry in @entries { entry.level == level and entry.stars == result }
+
   @entries.filter(entry => entry.level == level).map(entry => entry.stars).max() else 0
 }
 
