@@ -22,6 +22,11 @@ pub data Passage {
 
 // A whole tune gets a count-in and a closing chord.
 pub fn whole(tune: Tune, beat_length: BeatLength) -> Passage {
+  // A press is judged by its time in the passage, so the passage's beats have to be the tune's.
+  claim result.tune == tune and result.beat_length == beat_length
+  claim every beat in 0..tune.beat_count() { result.tune_beat(beat) == beat }
+  claim result.first_beat() < 0 and result.end_beat() > tune.beat_count()
+
   Passage {
     tune,
     beat_length,

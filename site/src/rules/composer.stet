@@ -15,6 +15,9 @@ const auditions = 5
 
 // The same level and seed always give the same tune.
 pub fn compose(level: Level, seed: Int) -> Tune {
+  // A bell's main overtone is a twelfth up, which is 11 steps, so no bell's is the player's pitch.
+  claim result.bell < 11
+
   var rng = random.stream(seed, Int(level))
   var tune = Tune(rng.between(lowest_missing, highest_missing))
   for verse in [levels.lesson(level)] + rng.sample(levels.puzzles(level), 2) {

@@ -1,4 +1,5 @@
 // The bell in the player's hand.
+import ../rules/choir { Sound }
 import ../rules/pitch { Pitch }
 import ./speaker { Speaker }
 
@@ -6,6 +7,8 @@ import ./speaker { Speaker }
 pub var times_rung = 0
 
 pub fn ring(bell: Pitch) {
+  claim Speaker.play_now.calls.map(call => call.args.sound) == [Sound.bell(bell)]
+
   Speaker.wake()
   Speaker.play_now(:bell(bell))
   @times_rung += 1

@@ -95,6 +95,10 @@ pub helper playback(on.finish) {
 fn send_beat(passage: Passage, beat: Int, origin: F64) {
   claim before Speaker.schedule(sent, _) { sent != :bell(passage.tune.bell) }
 
+  // The speaker gets each of the beat's sounds once, and no other, for the moment of that beat.
+  claim Speaker.schedule.calls.map(call => call.args.sound) == passage.sounds_on(beat)
+  claim before Speaker.schedule(_, due) { identical(due, origin + F64(beat * passage.beat_length)) }
+
   for sound in passage.sounds_on(beat) {
     Speaker.schedule(sound, origin + F64(beat * passage.beat_length))
   }
