@@ -74,6 +74,23 @@ test("on slow headphones, a press on the beat that's heard earns its note", asyn
   assert.match(recording.screen, /You rang 6 of your 6 notes, with no stray rings/);
 });
 
+test("a screen reader's click makes one press, which is judged at its own moment", async () => {
+  const clicks = [due(26) - 200, due(30) + 200];
+  const recording = await chromium.record(fair, {}, async (studio, clicks) => {
+    studio.press("Space");
+    for (const time of clicks) {
+      await studio.waitUntil(time);
+      studio.click("Ring");
+    }
+
+    // The last click's light isn't drawn until its handler has returned.
+    await studio.waitUntil(clicks.at(-1) + 40);
+    const count = selector => document.querySelectorAll(selector).length;
+    return { rung: count(".rung"), strays: count(".stray") };
+  }, clicks);
+  assert.deepEqual(recording.seen, { rung: 2, strays: 0 });
+});
+
 const firstPhrase = choirsPart.filter(note => note.time < due(8));
 
 for (const [kind, device] of [

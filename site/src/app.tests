@@ -21,6 +21,21 @@ test "a click, a tap or a key rings the bell once, even if it's held" {
     == [:bell(6), :bell(6), :bell(6), :bell(6)]
 }
 
+test "a right click, or passing the bell with Tab, doesn't ring it" {
+  tab = open_tab("/")
+  tab.right_click("Try your bell")
+  tab.press_in("Try your bell", "tab")
+  expect Speaker.play_now.calls.is_empty()
+}
+
+test "the speaker is woken again as a finger lifts, which is when a phone allows sound" {
+  tab = open_tab("/")
+  tab.finger_down("Try your bell", 20.0, 20.0)
+  wakings = Speaker.wake.calls.size
+  tab.finger_up()
+  expect Speaker.wake.calls.size > wakings and Speaker.play_now.calls.size == 1
+}
+
 test "an example plays in time, and leaves the player's notes silent" {
   tab = open_tab("/")
   tab.click("It reaches your bell")
@@ -56,7 +71,7 @@ test "Space rings along with an example, and doesn't stop it" {
   tab.key_down("space")
   tab.key_repeat("space")
   tab.key_up("space")
-  expect Speaker.play_now.calls.size == 1
+  expect Speaker.play_now.calls.map(call => call.args.sound) == [:bell(6)]
   expect tab.attribute("It reaches your bell", "aria-pressed") == "true"
 }
 

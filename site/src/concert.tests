@@ -45,6 +45,43 @@ test "the conductor calls each phrase, and the beads keep count" {
     == [theme, flip, climb, climb, theme, climb, flip, theme, flip, climb, "Phrase 1 again."]
 }
 
+test "on The Belfry Stairs the conductor tells a climb from a leap" {
+  tab = open_tab("/?level=belfry&tune=1")
+  tab.set_frame_rate(2)
+  tab.press("space")
+  wait(9s)
+  expect tab.texts(css(".conductor h2")) == ["The same, a step higher."]
+  wait(4s)
+  expect tab.texts(css(".conductor h2")) == ["The same, two steps higher."]
+  wait(1s)
+  bells = choir_bells(Speaker.schedule.calls.map(call => (call.args.sound, call.args.time)))
+  expect bells.map(((pitch, _)) => pitch) == [0, 1, 2, 0, 1, 0, 1, 2, 3, 1, 2, 1, 3, 4, 5, 3, 4, 3]
+  expect bells.last() == (3, 500 * 22)
+}
+
+test "the calls go at the fifth level, and the lights at the sixth" {
+  levels: List<Text> = ["rehearsal", "mirror", "fair", "belfry", "evensong", "midnight"]
+  number = each(1..=6)
+  tab = open_tab("/?level={levels[number - 1]}&tune=1")
+  tab.set_frame_rate(2)
+  tab.press("space")
+  wait(5s)
+  expect tab.is_visible("A new theme. Remember it.") == (number < 5)
+  expect (tab.count(css(".light")) > 0) == (number < 6)
+}
+
+test "an owed note looks like a rest, with no bell raised and no new light" {
+  var player = begin_fair()
+  player.wait_until(25.3)
+  expect player.tab.texts(css(".place.sounding")) == ["A"]
+  screen = player.tab.screen()
+  for beat in [26.3, 27.3] {
+    player.wait_until(beat)
+    expect player.tab.count(css(".place.sounding")) == 0 and player.tab.screen() == screen
+    expect lit_places(player.tab).last() == 5
+  }
+}
+
 test "at Evensong the conductor gives nothing away" {
   tab = open_tab("/?level=evensong&tune=1")
   tab.press("space")
@@ -104,6 +141,11 @@ test "leaving in the middle of a tune silences it, and the next tune is a new on
   expect Speaker.hush.calls.size == 1 and Speaker.schedule.calls.size == sounds
   tab.click("Take the empty place")
   expect tab.address() != first and tab.is_visible("Ring to begin")
+}
+
+test "a level's tunes are numbered up to 99,999" {
+  expect open_tab("/?level=fair&tune=99999").is_visible("The Village Fair, tune 99999")
+  expect open_tab("/?level=fair&tune=100000").texts(css("h1")) == ["The Missing Handbell"]
 }
 
 test "an address that names no tune shows the first screen" {
@@ -166,9 +208,71 @@ test "the button is judged as it goes down, however long it's held" {
   expect player.tab.count(css(".rung")) == 1 and player.tab.count(css(".stray")) == 0
 }
 
+// No step here sends a screen reader's bare click, so test/listen.mjs tries that.
+type Input = space | held_space_elsewhere | enter | mouse | finger
+
+test "each way of ringing makes one press, which is judged at its own moment" {
+  set_time_limit(120s)
+  input = each(Input.all)
+  var player = begin_fair()
+  tab = player.tab
+  tab.set_frame_rate(2)
+
+  // One press is almost too early and the other almost too late, so a shift either way loses one.
+  for beat in [25.65, 30.35] {
+    player.wait_until(beat)
+    match input {
+      :space => tab.press_in("Ring", "space")
+      :held_space_elsewhere => {
+        tab.focus("Levels")
+        tab.key_down("space")
+        tab.key_repeat("space")
+        tab.key_up("space")
+      }
+      :enter => tab.press_in("Ring", "enter")
+      :mouse => tab.click("Ring")
+      :finger => tab.tap("Ring")
+    }
+  }
+
+  expect tab.count(css(".rung")) == 2 and tab.count(css(".stray")) == 0
+  expect Speaker.play_now.calls.map(call => call.args.sound) == [:bell(6), :bell(6), :bell(6)]
+}
+
+test "two fingers at once earn one note and one stray" {
+  set_time_limit(120s)
+  var player = begin_fair()
+  player.tab.set_frame_rate(2)
+  player.wait_until(26.0)
+  for finger in [1, 2] {
+    player.tab.finger_down("Ring", 30.0 * F64(finger), 20.0, finger: finger)
+  }
+
+  for finger in [1, 2] { player.tab.finger_up(finger: finger) }
+  expect player.tab.count(css(".rung")) == 1 and player.tab.count(css(".stray")) == 1
+}
+
 test "the choir stops if the page freezes for long enough to lose a note" {
   player = begin_fair()
   player.tab.set_frame_rate(1)
   wait(3s)
   expect player.tab.is_visible("The choir has stopped.") and Speaker.hush.calls.size == 1
+}
+
+test "presses are judged at the level's own speed" {
+  set_time_limit(120s)
+  tab = open_tab("/?level=midnight&tune=1")
+  tab.set_frame_rate(10)
+  tab.press("space")
+  wait(1s + 480ms * 4)
+  tab.set_frame_rate(2)
+  var now = 0
+  for beat in [53, 54, 60, 62, 83, 91, 94] {
+    wait(480ms * (beat - now))
+    now = beat
+    tab.press("space")
+  }
+
+  wait(10s)
+  expect tab.texts(css(".tally")) == ["You rang 7 of your 7 notes, with no stray rings."]
 }

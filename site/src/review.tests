@@ -1,5 +1,7 @@
 import test_tabs { BrowserTab, css, open_tab, wait }
-import ./helpers { Player, SilentSpeaker, begin_fair, fair_address, fair_owed, play_fair }
+import ./helpers {
+  Player, SilentSpeaker, begin_fair, choir_bells, fair_address, fair_owed, play_fair,
+}
 import ./sound/speaker { Speaker }
 
 with test_tabs, Speaker = SilentSpeaker {}
@@ -115,6 +117,7 @@ test "a phrase can be heard after its source, with a cursor, and still without t
 
 test "ringing along with the score sounds the bell, and leaves the result alone" {
   var player = Player { tab: play_fair([26.0]) }
+  performance = Speaker.schedule.calls.map(call => (call.args.sound, call.args.time))
   player.tab.click("Ring along")
   wait(1s + 540ms * 4)
   player.ring_on([3.0, 30.0])
@@ -122,6 +125,10 @@ test "ringing along with the score sounds the bell, and leaves the result alone"
   player.finish()
   expect player.tab.texts(css(".tally")) == ["You rang 1 of your 6 notes, with no stray rings."]
   expect player.tab.is_visible("Ring along") and player.tab.count(css(".practice")) == 0
+
+  // The choir plays just what it did before, so it still leaves out the player's pitch.
+  encore = Speaker.schedule.calls[performance.size..].map(call => (call.args.sound, call.args.time))
+  expect choir_bells(encore) == choir_bells(performance)
 }
 
 test "trying again while the score is playing stops the choir" {

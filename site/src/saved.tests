@@ -1,5 +1,7 @@
-import test_tabs { BrowserTab, css, open_blank_tab }
+import json
+import test_tabs { BrowserTab, css, open_blank_tab, open_tab, wait }
 import ./helpers { Player, SilentSpeaker, begin_fair, fair_owed, play_fair }
+import ./rules/diary { Diary }
 import ./sound/speaker { Speaker }
 
 with test_tabs, Speaker = SilentSpeaker {}
@@ -30,8 +32,25 @@ test "a tune whose score has been seen is only practice, even after a reload" {
   player.finish()
   expect player.tab.name_of(css(".award .stars")) == "3 of 3 stars"
   expect player.tab.count(css(".practice")) == 1
+  expect player.tab.texts(css(".choices .primary")) == ["A new tune"]
   player.tab.click("Levels")
   expect stars_by_level(player.tab) == [0, 0, 1, 0, 0, 0]
+}
+
+test "tabs that play at once each keep their own tune's stars, and one tune counts once" {
+  set_time_limit(120s)
+  tabs = [1, 1, 3].map(tune => open_tab("/?level=fair&tune={tune}"))
+  for tab in tabs {
+    tab.set_frame_rate(2)
+    tab.press("space")
+  }
+
+  wait(70s)
+  expect tabs.all(tab => tab.count(css(".sheet")) == 1)
+  expect tabs[..2].sum(tab => tab.count(css(".practice"))) == 1
+  expect tabs[2].count(css(".practice")) == 0
+  kept = json.decode<Diary>(tabs[0].stored(:local, "diary") else "")
+  expect kept.entries.map(entry => entry.seed).sorted() == [1, 3]
 }
 
 test "the score is revealed even if the stars can't be saved" {

@@ -62,7 +62,8 @@ export async function startChromium(site) {
   const call = connect(chromium);
 
   return {
-    // Runs `scene` inside the page, where it's passed the studio, and returns what was heard.
+    // Runs `scene` inside the page, where it's passed the studio, and returns what was heard. The
+    // scene is sent as text, so it can use only its parameters. What it returns comes back as `seen`.
     async record(address, device, scene, ...values) {
       const { targetId } = await call("Target.createTarget", { url: "about:blank" });
       const { sessionId } = await call("Target.attachToTarget", { targetId, flatten: true });

@@ -105,9 +105,9 @@ function takeOverClocks({ latency = 0, warmUp = 0, tellsLatency = true }) {
         if (tries === 3000) throw new Error("The page didn't load.");
         await new Promise(wake => setTimeout(wake, 20));
       }
-      await scene(this, ...values);
+      const seen = await scene(this, ...values);
       const ears = await Promise.all((await device.ears()).map(base64));
-      return { ears, samplesPerMs, screen: document.body.innerText };
+      return { ears, samplesPerMs, seen, screen: document.body.innerText };
     },
   };
 }
