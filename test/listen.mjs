@@ -102,6 +102,29 @@ for (const [kind, device] of [
   });
 }
 
+test("a freeze that's too short to stop the choir doesn't move a note", async () => {
+  const recording = await chromium.record(fair, {}, async (studio, frozenAt, end) => {
+    studio.press("Space");
+    await studio.waitUntil(frozenAt);
+    await studio.freezeUntil(frozenAt + 640);
+    await studio.waitUntil(end);
+  }, due(2) - 200, due(7));
+  assertHeard(recording, due(-4), firstPhrase);
+});
+
+test("an example is heard from the page's first click, and another takes over from it", async () => {
+  const recording = await chromium.record("/", {}, async studio => {
+    studio.click("A phrase repeats");
+    await studio.waitUntil(1000);
+    studio.click("It reaches your bell");
+    await studio.waitUntil(2600);
+  });
+
+  // An example begins after one frame and a quarter of a second.
+  const notes = [[2, 290], [3, 790], [3, 1290], [4, 1790], [5, 2290]];
+  assertHeard(recording, 0, notes.map(([bell, time]) => ({ bell, time })));
+});
+
 test("the count-in is four taps, on the beat", async () => {
   const recording = await chromium.record(fair, {}, ringAt, [0], due(0));
   for (const time of [-4, -3, -2, -1].map(due)) {

@@ -87,6 +87,12 @@ function takeOverClocks({ latency = 0, warmUp = 0, tellsLatency = true }) {
       await settle();
     },
 
+    // The page is too busy to draw until this time, but the device plays on.
+    async freezeUntil(time) {
+      now = opened + time;
+      await device.catchUp();
+    },
+
     press(code) {
       const key = code === "Space" ? " " : code;
       for (const type of ["keydown", "keyup"]) {

@@ -29,6 +29,18 @@ test "a bell has next to nothing of any other pitch within an octave of its own"
   }
 }
 
+// The test above has only the intervals around A, which leave out the major third above, for one.
+test "no bell has any other's pitch in it, except that the lowest has the highest" {
+  samples = bell()
+  own = strength(samples, bell_hertz)
+  for rung in 0..pitch.bell_count {
+    for other in 0..pitch.bell_count {
+      level = strength(samples, bell_hertz * pitch.hertz(other) / pitch.hertz(rung))
+      expect (level >= own / 30.0) == (other == rung or other == rung + 11)
+    }
+  }
+}
+
 test "a bell has faded enough by the next beat for a silence to be heard" {
   samples = bell()
   expect peak(samples[sample_rate / 2..]) < peak(samples) / 5.0
