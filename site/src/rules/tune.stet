@@ -62,6 +62,15 @@ spec fn is_demonstrated(pattern: Pattern, phrases: [Phrase], bell: Pitch) -> Boo
 
 // A demonstration is a phrase and its source, both heard in full, that no other pattern explains.
 fn demonstrates(phrase: Phrase, pattern: Pattern, phrases: [Phrase], bell: Pitch) -> Bool {
+  claim result
+    == (phrase.link is some(origin)
+      and origin.source < phrases.size
+      and is_heard_in_full(phrase, bell)
+      and is_heard_in_full(phrases[origin.source], bell)
+      and every other: Pattern {
+        phrase.melody.follows(phrases[origin.source].melody, other) == (other == pattern)
+      })
+
   link = phrase.link else return false
   source = phrases.get(link.source) else return false
   not phrase.melody.has(bell)
@@ -183,6 +192,15 @@ pub proof fn owed_note_follows(tune: Tune, beat: Int) {
         shown.melody.follows(tune.phrases[lesson.source].melody, pattern)
           == (pattern == link.pattern)
       }
+  }
+}
+
+// Each link in the score is true, whether or not its phrase owes a note.
+pub proof fn links_are_true(tune: Tune) {
+  claim every at, phrase in tune.phrases {
+    if phrase.link is some(link) {
+      link.source < at and phrase.melody.follows(tune.phrases[link.source].melody, link.pattern)
+    }
   }
 }
 
