@@ -18,13 +18,33 @@ It's written in Stet, whose pages are experimental. It has been tried only in Ch
 
 ## The rules, and what's proved
 
-**Nobody else ever rings your pitch.** It's proved that on no beat does the choir ring your bell or hum its note, that it rings every other note of the melody, and that the beat of a missing note has just the same sounds as a rest. The compiler checks that the speaker is given sounds only by the choir's beats and by the function that rings your bell. It's only tested that this function is called just when you press, and with the right bell.
+**Nobody else ever rings your pitch.**
 
-**Every note you owe follows from a phrase already heard in full and a pattern already demonstrated.** The composer proposes phrases, and a tune checks each one as it's added. It's proved that it accepts exactly the fair ones, so the rule holds for every tune. It's also proved that you needn't guess: you owe nothing in a phrase's first two beats, and after those, any heard phrase and demonstrated pattern that fit so far are right about whether the next beat is yours. The proofs take what each pattern does to a note as given, and that's only tested. So is the composer's always finding a tune, with at least three notes for you. In those tests a separately written listener, who has no score, has to find exactly the owed notes.
+- Proved: On no beat does the choir ring your bell or hum its note. It rings every other note of the melody, and the beat of a missing note has just the same sounds as a rest. When a beat is sent to the speaker, that gets exactly the beat's sounds, for that beat's moment. No composed tune gives you the highest bell, whose pitch is the lowest bell's main overtone.
+- Checked by the compiler: The speaker is given sounds only by the choir's beats and by the function that rings your bell, and no other file uses the browser's audio API.
+- Only tested: That every beat is sent, that your bell's function is called just when you press and with the right bell, and all that the speaker then does, including the waveforms.
 
-**One press can be credited to only one note.** It's proved that a press earns at most one note, that it earns one exactly when that note is owed, not yet earned and within two fifths of a beat, and that no note is earned twice. It's only tested that one key, click or tap makes one press, at the right time.
+**Every note you owe follows from a phrase already heard in full and a pattern already demonstrated.** The composer proposes phrases, and a tune checks each one at run time as it's added.
 
-What the page draws is only tested, and so are the synthesized waveforms. The tests run the Web Audio code, but don't listen to what comes out of it.
+- Proved: That check accepts exactly the fair phrases, so the rule holds for every tune. Each pattern moves a note as its name says, and each phrase's link is true. You needn't guess, either. You owe nothing in a phrase's first two beats. And if a demonstrated pattern turns a heard phrase into one that leaves your bell out of those two beats, and sounds like what's been played so far, then it's right about whether the next beat is yours.
+- Only tested: That the composer always finds a tune, with at least three notes for you, and that the conductor's calls are true. The proof counts a pattern as demonstrated only between linked phrases. In the tests a separately written listener, who has no score and learns from any two phrases heard in full, has to find exactly the owed notes.
+
+**One press can be credited to only one note.**
+
+- Proved: A press earns at most one note, and earns it exactly when that note is owed, not yet earned and within two fifths of a beat. No note is earned twice. Each press during the tune is recorded once, and the tally counts just the notes that were earned, with every other recorded press as a stray.
+- Only tested: That one key, click, tap or screen reader's click makes one press, at the right time, and that you hear each beat at the moment that your press is judged against.
+
+**Stars.** It's proved that a tally gets the stars given below, that better play never gets fewer, that a tune goes into the diary only once, and that a level's stars are its best. It's only tested that they're saved, and that ringing in every silence earns none.
+
+**A link always gives the same tune.** This is only tested. A thousand tunes of each level are held to the title, bell, notes, links and speed that they were published with.
+
+What the page draws is only tested, and so is stopping the choir.
+
+### Listening to it
+
+test/listen.mjs plays the built page in Chromium, records what Web Audio renders, and works out from the samples which bells were struck and when. Each has to be within 40 ms of its beat, with none of your pitch unless you rang it. It tries slow headphones, a device that's slow to start and a short freeze, and checks that a stopped choir falls silent. Its clocks and its device are simulated, so it can't tell whether a real device reports its latency truly, or whether the bells sound good. It needs node, and `chromium` on the PATH. To run it alone:
+
+    stet build --dev && SITE=site/tmp/site test/listen.mjs
 
 ## Other rules
 
@@ -32,7 +52,7 @@ What the page draws is only tested, and so are the synthesized waveforms. The te
 - Three stars need every note and no strays. Otherwise, divide the notes that you rang by those that you owed plus your strays: two thirds earns two stars, and two fifths earns one. Ringing in every silence earns none.
 - Stars are kept only the first time that you finish a tune. Two of them bring an offer of the next level, though every level is open from the start.
 - Escape, hiding the tab or a long freeze stops the choir. The tune then starts again from the top, and its score stays hidden.
-- Each level has 99,999 numbered tunes, which are composed when they're opened. A change to the composer changes the tune that an old link gives.
+- Each level has 99,999 numbered tunes, which are composed when they're opened. So the composer and the levels' plans have to keep giving the same tunes, and new music needs a new level, at the end of the list.
 
 ## The code
 
