@@ -112,6 +112,25 @@ test("a freeze that's too short to stop the choir doesn't move a note", async ()
   assertHeard(recording, due(-4), firstPhrase);
 });
 
+test("a short freeze doesn't move a note on slow headphones either", async () => {
+  const recording = await chromium.record(fair, { latency: 240 }, async (studio, frozenAt, end) => {
+    studio.press("Space");
+    await studio.waitUntil(frozenAt);
+    await studio.freezeUntil(frozenAt + 760);
+    await studio.waitUntil(end);
+  }, due(2) - 720, due(7));
+  assertHeard(recording, due(-2), firstPhrase);
+});
+
+test("the page's first example keeps its rhythm on a device that's slow to start", async () => {
+  const recording = await chromium.record("/", { warmUp: 600 }, async studio => {
+    studio.click("A phrase repeats");
+    await studio.waitUntil(2200);
+  });
+  const [first] = strikes(recording);
+  assertHeard(recording, 0, [2, 3, 4].map((bell, beat) => ({ bell, time: first.time + 500 * beat })));
+});
+
 test("an example is heard from the page's first click, and another takes over from it", async () => {
   const recording = await chromium.record("/", {}, async studio => {
     studio.click("A phrase repeats");
