@@ -131,6 +131,41 @@ test("the page's first example keeps its rhythm on a device that's slow to start
   assertHeard(recording, 0, [2, 3, 4].map((bell, beat) => ({ bell, time: first.time + 500 * beat })));
 });
 
+// Begins a tune, and has something go wrong after its first note. Returns when that note was shown.
+async function playThrough(studio, { freeze, isInterrupted }) {
+  studio.press("Space");
+  let shown = 0;
+  while (!document.querySelector(".sounding")) await studio.waitUntil((shown += 40));
+
+  // With no latency, the third note is just about to be sent.
+  await studio.waitUntil(shown + 320);
+  if (freeze) await studio.freezeUntil(shown + 320 + freeze);
+  if (isInterrupted) studio.interrupt();
+  await studio.waitUntil(shown + 7 * 540);
+  return shown;
+}
+
+for (const device of [{}, { warmUp: 5000, latency: 240 }, { latency: 2000 }]) {
+  for (const mishap of [
+    { freeze: 640 },
+    { freeze: 760, mayStop: true },
+    { isInterrupted: true, mayStop: true },
+  ]) {
+    const kind = JSON.stringify({ ...device, ...mishap });
+    test(`each note is heard on the beat that's shown, until the choir stops: ${kind}`, async () => {
+      const recording = await chromium.record(fair, device, playThrough, mishap);
+
+      // The first beat fell at some time during the frame before it was shown.
+      const start = recording.seen - 20;
+      const notes = firstPhrase.map(note => ({ ...note, time: note.time - due(0) + start }));
+      const heard = strikes(recording).filter(strike => strike.bell !== yourBell);
+      const hasStopped = recording.screen.includes("The choir has stopped.");
+      assert.ok(mishap.mayStop || !hasStopped, "the choir stopped for no reason");
+      assertHeard(recording, start - 1000, hasStopped ? notes.slice(0, heard.length || 1) : notes);
+    });
+  }
+}
+
 test("an example is heard from the page's first click, and another takes over from it", async () => {
   const recording = await chromium.record("/", {}, async studio => {
     studio.click("A phrase repeats");

@@ -1,3 +1,4 @@
+import browser
 import test_tabs { BrowserTab, open_tab, wait }
 import ./rules/choir { Sound }
 import ./sound/speaker { Speaker }
@@ -7,6 +8,7 @@ pub data SilentSpeaker {}
 
 pub SilentSpeaker is Speaker {
   fn wake(self) {}
+  fn soonest(self) -> F64? { window.performance.now() }
   fn schedule(self, _sound: Sound, _time: F64) {}
   fn play_now(self, _sound: Sound) {}
   fn hush(self) {}

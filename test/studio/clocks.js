@@ -24,6 +24,7 @@ function takeOverClocks({ latency = 0, warmUp = 0, tellsLatency = true }) {
   let device;
   window.AudioContext = class extends OfflineAudioContext {
     startsAt = Infinity;
+    stopsAt = Infinity;
     rendering;
 
     constructor() {
@@ -34,6 +35,7 @@ function takeOverClocks({ latency = 0, warmUp = 0, tellsLatency = true }) {
     }
 
     get state() {
+      if (now >= this.stopsAt) return "interrupted";
       return now >= this.startsAt ? "running" : "suspended";
     }
 
@@ -42,7 +44,7 @@ function takeOverClocks({ latency = 0, warmUp = 0, tellsLatency = true }) {
     }
 
     async catchUp() {
-      if (now <= this.startsAt) return;
+      if (now <= this.startsAt || now > this.stopsAt) return;
 
       // Chromium rounds this up to the end of a block.
       const paused = super.suspend((now - this.startsAt - 1) / 1000);
@@ -60,7 +62,7 @@ function takeOverClocks({ latency = 0, warmUp = 0, tellsLatency = true }) {
       return [0, 1].map(channel => {
         const heard = new Float32Array((now - opened) * samplesPerMs);
         heard.set(rendered.getChannelData(channel).subarray(0, heard.length - delay), delay);
-        return heard;
+        return heard.fill(0, (this.stopsAt + latency - opened) * samplesPerMs);
       });
     }
   };
@@ -91,6 +93,11 @@ function takeOverClocks({ latency = 0, warmUp = 0, tellsLatency = true }) {
     async freezeUntil(time) {
       now = opened + time;
       await device.catchUp();
+    },
+
+    // Something else takes the device, as a phone call does, while the page stays in view.
+    interrupt() {
+      device.stopsAt = now;
     },
 
     press(code) {

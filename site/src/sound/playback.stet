@@ -99,6 +99,12 @@ fn send_beat(passage: Passage, beat: Int, origin: F64) {
   claim Speaker.schedule.calls.map(call => call.args.sound) == passage.sounds_on(beat)
   claim before Speaker.schedule(_, due) { identical(due, origin + F64(beat * passage.beat_length)) }
 
+  // A sound that came late would leave a gap where there's a note. So none is sent unless the
+  // device is playing, and can still get it to the ear on time.
+  claim before Speaker.schedule(_, due) {
+    last Speaker.soonest returned some(soonest) and soonest <= due
+  }
+
   for sound in passage.sounds_on(beat) {
     Speaker.schedule(sound, origin + F64(beat * passage.beat_length))
   }

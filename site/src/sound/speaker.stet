@@ -8,7 +8,11 @@ pub port Speaker {
   // A browser allows sound only after a click or a key press, so this has to be called from one.
   wake()
 
-  // Has the sound reach the ear at `time`, in milliseconds on the clock that frames and events use.
+  // The soonest that a sound could reach the ear, in milliseconds on the clock that frames and
+  // events use. This is none while the device isn't playing.
+  soonest() -> F64?
+
+  // Has the sound reach the ear at `time`, on that same clock.
   schedule(sound: Sound, time: F64)
 
   play_now(sound: Sound)
@@ -40,6 +44,14 @@ pub WebSpeaker is Speaker {
   fn wake(self) {
     if speaker.mixer is none and window.supports("AudioContext") { speaker.mixer = Mixer() }
     if speaker.mixer is some(mixer) and mixer.context.state != :running { resume(mixer.context) }
+  }
+
+  fn soonest(self) -> F64? {
+    now = window.performance.now()
+
+    // In a browser that has no sound there's nothing to wait for, and the choir can be watched.
+    device = speaker.mixer else return now
+    if device.context.state == :running { now + 1000.0 * device.latency() } else { none }
   }
 
   fn schedule(self, sound: Sound, time: F64) {
@@ -104,11 +116,15 @@ fn buffer_of(channels: [List<F32>], rate: F64) -> AudioBuffer {
   buffer
 }
 
+// How many seconds a sound takes to get from the device to the ear.
+fn Mixer.latency(self) -> F64 {
+  if @context.supports("outputLatency") { @context.output_latency } else { 0.0 }
+}
+
 // The audio clock moves in jumps, and following each would make the rhythm uneven. So the gap
 // changes only when it's well out, as after the sound has moved to headphones.
 fn Mixer.compare_clocks(edit self) {
-  latency = if @context.supports("outputLatency") { @context.output_latency } else { 0.0 }
-  gap = @context.current_time - latency - window.performance.now() / 1000.0
+  gap = @context.current_time - @latency() - window.performance.now() / 1000.0
   if (gap - @clock_gap).abs() > 0.04 { @clock_gap = gap }
 }
 
