@@ -20,9 +20,9 @@ It's written in Stet, whose pages are experimental. It has been tried only in Ch
 
 **Nobody else ever rings your pitch.**
 
-- Proved: On no beat does the choir ring your bell or hum its note. It rings every other note of the melody, and the beat of a missing note has just the same sounds as a rest. When a beat is sent to the speaker, that gets exactly the beat's sounds, for that beat's moment. No composed tune gives you the highest bell, whose pitch is the lowest bell's main overtone.
+- Proved: On no beat does the choir ring your bell or hum its note. It rings every other note of the melody, and the beat of a missing note has just the same sounds as a rest. When a beat is sent to the speaker, that gets exactly the beat's sounds, for that beat's moment. A beat is held back just when the speaker is too late for it, or isn't playing. No composed tune gives you the highest bell, whose pitch is the lowest bell's main overtone.
 - Checked by the compiler: The speaker is given sounds only by the choir's beats and by the function that rings your bell, and no other file uses the browser's audio API.
-- Only tested: That every beat is sent, that your bell's function is called just when you press and with the right bell, and all that the speaker then does, including the waveforms.
+- Only tested: That every beat is sent or else the choir stops, how soon the speaker can be heard, that your bell's function is called just when you press and with the right bell, and all that the speaker then does, including the waveforms.
 
 **Every note you owe follows from a phrase already heard in full and a pattern already demonstrated.** The composer proposes phrases, and a tune checks each one at run time as it's added.
 
@@ -42,7 +42,7 @@ What the page draws is only tested, and so is stopping the choir.
 
 ### Listening to it
 
-test/listen.mjs plays the built page in Chromium, records what Web Audio renders, and works out from the samples which bells were struck and when. Each has to be within 40 ms of its beat, with none of your pitch unless you rang it. It tries slow headphones, a device that's slow to start and a short freeze, and checks that a stopped choir falls silent. Its clocks and its device are simulated, so it can't tell whether a real device reports its latency truly, or whether the bells sound good. It needs node, and `chromium` on the PATH. To run it alone:
+test/listen.mjs plays the built page in Chromium, records what Web Audio renders, and works out from the samples which bells were struck and when. Each has to be within 40 ms of its beat, with none of your pitch unless you rang it. It tries slow headphones, a device that's slow to start or is taken away, and short freezes, and checks that a stopped choir falls silent. Apart from one check that the choir begins, its clocks and its device are simulated. So it can't tell whether a real device reports its latency truly, or whether the bells sound good. It needs node, and `chromium` on the PATH. To run it alone:
 
     stet build --dev && SITE=site/tmp/site test/listen.mjs
 
@@ -51,7 +51,8 @@ test/listen.mjs plays the built page in Chromium, records what Web Audio renders
 - A press that earns no note is a stray. Presses before and after the tune are free.
 - Three stars need every note and no strays. Otherwise, divide the notes that you rang by those that you owed plus your strays: two thirds earns two stars, and two fifths earns one. Ringing in every silence earns none.
 - Stars are kept only the first time that you finish a tune. Two of them bring an offer of the next level, though every level is open from the start.
-- Escape, hiding the tab or a long freeze stops the choir. The tune then starts again from the top, and its score stays hidden.
+- The choir waits until your sound has started.
+- Escape, hiding the tab, a long freeze or losing the sound stops the choir. The tune then starts again from the top, and its score stays hidden.
 - Each level has 99,999 numbered tunes, which are composed when they're opened. So the composer and the levels' plans have to keep giving the same tunes, and new music needs a new level, at the end of the list.
 
 ## The code

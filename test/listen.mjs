@@ -145,7 +145,11 @@ async function playThrough(studio, { freeze, isInterrupted }) {
   return shown;
 }
 
-for (const device of [{}, { warmUp: 5000, latency: 240 }, { latency: 2000 }]) {
+for (const device of [
+  {},
+  { latency: 240, warmUp: 5000 },
+  { latency: 2000, warmUp: 5000, tellsWarmUp: false },
+]) {
   for (const mishap of [
     { freeze: 640 },
     { freeze: 760, mayStop: true },
@@ -161,6 +165,7 @@ for (const device of [{}, { warmUp: 5000, latency: 240 }, { latency: 2000 }]) {
       const heard = strikes(recording).filter(strike => strike.bell !== yourBell);
       const hasStopped = recording.screen.includes("The choir has stopped.");
       assert.ok(mishap.mayStop || !hasStopped, "the choir stopped for no reason");
+      assert.doesNotMatch(recording.screen, /Waiting for your sound/);
       assertHeard(recording, start - 1000, hasStopped ? notes.slice(0, heard.length || 1) : notes);
     });
   }
@@ -177,6 +182,20 @@ test("an example is heard from the page's first click, and another takes over fr
   // An example begins after one frame and a quarter of a second.
   const notes = [[2, 290], [3, 790], [3, 1290], [4, 1790], [5, 2290]];
   assertHeard(recording, 0, notes.map(([bell, time]) => ({ bell, time })));
+});
+
+// The choir waits for the device, so this checks that it can tell when a real one has started.
+test("the choir begins on Chromium's own device, in real time", async () => {
+  const hasBegun = await chromium.run(fair, async () => {
+    for (let tries = 0; tries < 600 && !document.querySelector(".light"); tries++) {
+      // A busy machine may freeze the page, which stops the choir.
+      const bell = document.querySelector("button");
+      if (bell?.textContent === "Ring to begin") bell.click();
+      await new Promise(wake => setTimeout(wake, 100));
+    }
+    return document.querySelector(".light") !== null;
+  });
+  assert.ok(hasBegun);
 });
 
 test("the count-in is four taps, on the beat", async () => {

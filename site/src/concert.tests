@@ -2,6 +2,7 @@ import test_tabs { BrowserTab, css, open_tab, wait }
 import ./helpers {
   SilentSpeaker, begin_fair, choir_bells, fair_address, fair_notes, fair_owed, play_fair,
 }
+import ./rules/choir { Sound }
 import ./sound/speaker { Speaker }
 
 with test_tabs, Speaker = SilentSpeaker {}
@@ -257,6 +258,30 @@ test "the choir stops if the page freezes for long enough to lose a note" {
   player.tab.set_frame_rate(1)
   wait(3s)
   expect player.tab.is_visible("The choir has stopped.") and Speaker.hush.calls.size == 1
+}
+
+// A phone allows no sound for as long as the finger that began the tune is held down.
+data BlockedSpeaker {}
+
+BlockedSpeaker is Speaker {
+  fn wake(self) {}
+  fn latency(self) -> F64? { none }
+  fn schedule(self, _sound: Sound, _time: F64) {}
+  fn play_now(self, _sound: Sound) {}
+  fn hush(self) {}
+}
+
+test "the choir says that it's waiting for the sound, and can be stopped meanwhile"
+    with Speaker = BlockedSpeaker {} {
+  tab = open_tab(fair_address)
+  tab.set_frame_rate(2)
+  tab.press("space")
+  wait(500ms)
+  expect tab.is_visible("Bells up…")
+  wait(70s)
+  expect tab.is_visible("Waiting for your sound…") and Speaker.schedule.calls.is_empty()
+  tab.press("escape")
+  expect tab.is_visible("The choir has stopped.")
 }
 
 test "presses are judged at the level's own speed" {

@@ -1,4 +1,3 @@
-import browser
 import test_tabs { BrowserTab, open_tab, wait }
 import ./rules/choir { Sound }
 import ./sound/speaker { Speaker }
@@ -8,7 +7,7 @@ pub data SilentSpeaker {}
 
 pub SilentSpeaker is Speaker {
   fn wake(self) {}
-  fn soonest(self) -> F64? { window.performance.now() }
+  fn latency(self) -> F64? { 0.0 }
   fn schedule(self, _sound: Sound, _time: F64) {}
   fn play_now(self, _sound: Sound) {}
   fn hush(self) {}

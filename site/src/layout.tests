@@ -1,10 +1,13 @@
-// These tests run in Chromium, with the real speaker.
+// These tests run in Chromium. Those that play a tune can't use the real speaker, since the choir
+// waits for its device, and that doesn't keep to a test's clock.
 import test_tabs { css, open_tab, wait }
-import ./helpers { play_fair }
+import ./helpers { SilentSpeaker, play_fair }
+import ./sound/speaker { Speaker }
 
 with test_tabs
 
-test "the whole choir and the bell are in view during a tune, on any screen" {
+test "the whole choir and the bell are in view during a tune, on any screen"
+    with Speaker = SilentSpeaker {} {
   set_time_limit(120s)
   (width, height) = each((360, 640), (740, 360), (1280, 640))
   tab = open_tab("/")
@@ -21,7 +24,8 @@ test "the whole choir and the bell are in view during a tune, on any screen" {
   expect not tab.overflows_horizontally(css("html"))
 }
 
-test "on a phone the score fits, and its rows are level with the arcs' ends" {
+test "on a phone the score fits, and its rows are level with the arcs' ends"
+    with Speaker = SilentSpeaker {} {
   set_time_limit(120s)
   tab = play_fair([26.0, 27.0])
   tab.resize(360, 640)

@@ -61,30 +61,42 @@ export async function startChromium(site) {
   const closed = once(chromium, "close");
   const call = connect(chromium);
 
+  // Opens a tab that runs `setUp` before the page's own script, and evaluates `expression` there.
+  async function evaluate(address, setUp, expression) {
+    const { targetId } = await call("Target.createTarget", { url: "about:blank" });
+    const { sessionId } = await call("Target.attachToTarget", { targetId, flatten: true });
+    const tab = (method, params) => call(method, params, sessionId);
+    await tab("Page.enable");
+    await tab("Page.addScriptToEvaluateOnNewDocument", { source: setUp });
+    await tab("Page.navigate", { url: `http://127.0.0.1:${server.address().port}${address}` });
+    const { result, exceptionDetails } = await tab("Runtime.evaluate", {
+      expression,
+      awaitPromise: true,
+      returnByValue: true,
+      userGesture: true,
+    });
+    await call("Target.closeTarget", { targetId });
+    if (exceptionDetails) throw new Error(exceptionDetails.exception.description);
+    return result.value;
+  }
+
   return {
     // Runs `scene` inside the page, where it's passed the studio, and returns what was heard. The
     // scene is sent as text, so it can use only its parameters. What it returns comes back as `seen`.
     async record(address, device, scene, ...values) {
-      const { targetId } = await call("Target.createTarget", { url: "about:blank" });
-      const { sessionId } = await call("Target.attachToTarget", { targetId, flatten: true });
-      const tab = (method, params) => call(method, params, sessionId);
-      await tab("Page.enable");
-      await tab("Page.addScriptToEvaluateOnNewDocument", {
-        source: `${clocks}\nglobalThis.studio = takeOverClocks(${JSON.stringify(device)});`,
-      });
-      await tab("Page.navigate", { url: `http://127.0.0.1:${server.address().port}${address}` });
-      const { result, exceptionDetails } = await tab("Runtime.evaluate", {
-        expression: `studio.record(${scene}, ${JSON.stringify(values)})`,
-        awaitPromise: true,
-        returnByValue: true,
-      });
-      await call("Target.closeTarget", { targetId });
-      if (exceptionDetails) throw new Error(exceptionDetails.exception.description);
-      const ears = result.value.ears.map(
+      const recording = await evaluate(
+        address,
+        `${clocks}\nglobalThis.studio = takeOverClocks(${JSON.stringify(device)});`,
+        `studio.record(${scene}, ${JSON.stringify(values)})`,
+      );
+      const ears = recording.ears.map(
         text => new Float32Array(new Uint8Array(Buffer.from(text, "base64")).buffer),
       );
-      return { ...result.value, ears };
+      return { ...recording, ears };
     },
+
+    // Runs `scene` with no studio, on Chromium's own clocks and device, and returns its result.
+    run: (address, scene) => evaluate(address, "", `(${scene})()`),
 
     async stop() {
       server.close();

@@ -2,8 +2,9 @@
 // Chromium's real Web Audio renders into a recording. So a slow machine hears the same as a fast one.
 //
 // Times are in milliseconds. A sound takes `latency` to get from the device to the ear, and the
-// device takes `warmUp` to start once it's been asked to.
-function takeOverClocks({ latency = 0, warmUp = 0, tellsLatency = true }) {
+// device takes `warmUp` to start once it's been asked to. Unless it `tellsWarmUp`, it says that
+// it's running meanwhile, as Chromium's does.
+function takeOverClocks({ latency = 0, warmUp = 0, tellsLatency = true, tellsWarmUp = true }) {
   // This isn't the rate that the bells are made at, since a real device's needn't be. A frame is a
   // whole number of Web Audio's blocks of 128 samples.
   const samplesPerMs = 32;
@@ -36,6 +37,7 @@ function takeOverClocks({ latency = 0, warmUp = 0, tellsLatency = true }) {
 
     get state() {
       if (now >= this.stopsAt) return "interrupted";
+      if (!tellsWarmUp && this.startsAt < Infinity) return "running";
       return now >= this.startsAt ? "running" : "suspended";
     }
 

@@ -1,4 +1,5 @@
 // Plays a passage in time, and says where the choir has got to.
+import browser
 import ../rules/choir { Passage }
 import ../rules/pitch { Pitch }
 import ./speaker { Speaker }
@@ -7,6 +8,7 @@ import ./speaker { Speaker }
 const lookahead = 700
 const longest_stall = lookahead + 100
 const breath = 250
+const patience = 1000
 
 // The player gets longer before a whole tune, since they've just rung their own bell.
 const breath_before_tune = 1000
@@ -23,6 +25,9 @@ pub helper playback(on.finish) {
   // When beat 0 falls, by the page's clock.
   var origin: F64? = none
   var times_started = 0
+
+  // This is true once the device has taken so long to start that the player should be told.
+  pub var is_kept_waiting = false
 
   pub live is_playing = @passage is not none
   pub live beat: Int? = @passage.map(it => @time.floor_div(it.beat_length))
@@ -48,6 +53,7 @@ pub helper playback(on.finish) {
 
   pub fn stop() {
     @passage = none
+    @is_kept_waiting = false
     @origin = none
   }
 
@@ -62,19 +68,31 @@ pub helper playback(on.finish) {
 
     playing = @passage else return
     ahead = SoundsAhead {}
-    start = await Window.next_frame() - F64(@time)
+    asked = await Window.next_frame()
+    var frame = asked
+    while soonest_heard() is none {
+      @is_kept_waiting = frame - asked > patience
+      frame = await Window.next_frame()
+    }
+
+    // However slow the device is, a breath is heard before the first beat.
+    opening = (soonest_heard() else return stop()) + breath
+    start = max(asked - F64(@time), opening - F64(playing.first_beat() * playing.beat_length))
+    @is_kept_waiting = false
     @origin = start
+    @time = time_of(frame) else panic("a frame's time is finite")
 
     var next_beat = playing.first_beat()
     while @time < playing.end_beat() * playing.beat_length {
-      while next_beat * playing.beat_length <= @time + lookahead {
-        send_beat(playing, next_beat, start)
+      horizon = (soonest_heard() else return stop()) + lookahead
+      while start + F64(next_beat * playing.beat_length) <= horizon {
+        if not send_beat(playing, next_beat, start) { return stop() }
         next_beat += 1
       }
 
-      now = time_of(await Window.next_frame()) else return
+      now = time_of(await Window.next_frame()) else panic("a frame's time is finite")
 
-      // After a long stall, notes have gone unheard, and the rest of the tune wouldn't be fair.
+      // In a long stall the player can't see the choir or hear their own bell, which isn't fair.
       if now - @time > longest_stall { return stop() }
       @time = now
     }
@@ -92,22 +110,35 @@ pub helper playback(on.finish) {
   }
 }
 
-fn send_beat(passage: Passage, beat: Int, origin: F64) {
+// The soonest that a sound could reach the ear, by the page's clock. A frame's time won't do for
+// this, since it may be from before a stall.
+fn soonest_heard() -> F64? { window.performance.now() + (try Speaker.latency()) }
+
+// Returns false, and sends nothing, if the beat couldn't be heard on time.
+fn send_beat(passage: Passage, beat: Int, origin: F64) -> Bool {
   claim before Speaker.schedule(sent, _) { sent != :bell(passage.tune.bell) }
 
   // The speaker gets each of the beat's sounds once, and no other, for the moment of that beat.
-  claim Speaker.schedule.calls.map(call => call.args.sound) == passage.sounds_on(beat)
+  claim Speaker.schedule.calls.map(call => call.args.sound)
+    == if result { passage.sounds_on(beat) } else { [] }
   claim before Speaker.schedule(_, due) { identical(due, origin + F64(beat * passage.beat_length)) }
 
   // A sound that came late would leave a gap where there's a note. So none is sent unless the
   // device is playing, and can still get it to the ear on time.
   claim before Speaker.schedule(_, due) {
-    last Speaker.soonest returned some(soonest) and soonest <= due
+    last soonest_heard returned some(soonest) and soonest <= due
   }
 
-  for sound in passage.sounds_on(beat) {
-    Speaker.schedule(sound, origin + F64(beat * passage.beat_length))
-  }
+  // That's the only reason for which a beat is held back.
+  claim result
+    == (last soonest_heard returned some(soonest)
+      and soonest <= origin + F64(beat * passage.beat_length))
+
+  moment = origin + F64(beat * passage.beat_length)
+  is_in_time = soonest_heard() is some(soonest) and soonest <= moment
+  if not is_in_time { return false }
+  for sound in passage.sounds_on(beat) { Speaker.schedule(sound, moment) }
+  true
 }
 
 // A ringer holds their bell up for the first half of the beat.

@@ -8,11 +8,10 @@ pub port Speaker {
   // A browser allows sound only after a click or a key press, so this has to be called from one.
   wake()
 
-  // The soonest that a sound could reach the ear, in milliseconds on the clock that frames and
-  // events use. This is none while the device isn't playing.
-  soonest() -> F64?
+  // How many milliseconds a sound takes to reach the ear, or none while the device isn't playing.
+  latency() -> F64?
 
-  // Has the sound reach the ear at `time`, on that same clock.
+  // Has the sound reach the ear at `time`, in milliseconds on the clock that frames and events use.
   schedule(sound: Sound, time: F64)
 
   play_now(sound: Sound)
@@ -46,12 +45,13 @@ pub WebSpeaker is Speaker {
     if speaker.mixer is some(mixer) and mixer.context.state != :running { resume(mixer.context) }
   }
 
-  fn soonest(self) -> F64? {
-    now = window.performance.now()
-
+  fn latency(self) -> F64? {
     // In a browser that has no sound there's nothing to wait for, and the choir can be watched.
-    device = speaker.mixer else return now
-    if device.context.state == :running { now + 1000.0 * device.latency() } else { none }
+    device = speaker.mixer else return 0.0
+
+    // Chromium says that a context is running before its device has started.
+    if device.context.state != :running or device.context.current_time == 0.0 { return none }
+    1000.0 * device.latency()
   }
 
   fn schedule(self, sound: Sound, time: F64) {

@@ -18,7 +18,9 @@ pub view Concert(level: Level, attempt: Attempt, music: playback, was_stopped: B
   <div class="concert">
     <div class="conductor">
       <h2 aria-live="polite">
-        if music.beat is some(beat) {
+        if music.is_kept_waiting {
+          "Waiting for your sound…"
+        } else if music.beat is some(beat) {
           {announcement(level, attempt.tune, beat)}
         } else if was_stopped {
           "The choir has stopped."
