@@ -53,6 +53,19 @@ test "tabs that play at once each keep their own tune's stars, and one tune coun
   expect kept.entries.map(entry => entry.seed).sorted() == [1, 3]
 }
 
+test "Escape during the closing chord goes to the score, and keeps the stars" {
+  var player = begin_fair()
+  player.tab.set_frame_rate(2)
+  player.ring_on(fair_owed)
+  player.wait_until(90.0)
+  expect player.tab.is_visible("And that’s the tune.")
+  player.tab.press("escape")
+  expect player.tab.texts(css(".tally")) == ["You rang 6 of your 6 notes, with no stray rings."]
+  expect player.tab.count(css(".practice")) == 0
+  player.tab.click("Levels")
+  expect stars_by_level(player.tab) == [0, 0, 3, 0, 0, 0]
+}
+
 test "the score is revealed even if the stars can't be saved" {
   var player = begin_fair()
   player.tab.set_storage_full(true)
