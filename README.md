@@ -53,6 +53,7 @@ test/listen.mjs plays the built page in Chromium, records what Web Audio renders
 - Stars are kept only the first time that you finish a tune. Two of them bring an offer of the next level, though every level is open from the start.
 - The choir waits until your sound has started.
 - Escape, hiding the tab, a long freeze or losing the sound stops the choir. The tune then starts again from the top, and its score stays hidden.
+- A tune is finished, and its stars are kept, as soon as its last phrase ends. Stopping the choir during the closing chord goes straight to the score.
 - Each level has 99,999 numbered tunes, which are composed when they're opened. So the composer and the levels' plans have to keep giving the same tunes, and new music needs a new level, at the end of the list.
 
 ## The code

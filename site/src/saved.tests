@@ -66,18 +66,21 @@ test "Escape during the closing chord goes to the score, and keeps the stars" {
   expect stars_by_level(player.tab) == [0, 0, 3, 0, 0, 0]
 }
 
-type Interruption = escape | hiding | freeze | leaving | reload
+type Interruption = escape | hiding | freeze | leaving
 
 test "however the choir is cut short, a tune counts just if its last phrase was over" {
   set_time_limit(120s)
   way = each(Interruption.all)
-  (beat, is_over) = each((84.0, false), (89.0, true))
+  (beat, is_over, stars) = each((84.0, false, 0), (89.0, true, 3))
   var player = begin_fair()
   tab = player.tab
   tab.set_frame_rate(2)
   player.ring_on(fair_owed)
   player.wait_until(beat)
   expect tab.is_visible("And that’s the tune.") == is_over
+
+  // This is what closing or reloading the tab would leave. A closing tab can't call a test's fake.
+  expect stars_by_level(open_tab("/"))[2] == stars
   match way {
     :escape => tab.press("escape")
     :hiding => {
@@ -86,14 +89,12 @@ test "however the choir is cut short, a tune counts just if its last phrase was 
     }
     :freeze => tab.set_frame_rate(1)
     :leaving => tab.press_in("Levels", "enter")
-    :reload => tab.reload()
   }
 
   wait(10s)
-  has_stayed = way is :escape | :hiding | :freeze
-  expect tab.is_visible(css(".sheet")) == (is_over and has_stayed)
+  expect tab.is_visible(css(".sheet")) == (is_over and way != :leaving)
   tab.visit("/")
-  expect stars_by_level(tab)[2] == if is_over { 3 } else { 0 }
+  expect stars_by_level(tab)[2] == stars
 }
 
 test "the score is revealed even if the stars can't be saved" {

@@ -16,7 +16,9 @@ const breath_before_tune = 1000
 // However playing is cut short, the sounds that were sent ahead are silenced.
 unique type SoundsAhead {} cleanup Speaker.hush()
 
-pub helper playback(on.finish) {
+// `on.finish` is called as the last phrase ends, which is before any closing chord. `on.stop` is
+// called when the choir falls silent, whether or not it was cut short.
+pub helper playback(on.finish, on.stop) {
   pub var passage: Passage? = none
 
   // This is in milliseconds from the passage's beat 0.
@@ -55,6 +57,7 @@ pub helper playback(on.finish) {
     @passage = none
     @is_kept_waiting = false
     @origin = none
+    on.stop()
   }
 
   pub fn toggle(chosen: Passage) {
@@ -82,6 +85,7 @@ pub helper playback(on.finish) {
     @origin = start
     @time = time_of(frame) else panic("a frame's time is finite")
 
+    finish = playing.beat_count() * playing.beat_length
     var next_beat = playing.first_beat()
     while @time < playing.end_beat() * playing.beat_length {
       horizon = (soonest_heard() else return stop()) + lookahead
@@ -94,12 +98,12 @@ pub helper playback(on.finish) {
 
       // In a long stall the player can't see the choir or hear their own bell, which isn't fair.
       if now - @time > longest_stall { return stop() }
+      if @time < finish <= now { on.finish() }
       @time = now
     }
 
     ahead.cancel_cleanup()
     stop()
-    on.finish()
   }
 
   task stop_when_hidden {

@@ -14,12 +14,13 @@ import ./concert { Concert }
 import ./keys
 import ./review { Review }
 
-// A tune that has `begun` but isn't playing was interrupted.
-type Phase = waiting | begun | revealed
+// A tune that has `begun` but isn't playing was interrupted. One that's `finished` is in the diary,
+// though its closing chord is still sounding.
+type Phase = waiting | begun | finished | revealed
 
 pub view Game(piece: Piece) {
   live tune = composer.compose(piece.level, piece.seed)
-  live music = playback(on.finish: reveal_score())
+  live music = playback(on.finish: keep_stars(), on.stop: reveal_score())
   var phase = Phase.waiting
   var is_practice = false
   var attempt = Attempt(@tune, piece.level.beat_length)
@@ -30,14 +31,18 @@ pub view Game(piece: Piece) {
     @music.play(choir.whole(@tune, piece.level.beat_length))
   }
 
-  fn reveal_score() {
+  fn keep_stars() {
     if @phase != :begun { return }
-    @phase = :revealed
+    @phase = :finished
     @is_practice = not saved.record(Entry {
       level: piece.level,
       seed: piece.seed,
       stars: @attempt.tally().stars(),
     })
+  }
+
+  fn reveal_score() {
+    if @phase == :finished { @phase = :revealed }
   }
 
   fn retry() {
