@@ -46,6 +46,15 @@ test "the conductor calls each phrase, and the beads keep count" {
     == [theme, flip, climb, climb, theme, climb, flip, theme, flip, climb, "Phrase 1 again."]
 }
 
+test "a screen reader is told of a second climb, though its call is the same as the first's" {
+  var player = begin_fair()
+  player.tab.set_frame_rate(2)
+  player.wait_until(18.0)
+  first = player.tab.texts(css(".conductor [aria-live]"))
+  player.wait_until(26.0)
+  expect player.tab.texts(css(".conductor [aria-live]")) != first
+}
+
 test "on The Belfry Stairs the conductor tells a climb from a leap" {
   tab = open_tab("/?level=belfry&tune=1")
   tab.set_frame_rate(2)
