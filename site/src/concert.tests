@@ -3,6 +3,7 @@ import ./helpers {
   SilentSpeaker, begin_fair, choir_bells, fair_address, fair_notes, fair_owed, play_fair,
 }
 import ./rules/choir { Sound }
+import ./rules/levels { Level }
 import ./sound/speaker { Speaker }
 
 with test_tabs, Speaker = SilentSpeaker {}
@@ -53,6 +54,24 @@ test "a screen reader is told of a second climb, though its call is the same as 
   first = player.tab.texts(css(".conductor [aria-live]"))
   player.wait_until(26.0)
   expect player.tab.texts(css(".conductor [aria-live]")) != first
+}
+
+test "each phrase gives a screen reader something new to say, with the whole of its call" {
+  set_time_limit(120s)
+  level = each(Level.all)
+  tab = open_tab("/?level={level.name}&tune=2")
+  tab.set_frame_rate(2)
+  tab.press("space")
+  beat = Duration.from_ms(level.beat_length)
+  wait(1s + beat * 6)
+  region = css(".conductor [aria-live]")
+  var spoken = ""
+  for _ in 0..tab.count(css(".progress li")) {
+    expect tab.texts(region) != [spoken]
+    spoken = tab.texts(region)[0]
+    expect spoken.ends_with(tab.texts(css(".conductor h2"))[0])
+    wait(beat * 8)
+  }
 }
 
 test "on The Belfry Stairs the conductor tells a climb from a leap" {
