@@ -7,6 +7,7 @@
 
 .conductor { display: grid; align-content: start; justify-items: center; gap: 0.5rem; min-height: 4.5rem; text-align: center }
 h2 { font-size: clamp(1.45rem, 4vw, 2rem); line-height: 1.2 }
+.unseen { position: absolute; clip-path: inset(50%) }
 
 .progress { display: flex; align-items: center; gap: 0.3rem; margin: 0; padding: 0; list-style: none }
 

@@ -17,17 +17,23 @@ pub view Concert(level: Level, attempt: Attempt, music: playback, was_stopped: B
 
   <div class="concert">
     <div class="conductor">
-      <h2 aria-live="polite">
-        if music.is_kept_waiting {
-          "Waiting for your sound…"
-        } else if music.beat is some(beat) {
-          {announcement(level, attempt.tune, beat)}
-        } else if was_stopped {
-          "The choir has stopped."
-        } else {
-          "Tonight you have the {@letter} bell."
+      <div aria-live="polite" aria-atomic="true">
+        // A screen reader speaks only on a change, and two calls in a row may be the same.
+        if level.has_calls and music.tune_beat is some(beat) {
+          <span class="unseen">"{beat / beats_per_phrase + 1}. "</span>
         }
-      </h2>
+        <h2>
+          if music.is_kept_waiting {
+            "Waiting for your sound…"
+          } else if music.beat is some(beat) {
+            {announcement(level, attempt.tune, beat)}
+          } else if was_stopped {
+            "The choir has stopped."
+          } else {
+            "Tonight you have the {@letter} bell."
+          }
+        </h2>
+      </div>
       if music.beat is some(beat) {
         <Progress phrase_count={attempt.tune.phrases.size} beat={beat}/>
       } else if was_stopped {
