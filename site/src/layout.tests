@@ -9,7 +9,7 @@ with test_tabs
 test "the whole choir and the bell are in view during a tune, on any screen"
     with Speaker = SilentSpeaker {} {
   set_time_limit(120s)
-  (width, height) = each((360, 640), (740, 360), (1280, 640))
+  (width, height) = each((320, 568), (360, 640), (740, 360), (1280, 640))
   tab = open_tab("/")
   tab.resize(width, height)
   expect not tab.overflows_horizontally(css("html"))
