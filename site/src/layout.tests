@@ -1,6 +1,6 @@
 // These tests run in Chromium. Those that play a tune can't use the real speaker, since the choir
 // waits for its device, and that doesn't keep to a test's clock.
-import test_tabs { css, open_tab, wait }
+import test_tabs { BrowserTab, css, open_tab, wait }
 import ./helpers { SilentSpeaker, play_fair }
 import ./sound/speaker { Speaker }
 
@@ -35,6 +35,33 @@ test "on a phone the score fits, and its rows are level with the arcs' ends"
     arc_end = arcs.y + arcs.height * (F64(at) + 0.5) / 11.0
     expect (numeral.y + numeral.height / 2.0 - arc_end).abs() < 2.0
   }
+}
+
+fn widths_that_overflow(tab: BrowserTab) -> List<Int> {
+  var widths = List<Int>()
+  for width in 320..=832 by 32 {
+    tab.resize(width, 900)
+    if tab.overflows_horizontally(css("html")) { widths.push(width) }
+  }
+
+  widths
+}
+
+test "no screen scrolls sideways at any width, even with the longest tune"
+    with Speaker = SilentSpeaker {} {
+  set_time_limit(120s)
+  tab = open_tab("/")
+  expect widths_that_overflow(tab) == []
+  tab.visit("/?level=midnight&tune=1")
+  expect widths_that_overflow(tab) == []
+  tab.set_frame_rate(2)
+  tab.press("space")
+  wait(50s)
+  expect tab.texts(css("[aria-current]")) == ["13"]
+  expect widths_that_overflow(tab) == []
+  wait(10s)
+  expect tab.is_visible(css(".sheet"))
+  expect widths_that_overflow(tab) == []
 }
 
 test "nothing breaks under random use" {
