@@ -9,7 +9,7 @@
 h2 { font-size: clamp(1.45rem, 4vw, 2rem); line-height: 1.2 }
 .unseen { position: absolute; clip-path: inset(50%) }
 
-.progress { display: flex; align-items: center; gap: 0.3rem; margin: 0; padding: 0; list-style: none }
+.progress { display: flex; flex-wrap: wrap; align-items: center; justify-content: center; gap: 0.3rem; margin: 0; padding: 0; list-style: none }
 
 .progress li {
   display: flex;
@@ -35,6 +35,7 @@ i.lit { background: var(--moonlight) }
   .conductor { min-height: 5.4rem }
   .conductor p { font-size: 0.875rem }
   .progress { gap: 0.1rem }
+  .progress li { gap: 0.15rem }
   .progress li:not([aria-current]) { min-width: 1.1rem; height: 1.1rem; font-size: 0.6rem }
 }
 
