@@ -53,6 +53,14 @@ pub fn Passage.end_beat(self) -> Int {
 
 // The beat of the tune that's played on this beat of the passage.
 pub fn Passage.tune_beat(self, beat: Int) -> Int? {
+  claim every order, at in @phrases {
+    every place in 0..beats_per_phrase {
+      if beat == order * beats_per_phrase + place { result == at * beats_per_phrase + place }
+    }
+  }
+
+  claim if beat < 0 or beat >= @phrases.size * beats_per_phrase { result is none }
+
   if beat < 0 or beat >= @beat_count() { return none }
   @phrases[beat / beats_per_phrase] * beats_per_phrase + beat % beats_per_phrase
 }
