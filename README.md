@@ -15,6 +15,9 @@ It's written in Stet, whose pages are experimental. It has been tried only in Ch
 
 - **Does a phrase that you helped to ring count as "heard in full"?** Here it doesn't, since you may have missed. Only a phrase that has none of your notes counts. So a plain repeat never owes a note, and its silences are all real rests.
 - **Does "nobody else ever rings your pitch" hold once the score is out?** Here it does. The only way to hear a tune whole is to ring it.
+- **Is the bell an octave below yours "your pitch"?** Here it isn't. So in 41% of tunes you're told that you have "the C bell" or "the D bell", and someone else rings the lower C or D. The page could call yours "the high C". Silencing the lower bell would change those tunes.
+- **Does a pattern from an earlier level count as "already demonstrated"?** Here only the tune's own do. In 6% of Evensong's tunes, which have no calls, a player who also listens for the last level's two-step climb is led into a stray. Ruling that out would change those tunes.
+- **Should a tune that was stopped part way still earn stars?** Here it does, so that an interruption costs nothing. But a player can find their notes by the gold lights, stop before the end, and then earn three stars. It could count as practice instead.
 
 ## The rules, and what's proved
 
@@ -26,7 +29,7 @@ It's written in Stet, whose pages are experimental. It has been tried only in Ch
 
 **Every note you owe follows from a phrase already heard in full and a pattern already demonstrated.** The composer proposes phrases, and a tune checks each one at run time as it's added.
 
-- Proved: That check accepts exactly the fair phrases, so the rule holds for every tune. Each pattern moves a note as its name says, and each phrase's link is true. You needn't guess, either. You owe nothing in a phrase's first two beats. And if a demonstrated pattern turns a heard phrase into one that leaves your bell out of those two beats, and sounds like what's been played so far, then it's right about whether the next beat is yours.
+- Proved: That check accepts only fair phrases, so the rule holds for every tune. Each pattern moves a note as its name says, and each phrase's link is true. You needn't guess, either. You owe nothing in a phrase's first two beats. And if a demonstrated pattern turns a heard phrase into one that leaves your bell out of those two beats, and sounds like what's been played so far, then it's right about whether the next beat is yours.
 - Only tested: That the composer always finds a tune, with at least three notes for you, and that the conductor's calls are true. The proof counts a pattern as demonstrated only between linked phrases. In the tests a separately written listener, who has no score and learns from any two phrases heard in full, has to find exactly the owed notes.
 
 **One press can be credited to only one note.**
@@ -55,6 +58,11 @@ test/listen.mjs plays the built page in Chromium, records what Web Audio renders
 - Escape, hiding the tab, a long freeze or losing the sound stops the choir. The tune then starts again from the top, and its score stays hidden.
 - A tune is finished, and its stars are kept, as soon as its last phrase ends. Stopping the choir during the closing chord goes straight to the score.
 - Each level has 99,999 numbered tunes, which are composed when they're opened. So the composer and the levels' plans have to keep giving the same tunes, and new music needs a new level, at the end of the list.
+
+## Known limits
+
+- A few tunes are slow to compose. About one in a thousand at The Village Fair and Evensong takes a noticeable moment to open, and the worst, Evensong's tune 70680, takes eight seconds on a desktop. Having the composer give up sooner would change those tunes.
+- A diary that can't be read is set aside whole, under the key "diary.unread", and its stars no longer show. That includes one that names an unknown level. So before adding a level, release a page that keeps such entries, or an old tab or a rollback will wipe the stars of those who've played it.
 
 ## The code
 
