@@ -11,6 +11,8 @@ fn stars_by_level(tab: BrowserTab) -> List<Int> {
   List.filled_by(6, at => tab.count(css(".levels li:nth-child({at + 1}) .earned")))
 }
 
+fn diary_of(entries: [Str]) -> Text { `{"entries":[` + entries.join(",") + "]}" }
+
 test "stars outlast a reload, and the first screen then offers the next level" {
   tab = play_fair(fair_owed[..4])
   tab.click("On to The Belfry Stairs")
@@ -111,4 +113,20 @@ test "any level can be chosen, even if what was saved is damaged" {
   expect stars_by_level(tab) == [0, 0, 0, 0, 0, 0]
   tab.click(css(".levels button", showing: "Midnight Concert"))
   expect tab.address().starts_with("/?level=midnight&")
+}
+
+test "entries that can't be read count for nothing, and stay in the diary beside those that can" {
+  entries = [
+    `{"level":"mirror","seed":1,"stars":3}`,
+    `{"level":"dawn","seed":4,"stars":2}`,
+    `{"level":"belfry","seed":1,"stars":9}`,
+  ]
+  home = open_blank_tab()
+  home.store(:local, "diary", diary_of(entries))
+  home.visit("/")
+  expect stars_by_level(home) == [0, 3, 0, 0, 0, 0]
+  tab = play_fair(fair_owed)
+  tab.visit("/")
+  expect stars_by_level(tab) == [0, 3, 3, 0, 0, 0]
+  expect tab.stored(:local, "diary") == diary_of(entries + [`{"level":"fair","seed":1,"stars":3}`])
 }
