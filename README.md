@@ -37,7 +37,7 @@ It's written in Stet, whose pages are experimental. It has been tried only in Ch
 - Proved: A press earns at most one note, and earns it exactly when that note is owed, not yet earned and within two fifths of a beat. No note is earned twice. Each press during the tune is recorded once, and the tally counts just the notes that were earned, with every other recorded press as a stray.
 - Only tested: That one key, click, tap or screen reader's click makes one press, at the right time, and that you hear each beat at the moment that your press is judged against.
 
-**Stars.** It's proved that a tally gets the stars given below, that better play never gets fewer, that a tune goes into the diary only once, and that a level's stars are its best. It's only tested that they're saved, and that ringing in every silence earns none.
+**Stars.** It's proved that a tally gets the stars given below, that better play never gets fewer, that a tune goes into the diary only once, and that a level's stars are its best. It's only tested that they're saved and read back, whatever else is in the diary, and that ringing in every silence earns none.
 
 **A link always gives the same tune.** This is only tested. A thousand tunes of each level are held to the title, bell, notes, links and speed that they were published with.
 
@@ -54,6 +54,7 @@ test/listen.mjs plays the built page in Chromium, records what Web Audio renders
 - A press that earns no note is a stray. Presses before and after the tune are free.
 - Three stars need every note and no strays. Otherwise, divide the notes that you rang by those that you owed plus your strays: two thirds earns two stars, and two fifths earns one. Ringing in every silence earns none.
 - Stars are kept only the first time that you finish a tune. Two of them bring an offer of the next level, though every level is open from the start.
+- A diary entry that can't be read, such as one for an unknown level, counts for nothing. It stays in the diary through later saves, and the other entries count as usual. A diary with no readable list of entries is set aside whole, under the key "diary.unread".
 - The choir waits until your sound has started.
 - Escape, hiding the tab, a long freeze or losing the sound stops the choir. The tune then starts again from the top, and its score stays hidden.
 - A tune is finished, and its stars are kept, as soon as its last phrase ends. Stopping the choir during the closing chord goes straight to the score.
@@ -62,7 +63,6 @@ test/listen.mjs plays the built page in Chromium, records what Web Audio renders
 ## Known limits
 
 - A few tunes are slow to compose. About one in a thousand at The Village Fair and Evensong takes a noticeable moment to open, and the worst, Evensong's tune 70680, takes eight seconds on a desktop. Having the composer give up sooner would change those tunes.
-- A diary that can't be read is set aside whole, under the key "diary.unread", and its stars no longer show. That includes one that names an unknown level. So before adding a level, release a page that keeps such entries, or an old tab or a rollback will wipe the stars of those who've played it.
 
 ## The code
 

@@ -2,7 +2,7 @@
 import storage
 import ./rules/diary { Diary, Entry }
 
-live slot = storage.slot("diary", Diary {})
+live slot = storage.slot("diary", Diary {}, from_text: diary.from_text, to_text: diary.to_text)
 
 pub live results = @slot.value
 

@@ -130,3 +130,12 @@ test "entries that can't be read count for nothing, and stay in the diary beside
   expect stars_by_level(tab) == [0, 3, 3, 0, 0, 0]
   expect tab.stored(:local, "diary") == diary_of(entries + [`{"level":"fair","seed":1,"stars":3}`])
 }
+
+test "a diary with no list of entries is set aside whole" {
+  set_time_limit(120s)
+  damaged = each(`{"entries":[{"level":"mirror",`, `{"entries":{"mirror":3}}`, `{"mirror":3}`)
+  open_blank_tab().store(:local, "diary", damaged)
+  tab = play_fair([])
+  expect tab.stored(:local, "diary.unread") == damaged
+  expect tab.stored(:local, "diary") == diary_of([`{"level":"fair","seed":1,"stars":0}`])
+}

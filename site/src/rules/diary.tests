@@ -47,9 +47,9 @@ test "whatever else is in the list, each good entry counts, and a save only adds
     }
   }
 
-  var diary = json.decode<Diary>(`{"entries":[` + texts.join(",") + "]}")
+  var diary = from_text(`{"entries":[` + texts.join(",") + "]}") else panic("it has a list")
   expect Level.all.map(level => Int(diary.best(level))) == best
   expect diary.record(Entry { level: :fair, seed: 1000, stars: 2 })
   texts.push(`{"level":"fair","seed":1000,"stars":2}`)
-  expect json.encode(diary) == `{"entries":[` + texts.join(",") + "]}"
+  expect to_text(diary) == `{"entries":[` + texts.join(",") + "]}"
 }
