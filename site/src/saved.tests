@@ -13,6 +13,19 @@ fn stars_by_level(tab: BrowserTab) -> List<Int> {
 
 fn diary_of(entries: [Str]) -> Text { `{"entries":[` + entries.join(",") + "]}" }
 
+const next_is_practice = "This tune has had its one go for stars, so your next go is practice."
+const stars_not_kept = "Another go at this tune was the one for stars, so these aren’t kept."
+
+// Plays the fair tune in a tab that's ready to begin it.
+fn play_perfectly(tab: BrowserTab) {
+  var player = Player { tab }
+  player.begin()
+  tab.set_frame_rate(2)
+  player.ring_on(fair_owed)
+  player.finish()
+  expect tab.name_of(css(".award .stars")) == "3 of 3 stars"
+}
+
 test "stars outlast a reload, and the first screen then offers the next level" {
   tab = play_fair(fair_owed[..4])
   tab.click("On to The Belfry Stairs")
@@ -138,4 +151,21 @@ test "a diary with no list of entries is set aside whole" {
   tab = play_fair([])
   expect tab.stored(:local, "diary.unread") == damaged
   expect tab.stored(:local, "diary") == diary_of([`{"level":"fair","seed":1,"stars":0}`])
+}
+
+test "after a go that rang a note and was stopped, a perfect go is only practice" {
+  set_time_limit(120s)
+  var player = begin_fair()
+  tab = player.tab
+  player.ring_on([26.0])
+  player.wait_until(34.0)
+  tab.press("escape")
+  stopped_screen = tab.screen()
+  expect tab.is_visible("The choir has stopped.") and tab.count(css(".sheet")) == 0
+  play_perfectly(tab)
+  expect tab.texts(css(".choices button")) == ["A new tune", "This tune again", "Copy a link"]
+  expect tab.texts(css(".practice")) == [stars_not_kept]
+  expect stopped_screen.contains(next_is_practice) and stopped_screen.contains("[A new tune]")
+  tab.click("Levels")
+  expect stars_by_level(tab) == [0, 0, 0, 0, 0, 0]
 }
