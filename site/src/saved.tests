@@ -1,6 +1,6 @@
 import json
 import test_tabs { BrowserTab, css, open_blank_tab, open_tab, wait }
-import ./helpers { Player, SilentSpeaker, begin_fair, fair_owed, play_fair }
+import ./helpers { Player, SilentSpeaker, begin_fair, fair_address, fair_owed, play_fair }
 import ./rules/diary { Diary }
 import ./sound/speaker { Speaker }
 
@@ -81,11 +81,35 @@ test "Escape during the closing chord goes to the score, and keeps the stars" {
   expect stars_by_level(player.tab) == [0, 0, 3, 0, 0, 0]
 }
 
-type Interruption = escape | hiding | freeze | leaving
+type Interruption = escape | hiding | freeze | leaving | reload | closing
+
+fn cut_short(tab: BrowserTab, way: Interruption) {
+  match way {
+    :escape => tab.press("escape")
+    :hiding => {
+      tab.hide()
+      tab.show()
+    }
+    :freeze => tab.set_frame_rate(1)
+    :leaving => tab.press_in("Levels", "enter")
+
+    // A browser hides a page as it unloads. An unloading page can't call a test's fake speaker.
+    :reload => {
+      tab.hide()
+      tab.reload()
+    }
+    :closing => {
+      tab.hide()
+      tab.close()
+    }
+  }
+
+  wait(10s)
+}
 
 test "however the choir is cut short, a tune counts just if its last phrase was over" {
   set_time_limit(120s)
-  way = each(Interruption.all)
+  way = each(Interruption.escape, :hiding, :freeze, :leaving)
   (beat, is_over, stars) = each((84.0, false, 0), (89.0, true, 3))
   var player = begin_fair()
   tab = player.tab
@@ -96,17 +120,7 @@ test "however the choir is cut short, a tune counts just if its last phrase was 
 
   // This is what closing or reloading the tab would leave. A closing tab can't call a test's fake.
   expect stars_by_level(open_tab("/"))[2] == stars
-  match way {
-    :escape => tab.press("escape")
-    :hiding => {
-      tab.hide()
-      tab.show()
-    }
-    :freeze => tab.set_frame_rate(1)
-    :leaving => tab.press_in("Levels", "enter")
-  }
-
-  wait(10s)
+  cut_short(tab, way)
   expect tab.is_visible(css(".sheet")) == (is_over and way != :leaving)
   tab.visit("/")
   expect stars_by_level(tab)[2] == stars
@@ -168,4 +182,40 @@ test "after a go that rang a note and was stopped, a perfect go is only practice
   expect stopped_screen.contains(next_is_practice) and stopped_screen.contains("[A new tune]")
   tab.click("Levels")
   expect stars_by_level(tab) == [0, 0, 0, 0, 0, 0]
+}
+
+test "however a go is cut short, the next keeps stars just if that one had no counted press" {
+  set_time_limit(120s)
+  way = each(Interruption.all)
+  (beats, stars) = each((List<F64>(), 3), ([3.0], 0))
+  var player = begin_fair()
+  player.tab.set_frame_rate(2)
+  player.ring_on(beats)
+  cut_short(player.tab, way)
+  tab = open_tab(fair_address)
+  play_perfectly(tab)
+  tab.click("Levels")
+  expect stars_by_level(tab)[2] == stars
+}
+
+test "of goes that overlap, the one for stars is the first to have a counted press" {
+  set_time_limit(120s)
+  first = each(0, 1)
+  tabs = [0, 1].map(_ => open_tab(fair_address))
+  for tab in tabs { tab.press("space") }
+  wait(1s + 540ms * 4)
+  for tab in tabs { tab.set_frame_rate(2) }
+
+  // The first rings a stray, and then both ring every note.
+  var player = Player { tab: tabs[first] }
+  player.ring_on([3.0])
+  for beat in fair_owed {
+    player.wait_until(beat)
+    for tab in tabs { tab.press("space") }
+  }
+
+  player.finish()
+  expect tabs[1 - first].name_of(css(".award .stars")) == "3 of 3 stars"
+  expect stars_by_level(open_tab("/"))[2] == 2
+  expect [first, 1 - first].map(at => tabs[at].count(css(".practice"))) == [0, 1]
 }
