@@ -17,7 +17,6 @@ It's written in Stet, whose pages are experimental. It has been tried only in Ch
 - **Does "nobody else ever rings your pitch" hold once the score is out?** Here it does. The only way to hear a tune whole is to ring it.
 - **Is the bell an octave below yours "your pitch"?** Here it isn't. So in 41% of tunes you're told that you have "the C bell" or "the D bell", and someone else rings the lower C or D. The page could call yours "the high C". Silencing the lower bell would change those tunes.
 - **Does a pattern from an earlier level count as "already demonstrated"?** Here only the tune's own do. In 6% of Evensong's tunes, which have no calls, a player who also listens for the last level's two-step climb is led into a stray. Ruling that out would change those tunes.
-- **Should a tune that was stopped part way still earn stars?** Here it does, so that an interruption costs nothing. But a player can find their notes by the gold lights, stop before the end, and then earn three stars. It could count as practice instead.
 
 ## The rules, and what's proved
 
@@ -37,7 +36,7 @@ It's written in Stet, whose pages are experimental. It has been tried only in Ch
 - Proved: A press earns at most one note, and earns it exactly when that note is owed, not yet earned and within two fifths of a beat. No note is earned twice. Each press during the tune is recorded once, and the tally counts just the notes that were earned, with every other recorded press as a stray.
 - Only tested: That one key, click, tap or screen reader's click makes one press, at the right time, and that you hear each beat at the moment that your press is judged against.
 
-**Stars.** It's proved that a tally gets the stars given below, that better play never gets fewer, that a tune goes into the diary only once, and that a level's stars are its best. It's only tested that they're saved and read back, whatever else is in the diary, and that ringing in every silence earns none.
+**Stars.** It's proved that a tally gets the stars given below, that better play never gets fewer, and that a level's stars are its best. It's proved that a go becomes the one for stars just when its tune isn't yet in the diary, that it then puts the tune there, that practice changes nothing, and that no go removes an entry or changes stars that were kept. It's only tested that the page records each go at its first counted press and at its finish, that stars are saved and read back, whatever else is in the diary, and that ringing in every silence earns none.
 
 **A link always gives the same tune.** This is only tested. A thousand tunes of each level are held to the title, bell, notes, links and speed that they were published with.
 
@@ -53,7 +52,9 @@ test/listen.mjs plays the built page in Chromium, records what Web Audio renders
 
 - A press that earns no note is a stray. Presses before and after the tune are free.
 - Three stars need every note and no strays. Otherwise, divide the notes that you rang by those that you owed plus your strays: two thirds earns two stars, and two fifths earns one. Ringing in every silence earns none.
-- Stars are kept only the first time that you finish a tune. Two of them bring an offer of the next level, though every level is open from the start.
+- A tune has one go for stars: the first that has a counted press (a note or a stray) or is finished. If that go is left unfinished, even by a reload or a closed tab, the tune earns none. Stopping before any counted press costs nothing.
+- Every other go, in any tab, is practice. The start screen and the stopped screen say so beforehand, and offer a new tune of the level.
+- Stars that were kept are never lost or lowered by another go or another entry. Two of them bring an offer of the next level, though every level is open from the start.
 - A diary entry that can't be read, such as one for an unknown level, counts for nothing. It stays in the diary through later saves, and the other entries count as usual. A diary with no readable list of entries is set aside whole, under the key "diary.unread".
 - The choir waits until your sound has started.
 - Escape, hiding the tab, a long freeze or losing the sound stops the choir. The tune then starts again from the top, and its score stays hidden.
@@ -63,6 +64,7 @@ test/listen.mjs plays the built page in Chromium, records what Web Audio renders
 ## Known limits
 
 - A few tunes are slow to compose. About one in a thousand at The Village Fair and Evensong takes a noticeable moment to open, and the worst, Evensong's tune 70680, takes eight seconds on a desktop. Having the composer give up sooner would change those tunes.
+- Tabs learn of each other's goes through the browser's storage. If that's full or blocked, the page says so, and only the tab that had the go knows of it, until it's reloaded. Nor is there a lock on it, so if two tabs save within a few milliseconds, one save may be lost.
 
 ## The code
 

@@ -189,7 +189,7 @@ test("the choir begins on Chromium's own device, in real time", async () => {
   const hasBegun = await chromium.run(fair, async () => {
     for (let tries = 0; tries < 600 && !document.querySelector(".light"); tries++) {
       // A busy machine may freeze the page, which stops the choir.
-      const bell = document.querySelector("button");
+      const bell = document.querySelector(".controls button");
       if (bell?.textContent === "Ring to begin") bell.click();
       await new Promise(wake => setTimeout(wake, 100));
     }

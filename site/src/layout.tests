@@ -24,6 +24,21 @@ test "the whole choir and the bell are in view during a tune, on any screen"
   expect not tab.overflows_horizontally(css("html"))
 }
 
+test "the fullest start screen fits, and the bell doesn't move as the tune begins"
+    with Speaker = SilentSpeaker {} {
+  set_time_limit(120s)
+  (width, height) = each((320, 568), (740, 360), (1280, 640))
+  tab = open_tab("/?level=midnight&tune=1")
+  tab.store(:local, "diary", `{"entries":[{"level":"midnight","seed":1,"stars":0}]}`)
+  tab.resize(width, height)
+  button = tab.bounding_box("Ring to begin")
+  expect tab.is_visible("A new tune") and not tab.overflows_horizontally(css("html"))
+  expect button.y + button.height <= F64(height)
+  tab.click("Ring to begin")
+  playing = tab.bounding_box("Ring")
+  expect (playing.y + playing.height - button.y - button.height).abs() < 1.0
+}
+
 test "on a phone the score fits, and its rows are level with the arcs' ends"
     with Speaker = SilentSpeaker {} {
   set_time_limit(120s)

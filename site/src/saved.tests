@@ -131,6 +131,7 @@ test "the score is revealed even if the stars can't be saved" {
   player.tab.set_storage_full(true)
   player.finish()
   expect player.tab.count(css(".sheet li")) == 11
+  expect player.tab.is_visible("Your last go couldn’t be saved on this device.")
 }
 
 test "any level can be chosen, even if what was saved is damaged" {
@@ -218,4 +219,74 @@ test "of goes that overlap, the one for stars is the first to have a counted pre
   expect tabs[1 - first].name_of(css(".award .stars")) == "3 of 3 stars"
   expect stars_by_level(open_tab("/"))[2] == 2
   expect [first, 1 - first].map(at => tabs[at].count(css(".practice"))) == [0, 1]
+}
+
+test "a go with only free presses costs nothing, and practice doesn't lower the stars" {
+  set_time_limit(120s)
+  tab = open_tab(fair_address)
+  tab.press("space")
+  wait(1s)
+  var player = Player { tab, beat: -4.0 }
+  tab.set_frame_rate(2)
+  player.ring_on([-4.0])
+  player.wait_until(58.0)
+  tab.press("escape")
+  expect tab.is_visible("The choir has stopped.") and not tab.screen().contains("practice")
+  play_perfectly(tab)
+  expect tab.count(css(".practice")) == 0
+  tab.click("This tune again")
+  expect tab.is_visible(next_is_practice) and tab.is_visible("A new tune")
+  player.begin()
+  player.ring_on([3.0])
+  expect not tab.is_visible(next_is_practice)
+  tab.press("escape")
+  tab.click("Levels")
+  expect stars_by_level(tab) == [0, 0, 3, 0, 0, 0]
+}
+
+test "a stray in a tab that's then closed makes just that tune practice in every other" {
+  set_time_limit(120s)
+  second = open_tab(fair_address)
+  var player = begin_fair()
+  expect not second.is_visible(next_is_practice)
+  player.ring_on([3.0])
+
+  // Nothing is left to be saved as the tab closes.
+  expect second.is_visible(next_is_practice)
+  cut_short(player.tab, :closing)
+  play_perfectly(second)
+  expect second.texts(css(".practice")) == [stars_not_kept]
+  expect stars_by_level(open_tab("/")) == [0, 0, 0, 0, 0, 0]
+  expect open_tab(fair_address).is_visible(next_is_practice)
+  for other in ["/?level=fair&tune=2", "/?level=mirror&tune=1"] {
+    expect not open_tab(other).screen().contains("practice")
+  }
+}
+
+test "a tab that hasn't heard of another's go still keeps no stars" {
+  set_time_limit(120s)
+  tab = open_tab(fair_address)
+  kept = diary_of([`{"level":"fair","seed":1,"stars":0}`])
+  tab.store(:local, "diary", kept, is_heard: false)
+  play_perfectly(tab)
+  expect tab.texts(css(".practice")) == [stars_not_kept] and tab.stored(:local, "diary") == kept
+}
+
+test "in place of practice, a click or either key gives a new tune of the level" {
+  tab = open_tab(fair_address)
+  tab.store(:local, "diary", diary_of([`{"level":"fair","seed":1,"stars":0}`]))
+  key = each(none, some("enter"), some("space"))
+  if key is some(name) { tab.press_in("A new tune", name) } else { tab.click("A new tune") }
+  expect tab.address().starts_with("/?level=fair&") and tab.address() != fair_address
+  expect tab.is_focused("Ring to begin") and not tab.is_visible(next_is_practice)
+}
+
+test "a go that couldn't be saved still counts in its own tab, which says so as the choir stops" {
+  var player = begin_fair()
+  player.tab.set_storage_full(true)
+  player.ring_on([3.0])
+  expect not player.tab.screen().contains("be saved")
+  player.tab.press("escape")
+  expect player.tab.is_visible("Your last go couldn’t be saved on this device.")
+  expect player.tab.is_visible(next_is_practice)
 }

@@ -1,4 +1,4 @@
-// The tunes that the player has finished.
+// The tunes that have had their one go for stars, and the stars that each earned.
 import json { Json, RawJson }
 import ./attempt { Stars }
 import ./levels { Level }
@@ -45,16 +45,62 @@ pub fn to_text(diary: Diary) -> Text {
   json.encode(RawDiary { entries })
 }
 
-// Once its score has been seen, a tune is only practice, so this returns false and changes nothing.
-pub fn Diary.record(edit self, entry: Entry) -> Bool {
-  claim result
-    == every known in old @entries { known.level != entry.level or known.seed != entry.seed }
-  claim @entries == if result { old @entries + [entry] } else { old @entries }
+// Any further go at a tune that's in the diary is practice.
+pub fn Diary.has(self, level: Level, seed: Int) -> Bool {
+  claim result == any entry in @entries { entry.level == level and entry.seed == seed }
+
+  @entries.any(entry => entry.is_for(level, seed))
+}
+
+fn Entry.is_for(self, level: Level, seed: Int) -> Bool { @level == level and @seed == seed }
+
+// A go is undecided until it has a counted press or is finished.
+pub type Go = undecided | for_stars | practice
+
+// A go is recorded with no stars at its first counted press, so that nothing has to be saved when
+// it's abandoned. It's recorded with its stars when it's finished. Returns what the go now is.
+pub fn Diary.record(edit self, entry: Entry, go: Go) -> Go {
+  spec earlier =
+    (old @entries).filter(known => known.level == entry.level and known.seed == entry.seed)
+
+  // The first go to be recorded is the one for stars, and every other is practice.
+  claim result == match go {
+    :undecided if earlier.is_empty() => Go.for_stars
+    :for_stars if earlier.all(known => known.stars == 0) => Go.for_stars
+    else => Go.practice
+  }
+
+  claim if result == :for_stars { @entries.has(entry) } else { @entries == old @entries }
+
+  // A tune goes into the diary only once.
+  claim if result == :for_stars and earlier.is_empty() {
+    @entries == old @entries + [entry]
+  } else {
+    @entries.size == old @entries.size
+  }
+
+  // Stars that were kept are never lost or changed, and no tune gets its go back.
+  claim every at, known in old @entries {
+    @entries[at] == known or (known.stars == 0 and earlier.has(known) and @entries[at] == entry)
+  }
+
   claim identical(@unreadable, old @unreadable)
 
-  if @entries.any(known => known.level == entry.level and known.seed == entry.seed) { return false }
-  @entries.push(entry)
-  true
+  is_practice = match go {
+    :undecided => @has(entry.level, entry.seed)
+    // If this go's first save was lost, another tab may have kept stars since.
+    :for_stars => @entries.any(known => known.is_for(entry.level, entry.seed) and known.stars > 0)
+    :practice => true
+  }
+
+  if is_practice { return :practice }
+  if @entries.find_where(known => known.is_for(entry.level, entry.seed)) is some(at) {
+    @entries[at] = entry
+  } else {
+    @entries.push(entry)
+  }
+
+  :for_stars
 }
 
 pub fn Diary.best(self, level: Level) -> Stars {

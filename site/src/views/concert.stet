@@ -1,5 +1,6 @@
 // What the player sees before and during a tune. None of it shows a note that's still to come.
 import widgets/shortcuts { KeyCaps }
+import ../address
 import ../rules/attempt { Attempt }
 import ../rules/levels { Level }
 import ../rules/melody { beats_per_phrase }
@@ -11,11 +12,11 @@ import ./lights { Lights }
 import ./stage { Stage }
 import ./words
 
-pub view Concert(level: Level, attempt: Attempt, music: playback, was_stopped: Bool, on.ring: F64) {
+pub view Concert(level: Level, attempt: Attempt, music: playback, was_stopped: Bool, is_next_go_practice: Bool, on.ring: F64) {
   live letter = pitch.letter(attempt.tune.bell)
   live label = if music.is_playing { "Ring" } else { "Ring to begin" }
 
-  <div class="concert">
+  <div class="concert" class.playing={music.is_playing}>
     <div class="conductor">
       <div aria-live="polite" aria-atomic="true">
         // A screen reader speaks only on a change, and two calls in a row may be the same.
@@ -41,6 +42,7 @@ pub view Concert(level: Level, attempt: Attempt, music: playback, was_stopped: B
       } else {
         <p class="muted">"{levels.summary(level)} Ring whenever the tune leads to your place."</p>
       }
+      if is_next_go_practice and not music.is_playing { <PracticeNotice level={level}/> }
     </div>
     <Stage missing={attempt.tune.bell} ringing={music.ringing}>
       if level.has_lights and music.passage is some(passage) {
@@ -61,6 +63,17 @@ fn announcement(level: Level, tune: Tune, beat: Int) -> Text {
   if beat >= tune.beat_count() { return "And that’s the tune." }
   at = beat / beats_per_phrase
   if level.has_calls { words.call(tune, at) } else { "Phrase {at + 1}" }
+}
+
+view PracticeNotice(level: Level) {
+  <div class="next-go">
+    <p>"This tune has had its one go for stars, so your next go is practice."</p>
+
+    // Space has to press this button, and not begin the tune that it leads away from.
+    <button on.click={address.go_to_new_tune(level)} on.keydown.space={event.stop_propagation()}>
+      "A new tune"
+    </button>
+  </div>
 }
 
 // A numbered bead for each phrase. The one that's playing opens out to show its beats.

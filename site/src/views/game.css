@@ -2,3 +2,4 @@ header { display: flex; align-items: center; justify-content: space-between; gap
 hgroup { text-align: end }
 h1 { color: var(--gold); font-size: 1.25rem; font-style: italic }
 hgroup p { font-size: 0.8rem }
+[role="alert"] { text-align: center }

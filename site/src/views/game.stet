@@ -3,10 +3,10 @@ import icons { Icon }
 import widgets/toasts { ToastList }
 import widgets/tooltips { Tooltips }
 import ../address { Piece }
-import ../rules/attempt { Attempt }
+import ../rules/attempt { Attempt, Stars }
 import ../rules/choir
 import ../rules/composer
-import ../rules/diary { Entry }
+import ../rules/diary { Entry, Go }
 import ../saved
 import ../sound/handbell
 import ../sound/playback { playback }
@@ -14,7 +14,7 @@ import ./concert { Concert }
 import ./keys
 import ./review { Review }
 
-// A tune that has `begun` but isn't playing was interrupted. One that's `finished` is in the diary,
+// A tune that has `begun` but isn't playing was interrupted. One that's `finished` has its stars,
 // though its closing chord is still sounding.
 type Phase = waiting | begun | finished | revealed
 
@@ -22,23 +22,24 @@ pub view Game(piece: Piece) {
   live tune = composer.compose(piece.level, piece.seed)
   live music = playback(on.finish: keep_stars(), on.stop: reveal_score())
   var phase = Phase.waiting
-  var is_practice = false
+  var go = Go.undecided
   var attempt = Attempt(@tune, piece.level.beat_length)
 
   fn begin() {
     @attempt = Attempt(@tune, piece.level.beat_length)
     @phase = :begun
+    @go = :undecided
     @music.play(choir.whole(@tune, piece.level.beat_length))
+  }
+
+  fn record_go(stars: Stars) {
+    @go = saved.record(Entry { level: piece.level, seed: piece.seed, stars }, @go)
   }
 
   fn keep_stars() {
     if @phase != :begun { return }
     @phase = :finished
-    @is_practice = not saved.record(Entry {
-      level: piece.level,
-      seed: piece.seed,
-      stars: @attempt.tally().stars(),
-    })
+    record_go(@attempt.tally().stars())
   }
 
   fn reveal_score() {
@@ -55,6 +56,7 @@ pub view Game(piece: Piece) {
     if @phase == :revealed { return }
     if not @music.is_playing { return begin() }
     if @music.time_of(page_time) is some(time) { @attempt.press(time) }
+    if @go == :undecided and not @attempt.presses.is_empty() { record_go(0) }
   }
 
   fn press_key(event: KeyEvent) {
@@ -72,10 +74,13 @@ pub view Game(piece: Piece) {
         <p class="muted">"{piece.level.title}, tune {piece.seed}"</p>
       </hgroup>
     </header>
+    if saved.has_failed and (@phase == :revealed or not @music.is_playing) {
+      <p role="alert">"Your last go couldn’t be saved on this device."</p>
+    }
     if @phase == :revealed {
       <Review
         piece={piece}
-        is_practice={@is_practice}
+        is_practice={@go == :practice}
         attempt={@attempt}
         music={@music}
         on.ring={ring(value)}
@@ -87,6 +92,7 @@ pub view Game(piece: Piece) {
         attempt={@attempt}
         music={@music}
         was_stopped={@phase == :begun}
+        is_next_go_practice={saved.results.has(piece.level, piece.seed)}
         on.ring={ring(value)}
       />
     }
