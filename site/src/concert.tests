@@ -329,3 +329,14 @@ test "presses are judged at the level's own speed" {
   wait(10s)
   expect tab.texts(css(".tally")) == ["You rang 7 of your 7 notes, with no stray rings."]
 }
+
+test "the player's bell has a name of its own, for the eye and for a screen reader" {
+  (address, name) = each(
+    ("/?level=rehearsal&tune=1", "high C"),
+    ("/?level=evensong&tune=2", "high D"),
+    (fair_address, "B"),
+  )
+  tab = open_tab(address)
+  expect tab.texts(css(".conductor h2")) == ["Tonight you have the {name} bell."]
+  expect tab.name_of(css(".stage")) == "A handbell choir, with an empty place at the {name} bell"
+}
