@@ -15,6 +15,11 @@ const lowest_bell_hertz = 523.2511
 // These take any step of the scale, since the choir also hums below its bells.
 pub fn letter(step: Int) -> Text { letters[step.floor_mod(steps_per_octave)] }
 
+// No two bells share a name.
+claim every a: Pitch {
+  every b: Pitch { a == b or letter(a) != letter(b) }
+}
+
 pub fn semitones(step: Int) -> Int {
   12 * step.floor_div(steps_per_octave) + semitones_above_c[step.floor_mod(steps_per_octave)]
 }
