@@ -15,7 +15,6 @@ It's written in Stet, whose pages are experimental. It has been tried only in Ch
 
 - **Does a phrase that you helped to ring count as "heard in full"?** Here it doesn't, since you may have missed. Only a phrase that has none of your notes counts. So a plain repeat never owes a note, and its silences are all real rests.
 - **Does "nobody else ever rings your pitch" hold once the score is out?** Here it does. The only way to hear a tune whole is to ring it.
-- **Is the bell an octave below yours "your pitch"?** Here it isn't. So in 41% of tunes you're told that you have "the C bell" or "the D bell", and someone else rings the lower C or D. The page could call yours "the high C". Silencing the lower bell would change those tunes.
 - **Does a pattern from an earlier level count as "already demonstrated"?** Here only the tune's own do. In 6% of Evensong's tunes, which have no calls, a player who also listens for the last level's two-step climb is led into a stray. Ruling that out would change those tunes.
 
 ## The rules, and what's proved
@@ -38,6 +37,8 @@ It's written in Stet, whose pages are experimental. It has been tried only in Ch
 
 **Stars.** It's proved that a tally gets the stars given below, that better play never gets fewer, and that a level's stars are its best. It's proved that a go becomes the one for stars just when its tune isn't yet in the diary, that it then puts the tune there, that practice changes nothing, and that no go removes an entry or changes stars that were kept. It's only tested that the page records each go at its first counted press and at its finish, that stars are saved and read back, whatever else is in the diary, and that ringing in every silence earns none.
 
+**No two bells share a name.** That's proved, of both the names and the ringers' labels. It's only tested that they're the right ones, and that the page shows them.
+
 **A link always gives the same tune.** This is only tested. A thousand tunes of each level are held to the title, bell, notes, links and speed that they were published with.
 
 What the page draws is only tested, and so is stopping the choir.
@@ -50,6 +51,7 @@ test/listen.mjs plays the built page in Chromium, records what Web Audio renders
 
 ## Other rules
 
+- The bell an octave below yours isn't your pitch, so someone else may ring it. Wherever words name a bell or a note, C to G are "low" or "high", and A and B are plain. Under the ringers, ↓ marks the low bell of a pair and ↑ the high one.
 - A press that earns no note is a stray. Presses before and after the tune are free.
 - Three stars need every note and no strays. Otherwise, divide the notes that you rang by those that you owed plus your strays: two thirds earns two stars, and two fifths earns one. Ringing in every silence earns none.
 - A tune has one go for stars: the first that has a counted press (a note or a stray) or is finished. If that go is left unfinished, even by a reload or a closed tab, the tune earns none. Stopping before any counted press costs nothing.

@@ -5,7 +5,7 @@ with test_tabs, Speaker = SilentSpeaker {}
 
 test "the choir stands in order of pitch, with one place empty" {
   tab = open_tab("/")
-  expect tab.texts(css(".place")).join("") == "CDEFGABCDEFG"
+  expect tab.texts(css(".place")).join(" ") == "C↓ D↓ E↓ F↓ G↓ A B C↑ D↑ E↑ F↑ G↑"
   expect tab.texts(css(".place.yours")) == ["B"]
 }
 
@@ -40,7 +40,7 @@ test "an example plays in time, and leaves the player's notes silent" {
   tab = open_tab("/")
   tab.click("It reaches your bell")
   wait(300ms)
-  expect tab.texts(css(".place.sounding")) == ["F"]
+  expect tab.texts(css(".place.sounding")) == ["F↓"]
   wait(9s)
   expect choir_bells(Speaker.schedule.calls.map(call => (call.args.sound, call.args.time))) == [
     (3, 0), (4, 500), (5, 1000), (5, 2000), (4, 2500), (3, 3000),

@@ -219,7 +219,7 @@ test "a light is half way up after nine beats" {
 
 test "the bell that sounds is the one that this tune leaves out" {
   tab = open_tab("/?level=fair&tune=3")
-  expect tab.is_visible("Tonight you have the D bell.")
+  expect tab.is_visible("Tonight you have the high D bell.")
   expect tab.count(css(".place.yours:nth-child(9)")) == 1
   tab.press("space")
   expect Speaker.play_now.calls.map(call => call.args.sound) == [:bell(8)]

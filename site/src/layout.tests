@@ -39,6 +39,15 @@ test "the fullest start screen fits, and the bell doesn't move as the tune begin
   expect (playing.y + playing.height - button.y - button.height).abs() < 1.0
 }
 
+test "at 320 pixels each ringer's label stays in its own place" {
+  set_time_limit(120s)
+  tab = open_tab("/?level=evensong&tune=2")
+  tab.resize(320, 568)
+  labels = tab.bounding_boxes(css(".place span"))
+  expect labels.size == 12 and not tab.overflows_horizontally(css(".place span"))
+  for at in 1..12 { expect not labels[at].overlaps(labels[at - 1]) }
+}
+
 test "on a phone the score fits, and its rows are level with the arcs' ends"
     with Speaker = SilentSpeaker {} {
   set_time_limit(120s)

@@ -19,7 +19,7 @@ test "the score stays hidden until the tune is over" {
 test "a staff shows each note at its pitch, and which of the player's were rung" {
   tab = play_fair([26.0])
   expect tab.name_of(in_phrase(4, "[role=img]"))
-    == "G, A, your B (rung), rest, A, A, your B (missed), rest"
+    == "low G, A, your B (rung), rest, A, A, your B (missed), rest"
 
   // The second line of the staff, which is G, is at 56, and the middle line is at 46.
   places = List.filled_by(
@@ -31,6 +31,23 @@ test "a staff shows each note at its pitch, and which of the player's were rung"
   expect tab.attribute(in_phrase(4, ".rung"), "transform") == "translate(192 46)"
   expect tab.count(in_phrase(4, ".rest")) == 2
   expect tab.count(css(".note.rung")) == 1 and tab.count(css(".note.missed")) == 5
+}
+
+test "a screen reader is told which of the score's notes are low and which are high" {
+  tab = play_fair([])
+  expect [1, 5].map(number => tab.name_of(in_phrase(number, "[role=img]"))) == [
+    "low E, low D, low C, rest, low D, low D, low C, rest",
+    "high C, high D, high E, rest, high F, high E, high D, rest",
+  ]
+}
+
+test "the score gives the player's bell its whole name" {
+  tab = open_tab("/?level=evensong&tune=2")
+  tab.set_frame_rate(2)
+  tab.press("space")
+  wait(70s)
+  expect tab.texts(css(".legend span"))[0] == "Your high D, rung"
+  expect tab.name_of(in_phrase(9, "[role=img]")).contains(", your high D (missed)")
 }
 
 test "each press is marked where it fell, and a stray one says why" {

@@ -12,8 +12,14 @@ import ./lights { Lights }
 import ./stage { Stage }
 import ./words
 
-pub view Concert(level: Level, attempt: Attempt, music: playback, was_stopped: Bool, is_next_go_practice: Bool, on.ring: F64) {
-  live letter = pitch.letter(attempt.tune.bell)
+pub view Concert(
+  level: Level,
+  attempt: Attempt,
+  music: playback,
+  was_stopped: Bool,
+  is_next_go_practice: Bool,
+  on.ring: F64,
+) {
   live label = if music.is_playing { "Ring" } else { "Ring to begin" }
 
   <div class="concert" class.playing={music.is_playing}>
@@ -31,7 +37,7 @@ pub view Concert(level: Level, attempt: Attempt, music: playback, was_stopped: B
           } else if was_stopped {
             "The choir has stopped."
           } else {
-            "Tonight you have the {@letter} bell."
+            "Tonight you have the {pitch.name(attempt.tune.bell)} bell."
           }
         </h2>
       </div>

@@ -34,7 +34,9 @@ pub view Review(
     <h2>{words.praise(@tally.stars())}</h2>
     <p class="tally muted">{words.summary(@tally)}</p>
     if is_practice {
-      <small class="practice muted">"Another go at this tune was the one for stars, so these aren’t kept."</small>
+      <small class="practice muted">
+        "Another go at this tune was the one for stars, so these aren’t kept."
+      </small>
     }
     <div class="choices">
       if @next_level is some(level) {

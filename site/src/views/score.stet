@@ -22,7 +22,7 @@ pub view Score(title: Str, attempt: Attempt, music: playback) {
     <header>
       <h3>{title}</h3>
       <p class="legend">
-        <span><i class="key-rung"></i>"Your {pitch.letter(attempt.tune.bell)}, rung"</span>
+        <span><i class="key-rung"></i>"Your {pitch.name(attempt.tune.bell)}, rung"</span>
         <span><i class="key-missed"></i>"Missed"</span>
         <span><b class="key-press">"▲"</b>"When you rang"</span>
         <span><b class="key-stray">"✕"</b>"A stray ring"</span>

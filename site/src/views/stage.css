@@ -55,6 +55,7 @@
   color: var(--dim);
   font: clamp(0.8rem, 1.8vw, 1.1rem) / var(--table-height) var(--font-heading);
   text-align: center;
+  white-space: nowrap;
 }
 
 .sounding span { color: white }

@@ -8,7 +8,7 @@ pub view Stage(missing: Pitch, ringing: [Pitch], children: view()) {
   <div
     class="stage"
     role="img"
-    aria-label="A handbell choir, with an empty place at the {pitch.letter(missing)} bell"
+    aria-label="A handbell choir, with an empty place at the {pitch.name(missing)} bell"
   >
     <div class="windows">
       for _ in 0..5 { <div></div> }
@@ -22,7 +22,7 @@ pub view Stage(missing: Pitch, ringing: [Pitch], children: view()) {
           } else {
             <Ringer bell={bell} is_ringing={ringing.has(Pitch(bell))}/>
           }
-          <span>{pitch.letter(bell)}</span>
+          <span>{pitch.label(bell)}</span>
         </div>
       }
     </div>

@@ -76,9 +76,9 @@ pub fn spelled(attempt: Attempt, at: Int) -> Text {
   List
     .filled_by(beats_per_phrase, place => {
       beat = at * beats_per_phrase + place
-      letter = pitch.letter(attempt.tune.note_on(beat) else return "rest")
-      if not attempt.tune.is_owed(beat) { return letter }
-      if attempt.is_rung(beat) { "your {letter} (rung)" } else { "your {letter} (missed)" }
+      name = pitch.name(attempt.tune.note_on(beat) else return "rest")
+      if not attempt.tune.is_owed(beat) { return name }
+      if attempt.is_rung(beat) { "your {name} (rung)" } else { "your {name} (missed)" }
     })
     .join(", ")
 }
