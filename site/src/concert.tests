@@ -340,3 +340,27 @@ test "the player's bell has a name of its own, for the eye and for a screen read
   expect tab.texts(css(".conductor h2")) == ["Tonight you have the {name} bell."]
   expect tab.name_of(css(".stage")) == "A handbell choir, with an empty place at the {name} bell"
 }
+
+test "a level without calls says which patterns can owe a note" {
+  (query, patterns) = each(
+    ("evensong&tune=1", "a climb of one step or a turn upside down"),
+    ("evensong&tune=2", "a climb of one step or a turn upside down"),
+    ("midnight&tune=1", "a climb of one step, a climb of two steps or a turn upside down"),
+  )
+  expect open_tab("/?level={query}").texts(css(".patterns"))
+    == ["Your notes come only from {patterns}."]
+}
+
+test "at Evensong a phrase that opens like a climb of two steps still owes nothing" {
+  set_time_limit(120s)
+  tab = open_tab("/?level=evensong&tune=2")
+  tab.press("space")
+  wait(1s + 520ms * 4)
+  tab.set_frame_rate(2)
+  wait(520ms * 60)
+  tab.press("space")
+  expect tab.count(css(".rung")) == 0 and tab.count(css(".stray")) == 1
+  wait(520ms * 10)
+  tab.press("space")
+  expect tab.count(css(".rung")) == 1 and tab.count(css(".stray")) == 1
+}
