@@ -3,7 +3,9 @@ import ./helpers {
   SilentSpeaker, begin_fair, choir_bells, fair_address, fair_notes, fair_owed, play_fair,
 }
 import ./rules/choir { Sound }
+import ./rules/composer
 import ./rules/levels { Level }
+import ./rules/melody { Pattern }
 import ./sound/speaker { Speaker }
 
 with test_tabs, Speaker = SilentSpeaker {}
@@ -363,4 +365,30 @@ test "at Evensong a phrase that opens like a climb of two steps still owes nothi
   wait(520ms * 10)
   tab.press("space")
   expect tab.count(css(".rung")) == 1 and tab.count(css(".stray")) == 1
+}
+
+table wording(pattern: Pattern) -> Str {
+  :repeat => "a repeat"
+  :climb  => "a climb of one step"
+  :leap   => "a climb of two steps"
+  :flip   => "a turn upside down"
+}
+
+test "wherever there are no calls, the start screen names just the patterns that do owe notes" {
+  set_time_limit(120s)
+  level = each(Level.all)
+  var owing = Set<Pattern>()
+  for seed in 1..=100 {
+    tune = composer.compose(level, seed)
+    for phrase in tune.phrases {
+      if phrase.melody.has(tune.bell) and phrase.link is some(link) { owing.add(link.pattern) }
+    }
+  }
+
+  for seed in 1..=4 {
+    screen = open_tab("/?level={level.name}&tune={seed}").screen()
+    for pattern in Pattern.all {
+      expect screen.contains(wording(pattern)) == (owing.has(pattern) and not level.has_calls)
+    }
+  }
 }
