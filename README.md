@@ -15,7 +15,6 @@ It's written in Stet, whose pages are experimental. It has been tried only in Ch
 
 - **Does a phrase that you helped to ring count as "heard in full"?** Here it doesn't, since you may have missed. Only a phrase that has none of your notes counts. So a plain repeat never owes a note, and its silences are all real rests.
 - **Does "nobody else ever rings your pitch" hold once the score is out?** Here it does. The only way to hear a tune whole is to ring it.
-- **Does a pattern from an earlier level count as "already demonstrated"?** Here only the tune's own do. In 6% of Evensong's tunes, which have no calls, a player who also listens for the last level's two-step climb is led into a stray. Ruling that out would change those tunes.
 
 ## The rules, and what's proved
 
@@ -28,7 +27,7 @@ It's written in Stet, whose pages are experimental. It has been tried only in Ch
 **Every note you owe follows from a phrase already heard in full and a pattern already demonstrated.** The composer proposes phrases, and a tune checks each one at run time as it's added.
 
 - Proved: That check accepts only fair phrases, so the rule holds for every tune. Each pattern moves a note as its name says, and each phrase's link is true. You needn't guess, either. You owe nothing in a phrase's first two beats. And if a demonstrated pattern turns a heard phrase into one that leaves your bell out of those two beats, and sounds like what's been played so far, then it's right about whether the next beat is yours.
-- Only tested: That the composer always finds a tune, with at least three notes for you, and that the conductor's calls are true. The proof counts a pattern as demonstrated only between linked phrases. In the tests a separately written listener, who has no score and learns from any two phrases heard in full, has to find exactly the owed notes.
+- Only tested: That the composer always finds a tune, with at least three notes for you, and that the conductor's calls and the start screen's list of patterns are true. The proof counts a pattern as demonstrated only between linked phrases. In the tests a separately written listener, who has no score and learns from any two phrases heard in full, has to find exactly the owed notes.
 
 **One press can be credited to only one note.**
 
@@ -52,6 +51,7 @@ test/listen.mjs plays the built page in Chromium, records what Web Audio renders
 ## Other rules
 
 - The bell an octave below yours isn't your pitch, so someone else may ring it. Wherever words name a bell or a note, C to G are "low" or "high", and A and B are plain. Under the ringers, ↓ marks the low bell of a pair and ↑ the high one.
+- Only a tune's own demonstrations count, and not an earlier level's. So on the two levels without calls, the start screen says exactly which patterns can owe a note. It says the same for every tune of the level.
 - A press that earns no note is a stray. Presses before and after the tune are free.
 - Three stars need every note and no strays. Otherwise, divide the notes that you rang by those that you owed plus your strays: two thirds earns two stars, and two fifths earns one. Ringing in every silence earns none.
 - A tune has one go for stars: the first that has a counted press (a note or a stray) or is finished. If that go is left unfinished, even by a reload or a closed tab, the tune earns none. Stopping before any counted press costs nothing.

@@ -69,6 +69,14 @@ test "every tune needs the player a few times, and takes about a minute at most"
   expect tune.beat_count() * level.beat_length <= 60_000
 }
 
+test "a tune owes notes only by the patterns that its level names" (level: Level, seed: u32) {
+  tune = compose(level, seed)
+  for beat in tune.owed_beats() {
+    expect tune.phrases[beat / 8].link is some(link)
+      and levels.owing_patterns(level).has(link.pattern)
+  }
+}
+
 test "ringing in every silence earns no star" (level: Level, seed: u32) {
   tune = compose(level, seed)
   var attempt = Attempt(tune, level.beat_length)

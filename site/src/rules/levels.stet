@@ -75,3 +75,9 @@ pub fn puzzles(level: Level) -> List<Verse> {
     ]
   }
 }
+
+// These come from all of a level's plans, so they give nothing away about any one tune.
+pub fn owing_patterns(level: Level) -> List<Pattern> {
+  steps = lesson(level) + puzzles(level).flat_map(verse => verse)
+  Pattern.all.filter(pattern => steps.any(step => step is :gapped(_, used) and used == pattern))
+}

@@ -47,6 +47,11 @@ pub view Concert(
         <p class="muted">"They’ll take it from the top when you’re ready."</p>
       } else {
         <p class="muted">"{levels.summary(level)} Ring whenever the tune leads to your place."</p>
+        if not level.has_calls {
+          <p class="patterns">
+            "Your notes come only from {words.any_of(levels.owing_patterns(level))}."
+          </p>
+        }
       }
       if is_next_go_practice and not music.is_playing { <PracticeNotice level={level}/> }
     </div>

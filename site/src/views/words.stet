@@ -12,6 +12,26 @@ table manner(pattern: Pattern) -> Str {
   :flip   => ", upside down"
 }
 
+table noun(pattern: Pattern) -> Str {
+  :repeat => "a repeat"
+  :climb  => "a climb of one step"
+  :leap   => "a climb of two steps"
+  :flip   => "a turn upside down"
+}
+
+pub fn any_of(patterns: [Pattern]) -> Text {
+  var text = ""
+  for at, pattern in patterns {
+    if at > 0 {
+      text.add(if at == patterns.size - 1 { " or " } else { ", " })
+    }
+
+    text.add(noun(pattern))
+  }
+
+  text
+}
+
 // What the conductor says as a phrase begins. It never tells whether the phrase needs the player.
 pub fn call(tune: Tune, at: Int) -> Text {
   link = tune.phrases[at].link else return "A new theme. Remember it."
