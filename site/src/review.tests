@@ -1,4 +1,4 @@
-import test_tabs { BrowserTab, css, open_tab, wait }
+import test_tabs { BrowserTab, css, open_tab, role, wait }
 import ./helpers {
   Player, SilentSpeaker, begin_fair, choir_bells, fair_address, fair_owed, play_fair,
 }
@@ -173,4 +173,16 @@ test "a copied link gives a friend the same tune, without its score" {
   expect link.starts_with("http") and link.ends_with(fair_address)
   friend = open_tab(fair_address, browser: "friend")
   expect friend.texts(css("h1")) == tab.texts(css("h1")) and friend.count(css(".sheet")) == 0
+}
+
+test "one Escape stops the choir while a tip is showing" {
+  set_time_limit(120s)
+  tab = play_fair([])
+  tab.click("Ring along")
+  tab.hover("Hear phrase 1")
+  wait(1s)
+  expect tab.is_visible(role(:tooltip))
+  tab.press("escape")
+  expect Speaker.hush.calls.size == 1 and tab.is_visible("Ring along")
+  expect not tab.is_visible(role(:tooltip))
 }
