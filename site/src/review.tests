@@ -186,3 +186,38 @@ test "one Escape stops the choir while a tip is showing" {
   expect Speaker.hush.calls.size == 1 and tab.is_visible("Ring along")
   expect not tab.is_visible(role(:tooltip))
 }
+
+type Distraction =
+  | nothing
+  | tip_by_pointer
+  | tip_by_keyboard
+  | toast
+  | focus_in_toast
+  | focus_on_bell
+
+test "whatever is playing on the score, and whatever else is showing, one Escape stops it" {
+  set_time_limit(120s)
+  tab = play_fair([])
+  for button in ["Ring along", "Hear phrase 3, then 4"] {
+    for distraction in Distraction.all {
+      hushes = Speaker.hush.calls.size
+      tab.click(button)
+      match distraction {
+        :nothing => {}
+        :tip_by_pointer => tab.hover("Hear phrase 2, then 3")
+        :tip_by_keyboard => tab.press_in("Hear phrase 1, then 2", "tab")
+        :toast | :focus_in_toast => tab.click("Copy a link")
+        :focus_on_bell => tab.focus("Your bell")
+      }
+
+      if distraction == :focus_in_toast { tab.press("F8") }
+      wait(1s)
+      if distraction is :tip_by_pointer | :tip_by_keyboard { expect tab.is_visible(role(:tooltip)) }
+      expect tab.is_visible("Stop the choir")
+      tab.key_down("escape")
+      expect Speaker.hush.calls.size == hushes + 1
+      expect tab.is_visible("Ring along")
+      tab.key_up("escape")
+    }
+  }
+}
