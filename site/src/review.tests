@@ -201,7 +201,7 @@ test "whatever is playing on the score, and whatever else is showing, one Escape
   for button in ["Ring along", "Hear phrase 3, then 4"] {
     for distraction in Distraction.all {
       hushes = Speaker.hush.calls.size
-      tab.click(button)
+      tab.click(role(:button, button))
       match distraction {
         :nothing => {}
         :tip_by_pointer => tab.hover("Hear phrase 2, then 3")
@@ -220,4 +220,16 @@ test "whatever is playing on the score, and whatever else is showing, one Escape
       tab.key_up("escape")
     }
   }
+}
+
+// A screen reader's click comes with no key or pointer, so it leaves the tip where it is.
+test "one Escape stops the choir even if the tip was showing before it began" {
+  set_time_limit(120s)
+  tab = play_fair([])
+  tab.hover("Hear phrase 1")
+  wait(1s)
+  tab.fire_event(role(:button, "Hear phrase 1"), "click")
+  expect tab.is_visible(role(:tooltip)) and tab.is_visible("Stop the choir")
+  tab.press("escape")
+  expect Speaker.hush.calls.size == 1 and tab.is_visible("Ring along")
 }

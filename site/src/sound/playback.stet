@@ -106,6 +106,14 @@ pub helper playback(on.finish, on.stop) {
     stop()
   }
 
+  // A screen's key handler won't do for this, since a tip that's showing keeps Escape from it.
+  task stop_on_escape {
+    run while @is_playing
+
+    await Window.wait_for_key("Escape")
+    stop()
+  }
+
   task stop_when_hidden {
     loop {
       await Window.wait_for(["visibilitychange"])

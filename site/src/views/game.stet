@@ -60,10 +60,7 @@ pub view Game(piece: Piece) {
   }
 
   fn press_key(event: KeyEvent) {
-    match keys.pressed(event) else return {
-      :ring => ring(event.time_stamp)
-      :stop => @music.stop()
-    }
+    if keys.rings_bell(event) { ring(event.time_stamp) }
   }
 
   <main class="dark" on.keydown={if @music.is_playing or @phase != :revealed { press_key(event) }}>

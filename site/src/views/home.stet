@@ -14,10 +14,7 @@ pub view Home() {
   live music = playback()
 
   fn press_key(event: KeyEvent) {
-    match keys.pressed(event) else return {
-      :ring => handbell.ring(primer.bell)
-      :stop => @music.stop()
-    }
+    if keys.rings_bell(event) { handbell.ring(primer.bell) }
   }
 
   <main class="dark" on.keydown={if @music.is_playing { press_key(event) }}>

@@ -1,16 +1,12 @@
 import widgets/shortcuts { Command }
 
-pub type Key = ring | stop
+type Key = ring
 
-// Every screen has these shortcuts while the choir is playing, whatever has the focus.
-const commands = [
-  Command { id: Key.ring, label: "Ring your bell", keys: "space" },
-  Command { id: Key.stop, label: "Stop the choir", keys: "escape" },
-]
+// Every screen has this shortcut while the choir is playing, whatever has the focus.
+const commands = [Command { id: Key.ring, label: "Ring your bell", keys: "space" }]
 
 // A key that's held down counts once.
-pub fn pressed(event: KeyEvent) -> Key? {
+pub fn rings_bell(event: KeyEvent) -> Bool {
   var listener = shortcuts.Listener()
-  command = listener.press(event, commands)
-  if event.repeat { none } else { command }
+  listener.press(event, commands) == Key.ring and not event.repeat
 }
