@@ -11,11 +11,6 @@ It's written in Stet, whose pages are experimental. It has been tried only in Ch
     stet test --thorough --scripts
     stet release                      # writes the site to site/dist
 
-## Open questions about the brief
-
-- **Does a phrase that you helped to ring count as "heard in full"?** Here it doesn't, since you may have missed. Only a phrase that has none of your notes counts. So a plain repeat never owes a note, and its silences are all real rests.
-- **Does "nobody else ever rings your pitch" hold once the score is out?** Here it does. The only way to hear a tune whole is to ring it.
-
 ## The rules, and what's proved
 
 **Nobody else ever rings your pitch.**
@@ -50,6 +45,8 @@ test/listen.mjs plays the built page in Chromium, records what Web Audio renders
 
 ## Other rules
 
+- A phrase that has one of your notes is never "heard in full", even if you rang them all. So a plain repeat never owes a note, and its silences are all real rests.
+- The choir leaves out your pitch after the score is out, too. The only way to hear a tune whole is to ring it.
 - The bell an octave below yours isn't your pitch, so someone else may ring it. Wherever words name a bell or a note, C to G are "low" or "high", and A and B are plain. Under the ringers, ↓ marks the low bell of a pair and ↑ the high one.
 - Only a tune's own demonstrations count, and not an earlier level's. So on the two levels without calls, the start screen says exactly which patterns can owe a note. It says the same for every tune of the level.
 - A press that earns no note is a stray. Presses before and after the tune are free.
@@ -66,6 +63,8 @@ test/listen.mjs plays the built page in Chromium, records what Web Audio renders
 ## Known limits
 
 - A few tunes are slow to compose. About one in a thousand at The Village Fair and Evensong takes a noticeable moment to open, and the worst, Evensong's tune 70680, takes eight seconds on a desktop. Having the composer give up sooner would change those tunes.
+- A device that hangs in the middle of a tune, while saying that it's running, isn't noticed.
+- A finished score doesn't come back after a reload, though its stars are kept.
 - Tabs learn of each other's goes through the browser's storage. If that's full or blocked, the page says so, and only the tab that had the go knows of it, until it's reloaded. Nor is there a lock on it, so if two tabs save within a few milliseconds, one save may be lost.
 
 ## The code
