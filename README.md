@@ -66,6 +66,7 @@ test/listen.mjs plays the built page in Chromium, records what Web Audio renders
 - A device that hangs in the middle of a tune, while saying that it's running, isn't noticed.
 - A finished score doesn't come back after a reload, though its stars are kept.
 - Tabs learn of each other's goes through the browser's storage. If that's full or blocked, the page says so, and only the tab that had the go knows of it, until it's reloaded. Nor is there a lock on it, so if two tabs save within a few milliseconds, one save may be lost.
+- An earlier release, in an old tab or after a rollback, still sets a whole diary aside for one unreadable entry. Nothing is read back from "diary.unread".
 
 ## The code
 
