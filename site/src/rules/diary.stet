@@ -14,7 +14,11 @@ Entry is Json
 pub data Unreadable { place: Int, written: RawJson }
 
 pub data Diary { entries: List<Entry> = [], unreadable: List<Unreadable> = [] }
-Diary is Json { skip unreadable }
+
+Diary is Json {
+  is_saved = true
+  skip unreadable
+}
 
 data RawDiary { entries: List<RawJson> }
 RawDiary is Json
@@ -22,11 +26,8 @@ RawDiary is Json
 // Returns none if the text has no readable list of entries. Trying it whole first keeps Diary a
 // saved type, so that the compiler refuses a change that would make today's entries unreadable.
 pub fn from_text(text: Str) -> Diary? {
-  json.decode_saved<Diary>(text) catch _ { return read_entry_by_entry(text) }
-}
-
-fn read_entry_by_entry(text: Str) -> Diary? {
   saved = try json.try_decode<RawDiary>(text)
+  if json.try_decode<Diary>(text) is some(whole) { return whole }
   var diary = Diary {}
   for place, written in saved.entries {
     if json.try_decode<Entry>(written.text()) is some(entry) {
