@@ -2,7 +2,7 @@
 
 A handbell choir is one ringer short, and you have that ringer's bell but no music. The choir plays a newly composed tune, whose phrases repeat, climb by one or two steps, or turn upside down. Some of its silences are rests, and some are your note. Hear the pattern, and ring where you belong. Afterward you get the score, with each phrase linked to the one that it came from, and each press marked.
 
-Turn your sound on. Ring with Space or the gold button, and stop the choir with Escape. There are six levels. At first the conductor calls each pattern, and each note leaves a light in the air, but by the last level both are gone. From the score you can hear any phrase after its source, ring along, or copy a link to the tune. Your stars are kept in your browser. The page synthesizes all of its sound.
+Turn your sound on. Ring with Space or the gold button, and stop the choir with Escape. There are six levels. At first the conductor calls each pattern, and each note leaves a light in the air, but by the last level both are gone. From the score you can hear any phrase after its source, ring along, drill the phrases that you got wrong, or copy a link to the tune. Your stars are kept in your browser. The page synthesizes all of its sound.
 
 It's written in Stet, whose pages are experimental. It has been tried only in Chromium.
 
@@ -59,6 +59,18 @@ test/listen.mjs plays the built page in Chromium, records what Web Audio renders
 - Escape, hiding the tab, a long freeze or losing the sound stops the choir. The tune then starts again from the top, and its score stays hidden. One Escape is enough on any screen, even while a tip is showing.
 - A tune is finished, and its stars are kept, as soon as its last phrase ends. Stopping the choir during the closing chord goes straight to the score.
 - Each level has 99,999 numbered tunes, which are composed when they're opened. So the composer and the levels' plans have to keep giving the same tunes, and new music needs a new level, at the end of the list.
+
+## The drill
+
+- A score with a missed note or a stray offers "Drill my mistakes", even after a practice go. The drill takes each phrase that had one, once, in the tune's order. A stray belongs to the phrase of its nearest beat.
+- A run is a count-in of four beats, a lead-up, the phrase and two silent beats. The lead-up is the phrase's source, and a new theme has none. If the phrase owes a note, the lead-up opens with the phrase that showed its pattern, after that phrase's own source, until this drill has finished a run that owed by that pattern. A phrase that would come twice in a row is played once.
+- On every level a run has lights and no sheet music, and the conductor calls each phrase by its number and origin.
+- Presses are judged as in a tune, through the lead-up and the phrase, by the run's own beat. So a press is free if its nearest beat is in the count-in or is a silent one. A run is finished when its phrase ends, and is clean if it has every owed note and no stray.
+- Each phrase starts slow, with beats half as long again as the level's. A clean slow run leads to one at full speed, and if that's clean too, the phrase is learned. After any other finished run, the next is slow.
+- The choir waits before each run, until you ring. Ringing begins nothing during the two silent beats, or at the end of the drill. Between runs you see what's next, which phrases are learned or skipped, and the last finished run's result and sheet music, which stay after a skip or a stop. "Skip this phrase" moves on without learning it.
+- Whatever stops the choir in a tune stops a run. An unfinished run counts for nothing, and is offered again.
+- While the choir plays, Space rings, whatever has the focus. Otherwise it presses a button that has the focus, so a skip hands the focus back to the bell.
+- "Back to the score" silences the choir and ends the drill. Nothing of a drill is saved, and it never changes your score, your stars or your diary.
 
 ## Known limits
 
