@@ -1,6 +1,6 @@
-// The player's presses during one tune, and what each was worth. Times are in milliseconds from the
-// tune's first beat.
-import ./tune { Tune }
+// The player's presses during one passage, and what each was worth. Beats are the passage's own,
+// and times are in milliseconds from its beat 0.
+import ./choir { Passage }
 
 pub type BeatLength = Int where 200 <= it <= 2000
 
@@ -9,15 +9,11 @@ pub type Verdict = rung | early | late | twice | on_a_rest | over_a_note
 // `beat` is the one that's nearest to the press. Only the verdict `rung` credits a note.
 pub data Press { time: Int, beat: Int, verdict: Verdict }
 
-pub type Attempt {
-  pub readonly tune: Tune,
-  pub readonly beat_length: BeatLength,
-  pub readonly presses: List<Press>,
-}
+pub type Attempt { pub readonly passage: Passage, pub readonly presses: List<Press> }
   // A press is credited only to a note that was owed, and only if it was on time.
   claim every press in @presses {
     if press.verdict == :rung {
-      @tune.is_owed(press.beat) and is_on_time(press.time, press.beat, @beat_length)
+      @passage.is_owed(press.beat) and is_on_time(press.time, press.beat, @passage.beat_length)
     }
   }
   // No note is credited twice.
@@ -33,16 +29,16 @@ spec fn is_on_time(time: Int, beat: Int, beat_length: Int) -> Bool {
 }
 
 // Each beat reaches half way to its neighbors.
-spec fn is_during_tune(time: Int, tune: Tune, beat_length: Int) -> Bool {
-  -beat_length <= 2 * time < (2 * tune.beat_count() - 1) * beat_length
+spec fn is_during(time: Int, passage: Passage) -> Bool {
+  -passage.beat_length <= 2 * time < (2 * passage.beat_count() - 1) * passage.beat_length
 }
 
 fn credits(press: Press, beat: Int) -> Bool { press.verdict == :rung and press.beat == beat }
 
-pub fn Attempt.new(tune: Tune, beat_length: BeatLength) -> Attempt {
-  claim result.presses.is_empty() and result.tune == tune and result.beat_length == beat_length
+pub fn Attempt.new(passage: Passage) -> Attempt {
+  claim result.presses.is_empty() and result.passage == passage
 
-  Attempt { tune, beat_length, presses: [] }
+  Attempt { passage, presses: [] }
 }
 
 pub fn Attempt.is_rung(self, beat: Int) -> Bool {
@@ -51,7 +47,7 @@ pub fn Attempt.is_rung(self, beat: Int) -> Bool {
   @presses.any(press => credits(press, beat))
 }
 
-// A press before or after the tune is free, so it isn't recorded.
+// A press before or after the passage's phrases is free, so it isn't recorded.
 pub fn Attempt.press(edit self, time: Int) {
   // One press can be credited to only one note.
   claim every a: Int {
@@ -63,29 +59,30 @@ pub fn Attempt.press(edit self, time: Int) {
   // A press that's on time does earn its note, and no press takes a note away.
   claim every beat: Int {
     @is_rung(beat)
-      == (old @is_rung(beat) or (@tune.is_owed(beat) and is_on_time(time, beat, @beat_length)))
+      == (old @is_rung(beat)
+        or (@passage.is_owed(beat) and is_on_time(time, beat, @passage.beat_length)))
   }
 
-  // A press during the tune is recorded once, and the earlier ones stay as they were.
-  claim if is_during_tune(time, @tune, @beat_length) {
+  // A press during the phrases is recorded once, and the earlier ones stay as they were.
+  claim if is_during(time, @passage) {
     @presses.last() is some(latest) and latest.time == time and @presses == old @presses + [latest]
   } else {
     @presses == old @presses
   }
 
-  claim @tune == old @tune and @beat_length == old @beat_length
+  claim @passage == old @passage
 
-  nearest = (time + @beat_length / 2).floor_div(@beat_length)
-  if nearest < 0 or nearest >= @tune.beat_count() { return }
+  nearest = (time + @passage.beat_length / 2).floor_div(@passage.beat_length)
+  if nearest < 0 or nearest >= @passage.beat_count() { return }
   @presses.push(Press { time, beat: nearest, verdict: @judge(time, nearest) })
 }
 
 fn Attempt.judge(self, time: Int, beat: Int) -> Verdict {
-  pitch = @tune.note_on(beat) else return :on_a_rest
-  if pitch != @tune.bell { return :over_a_note }
+  pitch = @passage.note_on(beat) else return :on_a_rest
+  if pitch != @passage.tune.bell { return :over_a_note }
   if @is_rung(beat) { return :twice }
-  lateness = time - beat * @beat_length
-  if 5 * lateness.abs() <= 2 * @beat_length { return :rung }
+  lateness = time - beat * @passage.beat_length
+  if 5 * lateness.abs() <= 2 * @passage.beat_length { return :rung }
   if lateness < 0 { :early } else { :late }
 }
 
@@ -95,20 +92,20 @@ pub fn Attempt.tally(self) -> Tally {
   claim result.rung + result.strays == @presses.size
 
   // The code counts presses, but the player is told of notes. There are just as many of each.
-  claim result.owed == range_list(0, @tune.beat_count()).count(beat => @tune.is_owed(beat))
-  claim result.rung == range_list(0, @tune.beat_count()).count(beat => @is_rung(beat))
+  claim result.owed == range_list(0, @passage.beat_count()).count(beat => @passage.is_owed(beat))
+  claim result.rung == range_list(0, @passage.beat_count()).count(beat => @is_rung(beat))
   claim result.rung <= result.owed
 
   proof credits_match_notes(self, @presses.size)
   rung = @presses.count(press => press.verdict == :rung)
-  Tally { owed: @tune.owed_beats().size, rung, strays: @presses.size - rung }
+  Tally { owed: @passage.owed_beats().size, rung, strays: @presses.size - rung }
 }
 
 // Each of the first `size` presses that's credited adds one note that the earlier ones hadn't rung.
 proof fn credits_match_notes(attempt: Attempt, size: Size) {
   require size <= attempt.presses.size
 
-  spec beats = range_list(0, attempt.tune.beat_count())
+  spec beats = range_list(0, attempt.passage.beat_count())
   claim attempt.presses[..size].count(press => press.verdict == :rung)
     == beats.count(beat => is_credited(beat, attempt.presses[..size]))
 

@@ -1,8 +1,9 @@
+import ./choir
 import ./helpers { short_tune }
 
 // With half a second to a beat, the two owed notes fall at 9000 and 10500.
 fn attempt_at(times: [Int]) -> Attempt {
-  var attempt = Attempt(short_tune(), 500)
+  var attempt = Attempt(choir.whole(short_tune(), 500))
   for time in times { attempt.press(time) }
   attempt
 }
@@ -30,6 +31,14 @@ test "a press that's too early doesn't use up the note" {
 test "the bell can be tried before and after the tune" {
   expect verdicts([-2000, -251, 11750]) == []
   expect verdicts([-250, 11749]) == [:over_a_note, :on_a_rest]
+}
+
+test "a passage is judged by its own beats, in its own order" {
+  var attempt = Attempt(Passage { tune: short_tune(), beat_length: 750, phrases: [2, 0] })
+  for time in [1800, 4051, 6000, 11624, 11625] { attempt.press(time) }
+  expect attempt.presses.map(press => (press.beat, press.verdict))
+    == [(2, :rung), (5, :late), (8, :over_a_note), (15, :on_a_rest)]
+  expect attempt.tally() == Tally { owed: 2, rung: 1, strays: 3 }
 }
 
 test "the tally counts the notes that had a press near them" (moments: List<u8>) {

@@ -25,6 +25,8 @@ pub fn whole(tune: Tune, beat_length: BeatLength) -> Passage {
   // A press is judged by its time in the passage, so the passage's beats have to be the tune's.
   claim result.tune == tune and result.beat_length == beat_length
   claim every beat in 0..tune.beat_count() { result.tune_beat(beat) == beat }
+  claim result.beat_count() == tune.beat_count()
+  claim every beat: Int { result.note_on(beat) == tune.note_on(beat) }
   claim result.first_beat() < 0 and result.end_beat() > tune.beat_count()
 
   Passage {
@@ -63,6 +65,26 @@ pub fn Passage.tune_beat(self, beat: Int) -> Int? {
 
   if beat < 0 or beat >= @beat_count() { return none }
   @phrases[beat / beats_per_phrase] * beats_per_phrase + beat % beats_per_phrase
+}
+
+// This is none for a rest, and before and after the phrases.
+pub fn Passage.note_on(self, beat: Int) -> Pitch? { @tune.note_on(try @tune_beat(beat)) }
+
+pub fn Passage.is_owed(self, beat: Int) -> Bool {
+  claim result == (@tune_beat(beat) is some(at) and @tune.is_owed(at))
+
+  @note_on(beat) == @tune.bell
+}
+
+pub fn Passage.owed_beats(self) -> List<Int> {
+  claim result == range_list(0, @beat_count()).filter(beat => @is_owed(beat))
+
+  var beats = List<Int>()
+  for beat in 0..@beat_count() {
+    if @is_owed(beat) { beats.push(beat) }
+  }
+
+  beats
 }
 
 pub fn Passage.sounds_on(self, beat: Int) -> List<Sound> {

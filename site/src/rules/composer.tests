@@ -1,6 +1,8 @@
 import codec
 import sha256
 import ./attempt { Attempt }
+import ./choir
+import ./helpers { owed_beats }
 
 // What reaches the player's ears, where an owed note is as silent as a rest.
 fn as_heard(tune: Tune) -> List<List<Int?>> {
@@ -57,7 +59,7 @@ fn leads_to(bell: Int, so_far: [Int?], whole: [List<Int?>], known: Set<Int>) -> 
 
 test "a listener finds exactly the owed notes, by ear alone" (level: Level, seed: u32) {
   tune = compose(level, seed)
-  expect listen(as_heard(tune), tune.bell) == tune.owed_beats()
+  expect listen(as_heard(tune), tune.bell) == owed_beats(tune)
 }
 
 test "every tune needs the player a few times, and takes about a minute at most" (
@@ -65,13 +67,13 @@ test "every tune needs the player a few times, and takes about a minute at most"
   seed: u32,
 ) {
   tune = compose(level, seed)
-  expect tune.owed_beats().size >= 3
+  expect owed_beats(tune).size >= 3
   expect tune.beat_count() * level.beat_length <= 60_000
 }
 
 test "a tune owes notes only by the patterns that its level names" (level: Level, seed: u32) {
   tune = compose(level, seed)
-  for beat in tune.owed_beats() {
+  for beat in owed_beats(tune) {
     expect tune.phrases[beat / 8].link is some(link)
       and levels.owing_patterns(level).has(link.pattern)
   }
@@ -79,7 +81,7 @@ test "a tune owes notes only by the patterns that its level names" (level: Level
 
 test "ringing in every silence earns no star" (level: Level, seed: u32) {
   tune = compose(level, seed)
-  var attempt = Attempt(tune, level.beat_length)
+  var attempt = Attempt(choir.whole(tune, level.beat_length))
   for beat in 0..tune.beat_count() {
     if tune.note_on(beat) is none or tune.is_owed(beat) { attempt.press(beat * level.beat_length) }
   }

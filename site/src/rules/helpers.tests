@@ -1,3 +1,4 @@
+import ./choir
 import ./melody { Melody, Pattern }
 import ./tune { Link, Phrase, Tune }
 import ./pitch { Pitch }
@@ -18,6 +19,8 @@ pub fn tune_of(bell: Pitch, phrases: [Phrase]) -> Tune {
   for phrase in phrases { expect tune.add(phrase) }
   tune
 }
+
+pub fn owed_beats(tune: Tune) -> List<Int> { choir.whole(tune, 500).owed_beats() }
 
 // The player has bell 5, and owes beats 18 and 21. Beats 19 and 23 are real rests.
 pub fn short_tune() -> Tune {

@@ -152,17 +152,6 @@ pub fn Tune.is_owed(self, beat: Int) -> Bool {
   @note_on(beat) == @bell
 }
 
-pub fn Tune.owed_beats(self) -> List<Int> {
-  claim result == range_list(0, @beat_count()).filter(beat => @is_owed(beat))
-
-  var beats = List<Int>()
-  for beat in 0..@beat_count() {
-    if @is_owed(beat) { beats.push(beat) }
-  }
-
-  beats
-}
-
 spec fn is_heard_in_full(phrase: Phrase, bell: Pitch) -> Bool {
   every note in phrase.melody.notes { note != bell }
 }

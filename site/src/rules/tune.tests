@@ -1,8 +1,8 @@
-import ./helpers { short_tune, theme, tune_of, variation }
+import ./helpers { owed_beats, short_tune, theme, tune_of, variation }
 
 test "the player owes each note of the missing pitch, and no rest" {
   tune = short_tune()
-  expect tune.owed_beats() == [18, 21]
+  expect owed_beats(tune) == [18, 21]
   expect [-1, 0, 17, 19, 24].map(beat => tune.note_on(beat)) == [none, 1, 4, none, none]
   expect tune.demonstration(:climb) == 1 and tune.demonstration(:flip) is none
 }

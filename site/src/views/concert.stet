@@ -33,16 +33,16 @@ pub view Concert(
           if music.is_kept_waiting {
             "Waiting for your sound…"
           } else if music.beat is some(beat) {
-            {announcement(level, attempt.tune, beat)}
+            {announcement(level, attempt.passage.tune, beat)}
           } else if was_stopped {
             "The choir has stopped."
           } else {
-            "Tonight you have the {pitch.name(attempt.tune.bell)} bell."
+            "Tonight you have the {pitch.name(attempt.passage.tune.bell)} bell."
           }
         </h2>
       </div>
       if music.beat is some(beat) {
-        <Progress phrase_count={attempt.tune.phrases.size} beat={beat}/>
+        <Progress phrase_count={attempt.passage.tune.phrases.size} beat={beat}/>
       } else if was_stopped {
         <p class="muted">"They’ll take it from the top when you’re ready."</p>
       } else {
@@ -55,7 +55,7 @@ pub view Concert(
       }
       if is_next_go_practice and not music.is_playing { <PracticeNotice level={level}/> }
     </div>
-    <Stage missing={attempt.tune.bell} ringing={music.ringing}>
+    <Stage missing={attempt.passage.tune.bell} ringing={music.ringing}>
       if level.has_lights and music.passage is some(passage) {
         <Lights passage={passage} time={music.time} presses={attempt.presses}/>
       }

@@ -23,13 +23,13 @@ pub view Game(piece: Piece) {
   live music = playback(on.finish: keep_stars(), on.stop: reveal_score())
   var phase = Phase.waiting
   var go = Go.undecided
-  var attempt = Attempt(@tune, piece.level.beat_length)
+  var attempt = Attempt(choir.whole(@tune, piece.level.beat_length))
 
   fn begin() {
-    @attempt = Attempt(@tune, piece.level.beat_length)
+    @attempt = Attempt(choir.whole(@tune, piece.level.beat_length))
     @phase = :begun
     @go = :undecided
-    @music.play(choir.whole(@tune, piece.level.beat_length))
+    @music.play(@attempt.passage)
   }
 
   fn record_go(stars: Stars) {

@@ -4,7 +4,6 @@ import icons { Icon }
 import widgets/toasts
 import ../address { Piece }
 import ../rules/attempt { Attempt }
-import ../rules/choir
 import ../rules/composer
 import ../rules/diary { pass_mark }
 import ../sound/playback { playback }
@@ -55,15 +54,7 @@ pub view Review(
 
   // Even now the choir leaves its gaps, so the only way to hear the tune whole is to ring along.
   <div class="desk">
-    <button
-      on.click={
-        if music.is_playing {
-          music.stop()
-        } else {
-          music.play(choir.whole(attempt.tune, attempt.beat_length))
-        }
-      }
-    >
+    <button on.click={if music.is_playing { music.stop() } else { music.play(attempt.passage) }}>
       <Icon name={if music.is_playing { icons.square } else { icons.play }}/>
       if music.is_playing { "Stop the choir" } else { "Ring along" }
     </button>

@@ -22,7 +22,7 @@ pub view Score(title: Str, attempt: Attempt, music: playback) {
     <header>
       <h3>{title}</h3>
       <p class="legend">
-        <span><i class="key-rung"></i>"Your {pitch.name(attempt.tune.bell)}, rung"</span>
+        <span><i class="key-rung"></i>"Your {pitch.name(attempt.passage.tune.bell)}, rung"</span>
         <span><i class="key-missed"></i>"Missed"</span>
         <span><b class="key-press">"▲"</b>"When you rang"</span>
         <span><b class="key-stray">"✕"</b>"A stray ring"</span>
@@ -30,9 +30,9 @@ pub view Score(title: Str, attempt: Attempt, music: playback) {
       </p>
     </header>
     <div class="phrases">
-      <Links tune={attempt.tune}/>
+      <Links tune={attempt.passage.tune}/>
       <ol>
-        for at in 0..attempt.tune.phrases.size {
+        for at in 0..attempt.passage.tune.phrases.size {
           <Row attempt={attempt} at={at} music={music}/>
         }
       </ol>
@@ -41,8 +41,8 @@ pub view Score(title: Str, attempt: Attempt, music: playback) {
 }
 
 view Row(attempt: Attempt, at: Size, music: playback) {
-  live link = attempt.tune.phrases[at].link
-  live passage = choir.with_source(attempt.tune, attempt.beat_length, at)
+  live link = attempt.passage.tune.phrases[at].link
+  live passage = choir.with_source(attempt.passage.tune, attempt.passage.beat_length, at)
   live is_playing = music.passage == @passage
   live now = if music.tune_beat is some(beat) and beat / beats_per_phrase == at {
     some(beat % beats_per_phrase)
@@ -53,10 +53,10 @@ view Row(attempt: Attempt, at: Size, music: playback) {
   <li id="phrase-{at}" class={if @link is some(link) { "by-{link.pattern.name}" } else { "theme" }}>
     <span class="numeral">"{at + 1}"</span>
     <div class="caption">
-      <strong>{words.origin(attempt.tune, at)}</strong>
-      <small>{words.role(attempt.tune, at)}</small>
+      <strong>{words.origin(attempt.passage.tune, at)}</strong>
+      <small>{words.role(attempt.passage.tune, at)}</small>
     </div>
-    <div class="staff"><Staff attempt={attempt} at={at} now={@now}/></div>
+    <div class="staff"><Staff attempt={attempt} order={at} now={@now}/></div>
     <button
       aria-label={words.invitation(@passage)}
       data-tip={words.invitation(@passage)}

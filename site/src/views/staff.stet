@@ -17,12 +17,14 @@ fn x_of(beat: Int) -> Int { 76 + beat_width * beat }
 
 fn y_of(pitch: Pitch) -> Int { 76 - 5 * pitch }
 
-// `now` is the beat of this phrase that the choir is playing.
-pub view Staff(attempt: Attempt, at: Int, now: Int?) {
-  melody = attempt.tune.phrases[at].melody
-  start = at * beats_per_phrase
+// `order` is the phrase's place in the passage, and `now` is the beat of it that's being played.
+pub view Staff(attempt: Attempt, order: Int, now: Int?) {
+  passage = attempt.passage
+  phrase = passage.tune.phrases[passage.phrases[order]]
+  melody = phrase.melody
+  start = order * beats_per_phrase
 
-  <svg viewBox="0 0 520 106" role="img" aria-label={words.spelled(attempt, at)}>
+  <svg viewBox="0 0 520 106" role="img" aria-label={words.spelled(attempt, order)}>
     if now is some(beat) {
       <rect class="cursor" x={x_of(beat) - 20} y="12" width="40" height="70" rx="8"/>
     }
@@ -32,8 +34,8 @@ pub view Staff(attempt: Attempt, at: Int, now: Int?) {
     />
     <path class="clef" d={treble_clef}/>
     <polyline class="shape" points={contour(melody)}/>
-    if attempt.tune.phrases[at].link is some(link) {
-      <polyline class="source" points={contour(attempt.tune.phrases[link.source].melody)}/>
+    if phrase.link is some(link) {
+      <polyline class="source" points={contour(passage.tune.phrases[link.source].melody)}/>
     }
     for beat, note in melody.notes key beat {
       if note is some(pitch) {
@@ -42,9 +44,9 @@ pub view Staff(attempt: Attempt, at: Int, now: Int?) {
         <path class="rest" d={quarter_rest} transform="translate({x_of(beat)})"/>
       }
     }
-    for order, press in attempt.presses if press.beat / beats_per_phrase == at key order {
-      offset = beat_width * (press.time - start * attempt.beat_length) / attempt.beat_length
-      <Mark x={x_of(0) + offset} press={press} is_named={is_first_stray(attempt.presses, order)}/>
+    for at, press in attempt.presses if press.beat / beats_per_phrase == order key at {
+      offset = beat_width * (press.time - start * passage.beat_length) / passage.beat_length
+      <Mark x={x_of(0) + offset} press={press} is_named={is_first_stray(attempt.presses, at)}/>
     }
   </svg>
 }
@@ -59,7 +61,7 @@ fn contour(melody: Melody) -> Text {
 }
 
 fn outcome_on(attempt: Attempt, beat: Int) -> Outcome {
-  if not attempt.tune.is_owed(beat) { return :choir }
+  if not attempt.passage.is_owed(beat) { return :choir }
   if attempt.is_rung(beat) { :rung } else { :missed }
 }
 

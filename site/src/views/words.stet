@@ -92,12 +92,12 @@ pub fn summary(tally: Tally) -> Text {
 }
 
 // A phrase's notes, for someone who can't see its staff.
-pub fn spelled(attempt: Attempt, at: Int) -> Text {
+pub fn spelled(attempt: Attempt, order: Int) -> Text {
   List
     .filled_by(beats_per_phrase, place => {
-      beat = at * beats_per_phrase + place
-      name = pitch.name(attempt.tune.note_on(beat) else return "rest")
-      if not attempt.tune.is_owed(beat) { return name }
+      beat = order * beats_per_phrase + place
+      name = pitch.name(attempt.passage.note_on(beat) else return "rest")
+      if not attempt.passage.is_owed(beat) { return name }
       if attempt.is_rung(beat) { "your {name} (rung)" } else { "your {name} (missed)" }
     })
     .join(", ")
