@@ -17,6 +17,7 @@ pub type Tune { pub readonly bell: Pitch, pub readonly phrases: List<Phrase> }
 
 spec fn is_fair(phrase: Phrase, earlier: [Phrase], bell: Pitch) -> Bool {
   link_is_true(phrase, earlier)
+    and has_whole_source(phrase, earlier, bell)
     and owes_only_what_was_taught(phrase, earlier, bell)
     and needs_no_guess(phrase.melody, earlier, bell)
 }
@@ -24,6 +25,12 @@ spec fn is_fair(phrase: Phrase, earlier: [Phrase], bell: Pitch) -> Bool {
 fn link_is_true(phrase: Phrase, earlier: [Phrase]) -> Bool {
   link = phrase.link else return true
   link.source < earlier.size and phrase.melody.follows(earlier[link.source].melody, link.pattern)
+}
+
+// A drill leads up to any phrase with just its source, so a source can't owe notes of its own.
+fn has_whole_source(phrase: Phrase, earlier: [Phrase], bell: Pitch) -> Bool {
+  link = phrase.link else return true
+  link.source < earlier.size and not earlier[link.source].melody.has(bell)
 }
 
 // Every note that's owed follows from a phrase heard in full, by a pattern already demonstrated.
@@ -87,6 +94,7 @@ pub fn Tune.add(edit self, phrase: Phrase) -> Bool {
   claim @bell == old @bell
 
   if not link_is_true(phrase, @phrases) { return false }
+  if not has_whole_source(phrase, @phrases, @bell) { return false }
   if phrase.melody.has(@bell) and not @has_taught(phrase.link) { return false }
   if @leaves_doubt(phrase.melody) { return false }
   @phrases.push(phrase)
@@ -102,8 +110,7 @@ pub fn Tune.demonstration(self, pattern: Pattern) -> Int? {
 
 fn Tune.has_taught(self, origin: Link?) -> Bool {
   link = origin else return false
-  source = @phrases.get(link.source) else return false
-  not source.melody.has(@bell) and @demonstration(link.pattern) is not none
+  @demonstration(link.pattern) is not none
 }
 
 fn Tune.leaves_doubt(self, melody: Melody) -> Bool {
@@ -189,6 +196,15 @@ pub proof fn links_are_true(tune: Tune) {
   claim every at, phrase in tune.phrases {
     if phrase.link is some(link) {
       link.source < at and phrase.melody.follows(tune.phrases[link.source].melody, link.pattern)
+    }
+  }
+}
+
+// No phrase is made from one that the player has heard only with gaps.
+pub proof fn sources_are_heard_in_full(tune: Tune) {
+  claim every at, phrase in tune.phrases {
+    if phrase.link is some(link) {
+      link.source < at and is_heard_in_full(tune.phrases[link.source], tune.bell)
     }
   }
 }

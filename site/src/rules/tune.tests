@@ -33,6 +33,12 @@ test "a phrase with a gap in it can't be the source of an owed note" {
   expect not tune.add(variation("3 4 6 . 5 6 3 .", 2, :climb))
 }
 
+test "nor can it be the source of a phrase that owes nothing" {
+  var tune = short_tune()
+  expect not tune.add(variation("3 2 1 . 2 1 4 .", 2, :flip))
+  expect tune.add(theme("3 2 1 . 2 1 4 ."))
+}
+
 test "a link has to be true, and has to point back" {
   var tune = short_tune()
   expect not tune.add(variation("1 2 3 . 2 3 1 .", 0, :repeat))
