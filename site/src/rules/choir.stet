@@ -8,17 +8,18 @@ import ./tune { Tune }
 // A hum is a step of the scale far below the bells, and a tap is the conductor's baton.
 pub type Sound = bell(Pitch) | hum(step: Int) | tap(is_loud: Bool)
 
-const count_in_beats = 4
-const closing_beats = 4
+// How many beats come before and after a passage's phrases. A whole tune closes with a chord, and a
+// run of a drill with silence.
+pub table Kind | count_in: Size | closing: Size {
+  excerpt      | 0              | 0
+  whole        | 4              | 4
+  run          | 4              | 2
+}
 
 // Some phrases of a tune, to be played in this order. A passage counts its beats from the first of
 // them, so the beats of a count-in are negative.
-pub data Passage {
-  tune: Tune,
-  beat_length: BeatLength,
-  phrases: List<Size>,
-  is_whole: Bool = false,
-} where phrases.all(at => at < tune.phrases.size)
+pub data Passage { tune: Tune, beat_length: BeatLength, phrases: List<Size>, kind: Kind = :excerpt }
+  where phrases.all(at => at < tune.phrases.size)
 
 // A whole tune gets a count-in and a closing chord.
 pub fn whole(tune: Tune, beat_length: BeatLength) -> Passage {
@@ -33,7 +34,7 @@ pub fn whole(tune: Tune, beat_length: BeatLength) -> Passage {
     tune,
     beat_length,
     phrases: List.filled_by(tune.phrases.size, at => Size(at)),
-    is_whole: true,
+    kind: :whole,
   }
 }
 
@@ -45,13 +46,9 @@ pub fn with_source(tune: Tune, beat_length: BeatLength, at: Size) -> Passage {
 
 pub fn Passage.beat_count(self) -> Int { @phrases.size * beats_per_phrase }
 
-pub fn Passage.first_beat(self) -> Int {
-  if @is_whole { -count_in_beats } else { 0 }
-}
+pub fn Passage.first_beat(self) -> Int { -Int(@kind.count_in) }
 
-pub fn Passage.end_beat(self) -> Int {
-  @beat_count() + if @is_whole { closing_beats } else { 0 }
-}
+pub fn Passage.end_beat(self) -> Int { @beat_count() + @kind.closing }
 
 // The beat of the tune that's played on this beat of the passage.
 pub fn Passage.tune_beat(self, beat: Int) -> Int? {
@@ -106,8 +103,11 @@ pub fn Passage.sounds_on(self, beat: Int) -> List<Sound> {
     result == [Sound.tap(is_loud: false)]
   }
 
+  // A run ends in silence.
+  claim if @kind == :run and beat >= @beat_count() { result.is_empty() }
+
   if beat < 0 { return [:tap(is_loud: true)] }
-  if @is_whole and beat == @beat_count() { return closing_chord(@tune) }
+  if @kind == :whole and beat == @beat_count() { return closing_chord(@tune) }
   position = @tune_beat(beat) else return []
   var sounds: List<Sound> = [:tap(is_loud: false)]
   if @tune.note_on(position) is some(note) and note != @tune.bell { sounds.push(:bell(note)) }

@@ -17,6 +17,12 @@ test "a whole tune is counted in, leaves gaps for bell 5, and ends on a chord wi
     == ". . . . 1 2 3 . 2 3 0 . 2 3 4 . 3 4 1 . 3 4 . . 4 . 2 . 0+2+4+7 . . ."
 }
 
+test "a run is counted in, and ends with two beats in which nothing sounds" {
+  passage = Passage { tune: short_tune(), beat_length: 750, phrases: [1, 2], kind: :run }
+  expect all_bells(passage) == ". . . . 2 3 4 . 3 4 1 . 3 4 . . 4 . 2 . . ."
+  expect passage.sounds_on(16).is_empty() and passage.sounds_on(17).is_empty()
+}
+
 test "a passage plays just its phrases, in its own order" {
   passage = Passage { tune: short_tune(), beat_length: 500, phrases: [2, 0] }
   expect all_bells(passage) == "3 4 . . 4 . 2 . 1 2 3 . 2 3 0 ."

@@ -10,8 +10,8 @@ const longest_stall = lookahead + 100
 const breath = 250
 const patience = 1000
 
-// The player gets longer before a whole tune, since they've just rung their own bell.
-const breath_before_tune = 1000
+// The player gets longer before a count-in, since they've just rung their own bell.
+const breath_before_count_in = 1000
 
 // However playing is cut short, the sounds that were sent ahead are silenced.
 unique type SoundsAhead {} cleanup Speaker.hush()
@@ -46,7 +46,7 @@ pub helper playback(on.finish, on.stop) {
 
   pub fn play(chosen: Passage) {
     Speaker.wake()
-    pause = if chosen.is_whole { breath_before_tune } else { breath }
+    pause = if chosen.kind == :excerpt { breath } else { breath_before_count_in }
     @passage = chosen
     @time = chosen.first_beat() * chosen.beat_length - pause
     @origin = none
