@@ -1,7 +1,74 @@
 // A drill of the phrases that the player got wrong, each in short runs until it's learned.
-import ./attempt { Attempt }
+import ./attempt { Attempt, BeatLength }
+import ./choir { Passage }
+import ./levels { Level }
 import ./melody { Pattern, beats_per_phrase }
 import ./tune { Tune }
+
+pub type Speed = slow | full
+pub type Fate = learned | skipped
+
+// `phrases` are positions in the tune. The first few have `fates`, and the next is being drilled.
+// `runs` has only those that were finished.
+pub type Drill {
+  pub readonly tune: Tune,
+  pub readonly level: Level,
+  pub readonly phrases: List<Size>,
+  pub readonly fates: List<Fate>,
+  pub readonly runs: List<Attempt>,
+}
+
+pub fn Drill.new(score: Attempt, level: Level) -> Drill {
+  require score.passage == choir.whole(score.passage.tune, level.beat_length)
+
+  Drill { tune: score.passage.tune, level, phrases: mistakes(score), fates: [], runs: [] }
+}
+
+// This is none once the drill is over.
+pub fn Drill.current(self) -> Size? { @phrases.get(@fates.size) }
+
+pub fn Drill.speed(self) -> Speed {
+  run = @runs.last() else return :slow
+  was_slow = run.passage.beat_length == beat_length(@level, :slow)
+  if drilled_by(run) == @current() and was_slow and is_clean(run) { :full } else { :slow }
+}
+
+pub fn Drill.next_run(self) -> Passage? {
+  at = try @current()
+  Passage {
+    tune: @tune,
+    beat_length: beat_length(@level, @speed()),
+    phrases: lead_up(@tune, at, @has_owed_by(owing_pattern(@tune, at))) + [at],
+    kind: :run,
+  }
+}
+
+// Takes a run whose phrase has ended. The drill never hears of one that's left unfinished.
+pub fn Drill.finish(edit self, run: Attempt) {
+  require @next_run() == run.passage
+
+  if @speed() == :full and is_clean(run) { @fates.push(:learned) }
+  @runs.push(run)
+}
+
+pub fn Drill.skip(edit self) {
+  if @current() is not none { @fates.push(:skipped) }
+}
+
+fn Drill.has_owed_by(self, pattern: Pattern?) -> Bool {
+  @runs.any(run => drilled_by(run) is some(at) and owing_pattern(@tune, at) == pattern)
+}
+
+fn drilled_by(run: Attempt) -> Size? { run.passage.phrases.last() }
+
+fn beat_length(level: Level, speed: Speed) -> BeatLength {
+  if speed == :slow { level.beat_length * 3 / 2 } else { level.beat_length }
+}
+
+pub fn is_clean(run: Attempt) -> Bool {
+  tally = run.tally()
+  tally.rung == tally.owed and tally.strays == 0
+}
 
 // The phrases that had a missed note or a stray, by their places in the attempt's passage.
 pub fn mistakes(score: Attempt) -> List<Size> {
