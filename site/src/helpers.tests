@@ -32,7 +32,7 @@ pub const fair_address = "/?level=fair&tune=1"
 pub const fair_notes = "210.110. 234.334. 345.445. 456.556. 789.a98. 89a.ba9. 876.567. 35421.1. 31245.5. 42356.6. 210.110."
 pub const fair_owed = [26.0, 30.0, 50.0, 53.0, 76.0, 78.0]
 
-pub data Player { tab: BrowserTab, beat: F64 = 0.0 }
+pub data Player { tab: BrowserTab, beat: F64 = 0.0, beat_length: Int = 540 }
 
 pub fn begin_fair() -> Player {
   var player = Player { tab: open_tab(fair_address) }
@@ -44,12 +44,13 @@ pub fn begin_fair() -> Player {
 pub fn Player.begin(edit self) {
   @tab.set_frame_rate(10)
   @tab.press("space")
-  wait(1s + 540ms * 4)
+  wait(1s + Duration.from_ms(@beat_length) * 4)
   @beat = 0.0
 }
 
 pub fn Player.wait_until(edit self, beat: F64) {
-  wait(Duration.from_ms((540.0 * (beat - @beat)).round().to_int() else panic("it's finite")))
+  delay = F64(@beat_length) * (beat - @beat)
+  wait(Duration.from_ms(delay.round().to_int() else panic("it's finite")))
   @beat = beat
 }
 
@@ -71,4 +72,22 @@ pub fn play_fair(beats: [F64]) -> BrowserTab {
   player.ring_on(beats)
   player.finish()
   player.tab
+}
+
+// The fair tune's beats in a slow run and in one at full speed.
+pub const slow = 810
+pub const full = 540
+
+// Opens a drill, after a go that misses only the last note of phrase 7.
+pub fn drill_phrase_7() -> BrowserTab {
+  tab = play_fair([26.0, 30.0, 50.0, 76.0, 78.0])
+  tab.click("Drill my mistakes")
+  tab
+}
+
+pub fn begin_run(tab: BrowserTab, beat_length: Int) -> Player {
+  var player = Player { tab, beat_length }
+  player.begin()
+  tab.set_frame_rate(2)
+  player
 }

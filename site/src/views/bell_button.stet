@@ -20,6 +20,7 @@ pub view BellButton(label: Str, on.ring: F64, is_main: Bool = false) {
   }
 
   <button
+    id="bell"
     class.primary={is_main}
     autofocus={is_main}
     on.pointerdown={if event.button == 0 { on.ring(event.time_stamp) }}

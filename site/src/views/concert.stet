@@ -2,6 +2,7 @@
 import widgets/shortcuts { KeyCaps }
 import ../address
 import ../rules/attempt { Attempt }
+import ../rules/choir { Passage }
 import ../rules/levels { Level }
 import ../rules/melody { beats_per_phrase }
 import ../rules/pitch
@@ -42,7 +43,7 @@ pub view Concert(
         </h2>
       </div>
       if music.beat is some(beat) {
-        <Progress phrase_count={attempt.passage.tune.phrases.size} beat={beat}/>
+        <Progress passage={attempt.passage} beat={beat}/>
       } else if was_stopped {
         <p class="muted">"They’ll take it from the top when you’re ready."</p>
       } else {
@@ -88,14 +89,14 @@ view PracticeNotice(level: Level) {
 }
 
 // A numbered bead for each phrase. The one that's playing opens out to show its beats.
-view Progress(phrase_count: Int, beat: Int) {
+pub view Progress(passage: Passage, beat: Int) {
   current = beat.floor_div(beats_per_phrase)
 
   <ol class="progress" aria-label="Phrases">
-    for at in 0..phrase_count {
-      <li class.done={at < current} aria-current={if at == current { "step" }}>
+    for order, at in passage.phrases key order {
+      <li class.done={order < current} aria-current={if order == current { "step" }}>
         <span>"{at + 1}"</span>
-        if at == current {
+        if order == current {
           for pulse in 0..beats_per_phrase { <i class.lit={pulse <= beat % beats_per_phrase}></i> }
         }
       </li>

@@ -11,12 +11,13 @@ import ../saved
 import ../sound/handbell
 import ../sound/playback { playback }
 import ./concert { Concert }
+import ./drilling { Drilling }
 import ./keys
 import ./review { Review }
 
 // A tune that has `begun` but isn't playing was interrupted. One that's `finished` has its stars,
 // though its closing chord is still sounding.
-type Phase = waiting | begun | finished | revealed
+type Phase = waiting | begun | finished | revealed | drilling
 
 pub view Game(piece: Piece) {
   live tune = composer.compose(piece.level, piece.seed)
@@ -51,6 +52,11 @@ pub view Game(piece: Piece) {
     @phase = :waiting
   }
 
+  fn drill() {
+    @music.stop()
+    @phase = :drilling
+  }
+
   fn ring(page_time: F64) {
     handbell.ring(@tune.bell)
     if @phase == :revealed { return }
@@ -63,14 +69,15 @@ pub view Game(piece: Piece) {
     if keys.rings_bell(event) { ring(event.time_stamp) }
   }
 
+  if @phase == :drilling {
+    <Drilling piece={piece} score={@attempt} on.back={@phase = :revealed} on.retry={retry()}>
+      <Heading piece={piece}/>
+    </Drilling>
+    return
+  }
+
   <main class="dark" on.keydown={if @music.is_playing or @phase != :revealed { press_key(event) }}>
-    <header>
-      <a href="/" class="button"><Icon name={icons.arrow_left}/>"Levels"</a>
-      <hgroup>
-        <h1>{composer.title(piece.seed)}</h1>
-        <p class="muted">"{piece.level.title}, tune {piece.seed}"</p>
-      </hgroup>
-    </header>
+    <Heading piece={piece}/>
     if saved.has_failed and (@phase == :revealed or not @music.is_playing) {
       <p role="alert">"Your last go couldn’t be saved on this device."</p>
     }
@@ -82,6 +89,7 @@ pub view Game(piece: Piece) {
         music={@music}
         on.ring={ring(value)}
         on.retry={retry()}
+        on.drill={drill()}
       />
     } else {
       <Concert
@@ -96,4 +104,14 @@ pub view Game(piece: Piece) {
     <Tooltips/>
     <ToastList/>
   </main>
+}
+
+view Heading(piece: Piece) {
+  <header>
+    <a href="/" class="button"><Icon name={icons.arrow_left}/>"Levels"</a>
+    <hgroup>
+      <h1>{composer.title(piece.seed)}</h1>
+      <p class="muted">"{piece.level.title}, tune {piece.seed}"</p>
+    </hgroup>
+  </header>
 }

@@ -6,6 +6,7 @@ import ../address { Piece }
 import ../rules/attempt { Attempt }
 import ../rules/composer
 import ../rules/diary { pass_mark }
+import ../rules/drill
 import ../sound/playback { playback }
 import ./bell_button { BellButton }
 import ./score { Score }
@@ -19,6 +20,7 @@ pub view Review(
   music: playback,
   on.ring: F64,
   on.retry,
+  on.drill,
 ) {
   live tally = attempt.tally()
   live next_level = if @tally.stars() >= pass_mark and not is_practice {
@@ -46,6 +48,9 @@ pub view Review(
       <button class.primary={@next_level is none} on.click={address.go_to_new_tune(piece.level)}>
         "A new tune"
       </button>
+      if not drill.mistakes(attempt).is_empty() {
+        <button on.click={on.drill()}>"Drill my mistakes"</button>
+      }
       <button on.click={on.retry()}>"This tune again"</button>
       <button on.click={await copy_link()}><Icon name={icons.link}/>"Copy a link"</button>
     </div>

@@ -1,6 +1,7 @@
 // How the page puts the rules' values into words.
 import ../rules/attempt { Attempt, Stars, Tally, Verdict }
 import ../rules/choir { Passage }
+import ../rules/drill { Drill, Speed }
 import ../rules/melody { Pattern, beats_per_phrase }
 import ../rules/pitch
 import ../rules/tune { Tune }
@@ -36,6 +37,11 @@ pub fn any_of(patterns: [Pattern]) -> Text {
 pub fn call(tune: Tune, at: Int) -> Text {
   link = tune.phrases[at].link else return "A new theme. Remember it."
   if link.source == at - 1 { "The same{manner(link.pattern)}." } else { "{origin(tune, at)}." }
+}
+
+// A run plays phrases out of their order, so its calls give their numbers.
+pub fn numbered_call(tune: Tune, at: Int) -> Text {
+  "Phrase {at + 1}: {origin(tune, at).lower_ascii()}."
 }
 
 pub fn origin(tune: Tune, at: Int) -> Text {
@@ -89,6 +95,19 @@ pub fn summary(tally: Tally) -> Text {
   }
 
   "You rang {tally.rung} of your {tally.owed} notes, with {strays}."
+}
+
+table pace(speed: Speed) -> Str {
+  :slow => "slowly"
+  :full => "at full speed"
+}
+
+// The run that's next, or else how the whole drill went.
+pub fn prospect(drill: Drill) -> Text {
+  if drill.current() is some(at) { return "Phrase {at + 1}, {pace(drill.speed())}" }
+  learned = drill.fates.count(fate => fate == :learned)
+  phrases = drill.phrases.size.with_noun("phrase", "phrases")
+  "You learned {learned} of {phrases} in {drill.runs.size.with_noun("run", "runs")}."
 }
 
 // A phrase's notes, for someone who can't see its staff.

@@ -1,0 +1,186 @@
+import test_tabs { BrowserTab, css, open_tab, wait }
+import ./helpers {
+  Player, SilentSpeaker, begin_fair, begin_run, drill_phrase_7, fair_address, fair_notes, fair_owed,
+  full, play_fair, slow,
+}
+import ./rules/choir { Sound }
+import ./sound/speaker { Speaker }
+
+with test_tabs, Speaker = SilentSpeaker {}
+
+fn heading(tab: BrowserTab) -> Text { tab.texts(css(".conductor h2")).join("|") }
+
+fn checklist(tab: BrowserTab) -> List<Text> { tab.texts(css(".checklist li")) }
+
+// Each tap and bell that the speaker has been sent since, and how long after the first.
+fn heard_since(sent: Size) -> List<(Sound, F64)> {
+  calls = Speaker.schedule.calls[sent..].filter(call => call.args.sound is not :hum(_))
+  calls.map(call => (call.args.sound, (call.args.time - calls[0].args.time).round()))
+}
+
+// Plays a whole run, ringing on these of its beats. It has to be these phrases of the fair tune at
+// this speed, with a count-in, no B and no closing chord.
+fn play_run(tab: BrowserTab, phrases: [Int], beat_length: Int, beats: [F64]) {
+  sent = Speaker.schedule.calls.size
+  var player = begin_run(tab, beat_length)
+  player.ring_on(beats)
+  player.wait_until(F64(8 * phrases.size + 3))
+
+  var expected = List.filled_by(4, beat => (Sound.tap(is_loud: true), F64(beat * beat_length)))
+  for beat, mark in phrases.map(number => fair_notes.split(' ').list()[number - 1]).join("").bytes {
+    time = F64((4 + beat) * beat_length)
+    expected.push((:tap(is_loud: false), time))
+    if mark.to_digit(16) is some(pitch) and pitch != 6 { expected.push((:bell(Int(pitch)), time)) }
+  }
+
+  expect heard_since(sent) == expected
+}
+
+fn drill_after(beats: [F64]) -> BrowserTab {
+  tab = play_fair(beats)
+  tab.click("Drill my mistakes")
+  tab
+}
+
+test "only a score with a mistake offers a drill, even after a practice go" {
+  set_time_limit(120s)
+  var player = Player { tab: open_tab(fair_address) }
+  tab = player.tab
+  expect not tab.is_visible("Drill my mistakes")
+  player.begin()
+  player.ring_on([3.0])
+  tab.press("escape")
+  expect tab.is_visible("The choir has stopped.") and not tab.is_visible("Drill my mistakes")
+  for strays in 0..2 {
+    player = begin_run(tab, full)
+    player.ring_on(fair_owed.list() + List.filled(strays, 80.0))
+    player.finish()
+    expect tab.count(css(".practice")) == 1 and tab.is_visible("Drill my mistakes") == (strays > 0)
+    tab.click("This tune again")
+  }
+
+  expect not play_fair(fair_owed).is_visible("Drill my mistakes")
+}
+
+test "three phrases are learned in six clean runs, which leave the score and the diary alone" {
+  set_time_limit(120s)
+  tab = play_fair([])
+  score = tab.screen()
+  diary = tab.stored(:local, "diary")
+  tab.click("Drill my mistakes")
+  sent = Speaker.schedule.calls.size
+  wait(1m)
+  expect heading(tab) == "Phrase 4, slowly" and checklist(tab) == ["4", "7", "10"]
+  expect Speaker.schedule.calls.size == sent
+  play_run(tab, [2, 3, 4], slow, [18.0, 22.0])
+  expect heading(tab) == "Phrase 4, at full speed" and checklist(tab) == ["4", "7", "10"]
+  play_run(tab, [3, 4], full, [10.0, 14.0])
+  expect heading(tab) == "Phrase 7, slowly" and checklist(tab) == ["4 learned", "7", "10"]
+  play_run(tab, [1, 2, 6, 7], slow, [26.0, 29.0])
+  play_run(tab, [6, 7], full, [10.0, 13.0])
+  play_run(tab, [9, 10], slow, [12.0, 14.0])
+  play_run(tab, [9, 10], full, [12.0, 14.0])
+  expect heading(tab) == "You learned 3 of 3 phrases in 6 runs."
+  tab.click("Back to the score")
+  expect tab.texts(css(".tally")) == ["You rang 0 of your 6 notes, with no stray rings."]
+  expect tab.screen() == score and diary is not none and tab.stored(:local, "diary") == diary
+}
+
+test "a phrase that had only a stray is passed by keeping still" {
+  set_time_limit(120s)
+  tab = drill_after([11.0, 26.0, 30.0, 32.0 - 100.0 / 540.0, 50.0, 53.0, 76.0, 78.0])
+  expect checklist(tab) == ["2", "5"]
+  play_run(tab, [1, 2], slow, [])
+  play_run(tab, [1, 2], full, [])
+  play_run(tab, [5], slow, [])
+  play_run(tab, [5], full, [])
+  expect heading(tab) == "You learned 2 of 2 phrases in 4 runs."
+  tab.click("A new tune")
+  expect tab.address().starts_with("/?level=fair&") and tab.address() != fair_address
+  expect tab.is_focused("Ring to begin")
+}
+
+test "a skipped phrase isn't learned and demonstrates nothing, and another drill starts afresh" {
+  set_time_limit(120s)
+  tab = drill_after([])
+  for _ in 0..2 { tab.click("Skip this phrase") }
+  expect heading(tab) == "Phrase 10, slowly" and checklist(tab) == ["4 skipped", "7 skipped", "10"]
+  var player = begin_run(tab, slow)
+  player.wait_until(18.0)
+  expect heading(tab) == "Phrase 9: phrase 8, upside down."
+  expect tab.texts(css(".progress li")) == ["2", "3", "9", "10"]
+  expect tab.texts(css("[aria-current]")) == ["9"] and not tab.is_visible("Skip this phrase")
+  player.ring_on([28.0, 30.0])
+  player.wait_until(35.0)
+  play_run(tab, [9, 10], full, [12.0, 14.0])
+  expect heading(tab) == "You learned 1 of 3 phrases in 2 runs."
+  expect checklist(tab) == ["4 skipped", "7 skipped", "10 learned"]
+  tab.click("Back to the score")
+  tab.click("Drill my mistakes")
+  expect heading(tab) == "Phrase 4, slowly" and checklist(tab) == ["4", "7", "10"]
+  play_run(tab, [2, 3, 4], slow, [])
+}
+
+test "at midnight a drill has calls and lights, and the next go has neither" {
+  set_time_limit(120s)
+  tab = open_tab("/?level=midnight&tune=1")
+  tab.set_frame_rate(2)
+  tab.press("space")
+  wait(60s)
+  tab.click("Drill my mistakes")
+  expect checklist(tab) == ["7", "8", "11", "12"]
+  drilled: List<(List<Text>, List<F64>)> = [
+    (
+      [
+        "1: a new theme",
+        "2: phrase 1, a step higher",
+        "5: a new theme",
+        "7: phrase 5, a step higher",
+      ],
+      [5.0, 6.0],
+    ),
+    (["6: a new theme", "8: phrase 6, a step higher"], [4.0, 6.0]),
+    (
+      [
+        "2: phrase 1, a step higher",
+        "3: phrase 2, upside down",
+        "9: a new theme",
+        "11: phrase 9, upside down",
+      ],
+      [3.0],
+    ),
+    (
+      [
+        "3: phrase 2, upside down",
+        "4: phrase 3, two steps higher",
+        "10: a new theme",
+        "12: phrase 10, two steps higher",
+      ],
+      [3.0, 6.0],
+    ),
+  ]
+
+  for (all_calls, owed) in drilled {
+    for beat_length in [720, 480] {
+      calls = all_calls[if beat_length == 720 { 0 } else { all_calls.size - 2 }..]
+      sent = Speaker.schedule.calls.size
+      var player = begin_run(tab, beat_length)
+      for order, call in calls {
+        player.wait_until(F64(8 * order + 2))
+        expect heading(tab) == "Phrase {call}." and tab.count(css(".light")) > 0
+      }
+
+      player.ring_on(owed.map(beat => F64(8 * calls.size - 8) + beat))
+      player.wait_until(F64(8 * calls.size + 4))
+      expect heard_since(sent)[1].1 == F64(beat_length)
+    }
+  }
+
+  expect heading(tab) == "You learned 4 of 4 phrases in 8 runs."
+  tab.click("This tune again")
+  expect tab.is_visible("This tune has had its one go for stars, so your next go is practice.")
+  sent = Speaker.schedule.calls.size
+  begin_run(tab, 480).wait_until(10.0)
+  expect heading(tab) == "Phrase 2" and tab.count(css(".light")) == 0
+  expect heard_since(sent)[1].1 == 480.0
+}

@@ -1,0 +1,38 @@
+main { gap: 0.75rem; min-height: 100dvh; padding-bottom: 0 }
+
+.ways { display: flex; flex-wrap: wrap; justify-content: space-between; gap: 0.4rem }
+.choices { display: flex; flex-wrap: wrap; justify-content: center; gap: 0.5rem }
+button { min-height: 2.6rem }
+
+.conductor { display: grid; align-content: start; justify-items: center; gap: 0.5rem; text-align: center }
+h2 { font-size: clamp(1.45rem, 4vw, 2rem); line-height: 1.2 }
+
+.checklist { display: flex; flex-wrap: wrap; justify-content: center; gap: 0.3rem; margin: 0; padding: 0; list-style: none }
+.checklist li { min-width: 1.5rem; padding-inline: 0.45rem; border: 1px solid var(--edge); border-radius: 1rem; color: var(--dim); font-size: 0.75rem; line-height: 1.4rem }
+.checklist .learned { border-color: var(--gold); color: var(--gold) }
+.checklist [aria-current] { border-color: var(--moonlight); color: white }
+
+.scene { --least-air: 2rem; display: flex; flex: 1; flex-direction: column; max-height: 42rem }
+
+/* The bell stays at the foot of the window, so that it's never moved from under a finger. */
+.controls {
+  position: sticky;
+  bottom: 0;
+  display: grid;
+  grid-template: 4rem / min(100%, 24rem);
+  justify-content: center;
+  gap: 0.7rem;
+  margin-top: auto;
+  padding-block: 0.5rem 1rem;
+  background: var(--night);
+  text-align: center;
+}
+
+@media (width < 36rem) {
+  .conductor { min-height: 5.5rem }
+  .conductor p, .ways button { font-size: 0.875rem }
+}
+
+@media (hover: none) {
+  .controls small { display: none }
+}

@@ -1,0 +1,133 @@
+// A drill, from its first run to its end. All of its state is here, and goes when the screen does.
+import widgets/shortcuts { KeyCaps }
+import ../address { Piece }
+import ../rules/attempt { Attempt }
+import ../rules/choir { Passage }
+import ../rules/drill { Drill }
+import ../rules/melody { beats_per_phrase }
+import ../sound/handbell
+import ../sound/playback { playback }
+import ./bell_button { BellButton }
+import ./concert { Progress }
+import ./keys
+import ./lights { Lights }
+import ./stage { Stage }
+import ./words
+
+// The children are the page's heading.
+pub view Drilling(piece: Piece, score: Attempt, children: view(), on.back, on.retry) {
+  live music = playback(on.finish: finish(), on.stop: {})
+  var drill = Drill(score, piece.level)
+
+  // The run that was begun last.
+  var run: Attempt? = none
+  var is_unfinished = false
+
+  live is_over = @drill.current() is none
+  live label = if @music.is_playing {
+    "Ring"
+  } else if @is_over {
+    "Your bell"
+  } else {
+    "Ring to begin"
+  }
+
+  fn begin() {
+    passage = @drill.next_run() else return
+    @run = Attempt(passage)
+    @is_unfinished = true
+    @music.play(passage)
+  }
+
+  fn finish() {
+    @drill.finish(@run else panic("the choir plays only a run that was begun"))
+    @is_unfinished = false
+  }
+
+  fn skip() {
+    @drill.skip()
+    @is_unfinished = false
+
+    // Otherwise the Space that's meant to begin a run would skip another phrase.
+    Window.focus("bell")
+  }
+
+  fn ring(page_time: F64) {
+    handbell.ring(@drill.tune.bell)
+    if not @music.is_playing { return begin() }
+    if @music.time_of(page_time) is some(time) and edit @run is some(run) { run.press(time) }
+  }
+
+  // While the choir waits, Space presses the button that has the focus.
+  fn press_space_on_button(event: KeyEvent) {
+    if not @music.is_playing { event.stop_propagation() }
+  }
+
+  <main class="dark" on.keydown={if keys.rings_bell(event) { ring(event.time_stamp) }}>
+    children()
+    <div class="ways" on.keydown.space={press_space_on_button(event)}>
+      <button on.click={on.back()}>"Back to the score"</button>
+      if not @music.is_playing and not @is_over {
+        <button on.click={skip()}>"Skip this phrase"</button>
+      }
+    </div>
+    <div class="conductor">
+      <div aria-live="polite" aria-atomic="true">
+        if @is_unfinished and not @music.is_playing {
+          <p class="stopped muted">"The choir has stopped. That run doesn’t count."</p>
+        }
+        <h2>
+          if @music.is_kept_waiting {
+            "Waiting for your sound…"
+          } else if @music.passage is some(passage) and @music.beat is some(beat) {
+            {announcement(passage, beat)}
+          } else {
+            {words.prospect(@drill)}
+          }
+        </h2>
+      </div>
+      if @music.passage is some(passage) and @music.beat is some(beat) {
+        <Progress passage={passage} beat={beat}/>
+      } else {
+        if @is_over {
+          <div class="choices" on.keydown.space={press_space_on_button(event)}>
+            <button on.click={on.retry()}>"This tune again"</button>
+            <button on.click={address.go_to_new_tune(piece.level)}>"A new tune"</button>
+          </div>
+        }
+        <Checklist drill={@drill}/>
+      }
+    </div>
+    <div class="scene">
+      <Stage missing={@drill.tune.bell} ringing={@music.ringing}>
+        if @music.is_playing and @run is some(run) {
+          <Lights passage={run.passage} time={@music.time} presses={run.presses}/>
+        }
+      </Stage>
+    </div>
+    <div class="controls">
+      <BellButton label={@label} is_main={true} on.ring={ring(value)}/>
+      <small class="muted">
+        <KeyCaps keys="space"/>" rings, and "<KeyCaps keys="escape"/>" stops."
+      </small>
+    </div>
+  </main>
+}
+
+fn announcement(run: Passage, beat: Int) -> Text {
+  if beat < 0 { return "Bells up…" }
+  at = run.phrases.get(beat / beats_per_phrase) else return "And bells down."
+  words.numbered_call(run.tune, at)
+}
+
+view Checklist(drill: Drill) {
+  <ol class="checklist" aria-label="The phrases of this drill">
+    for order, at in drill.phrases key order {
+      fate = drill.fates.get(order)
+      <li class.learned={fate == :learned} aria-current={if order == drill.fates.size { "step" }}>
+        "{at + 1}"
+        if fate is some(settled) { " {settled.name}" }
+      </li>
+    }
+  </ol>
+}
