@@ -1,4 +1,4 @@
-import test_tabs { BrowserTab, css, open_tab, wait }
+import test_tabs { BrowserTab, css, open_tab, role, wait }
 import ./helpers {
   Player, SilentSpeaker, begin_fair, begin_run, drill_phrase_7, fair_address, fair_notes, fair_owed,
   full, play_fair, slow,
@@ -183,4 +183,74 @@ test "at midnight a drill has calls and lights, and the next go has neither" {
   begin_run(tab, 480).wait_until(10.0)
   expect heading(tab) == "Phrase 2" and tab.count(css(".light")) == 0
   expect heard_since(sent)[1].1 == 480.0
+}
+
+const was_clean = "Your last finished run was clean."
+
+fn result(tab: BrowserTab) -> Text { tab.texts(role(:status)).join("|") }
+
+fn in_row(row: Int, selector: Str) -> Text { css(".sheet li:nth-child({row}) {selector}") }
+
+fn late(beats: [F64], by: F64, beat_length: Int) -> List<F64> {
+  beats.map(beat => beat + by / F64(beat_length))
+}
+
+test "a press is judged by the run's own beat, and a failed run goes back to slow" {
+  set_time_limit(120s)
+  tab = drill_phrase_7()
+  expect result(tab) == "" and tab.count(css(".sheet")) == 0
+  play_run(tab, [1, 2, 6, 7], slow, late([26.0, 29.0], 300.0, slow))
+  expect result(tab) == was_clean and heading(tab) == "Phrase 7, at full speed"
+
+  // The third beat is at 192, and a beat is 58 wide.
+  expect tab.attribute(in_row(4, ".mark:nth-last-child(2)"), "transform") == "translate(213 88)"
+  expect tab.count(in_row(4, ".note.rung")) == 2 and tab.count(css(".mark")) == 2
+  play_run(tab, [6, 7], full, late([10.0, 13.0], 250.0, full))
+  expect result(tab) == "Your last finished run had 2 missed notes and 2 strays."
+  expect tab.texts(css(".sheet .numeral")) == ["6", "7"]
+  expect tab.texts(in_row(2, "text")) == ["late", "late"]
+  expect tab.name_of(in_row(2, "[role=img]"))
+    == "high D, high C, your B (missed), rest, A, your B (missed), high C, rest"
+  expect heading(tab) == "Phrase 7, slowly"
+  play_run(tab, [6, 7], slow, [10.0, 13.0])
+  play_run(tab, [6, 7], full, [10.0, 13.0])
+  expect result(tab) == was_clean and heading(tab) == "You learned 1 of 1 phrase in 4 runs."
+  tab.click("Back to the score")
+  expect tab.name_of(css(".award .stars")) == "2 of 3 stars"
+  expect tab.count(css(".note.missed")) == 1 and tab.count(in_row(7, ".note.missed")) == 1
+}
+
+test "a press in the lead-up is a stray, and those before and after the phrases are free" {
+  set_time_limit(120s)
+  tab = drill_phrase_7()
+  play_run(tab, [1, 2, 6, 7], slow, [19.0, 26.0, 29.0])
+  expect result(tab) == "Your last finished run had 0 missed notes and 1 stray."
+  expect tab.texts(css(".sheet .numeral")) == ["1", "2", "6", "7"]
+  expect tab.texts(in_row(3, "text")) == ["a rest"] and tab.count(css(".mark.stray")) == 1
+  expect heading(tab) == "Phrase 7, slowly"
+
+  tab.set_frame_rate(10)
+  tab.press("space")
+  wait(1s)
+  var player = Player { tab, beat: -4.0, beat_length: slow }
+  player.ring_on([-3.0, 10.0, 13.0, 16.0, 17.7])
+  expect heading(tab) == "And bells down."
+  player.wait_until(18.3)
+  expect result(tab) == was_clean and heading(tab) == "Phrase 7, at full speed"
+  sent = Speaker.schedule.calls.size
+  wait(1m)
+  expect Speaker.schedule.calls.size == sent and tab.is_focused("Ring to begin")
+}
+
+test "a run shows the choir and its lights, and neither sheet music nor the last result" {
+  set_time_limit(120s)
+  tab = drill_phrase_7()
+  play_run(tab, [1, 2, 6, 7], slow, [])
+  expect result(tab) == "Your last finished run had 2 missed notes and 0 strays."
+  expect tab.is_visible(css(".sheet"))
+  var player = begin_run(tab, slow)
+  player.ring_on([3.0, 10.0])
+  expect tab.is_visible(css(".stage")) and tab.count(css(".light")) == 8
+  expect tab.count(css(".rung")) == 1 and tab.count(css(".stray")) == 1
+  expect tab.count(css(".sheet")) == 0 and result(tab) == ""
 }

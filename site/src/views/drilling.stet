@@ -11,6 +11,7 @@ import ./bell_button { BellButton }
 import ./concert { Progress }
 import ./keys
 import ./lights { Lights }
+import ./score { RunScore }
 import ./stage { Stage }
 import ./words
 
@@ -23,6 +24,8 @@ pub view Drilling(piece: Piece, score: Attempt, children: view(), on.back, on.re
   var run: Attempt? = none
   var is_unfinished = false
 
+  // A run has no sheet music, so this is none until the choir stops.
+  live reviewed = if @music.is_playing { none } else { @drill.runs.last() }
   live is_over = @drill.current() is none
   live label = if @music.is_playing {
     "Ring"
@@ -72,6 +75,10 @@ pub view Drilling(piece: Piece, score: Attempt, children: view(), on.back, on.re
       }
     </div>
     <div class="conductor">
+      // This is empty during each run, so a screen reader speaks even a result that's the same.
+      <p role="status">
+        if @reviewed is some(last) { {words.result(last)} }
+      </p>
       <div aria-live="polite" aria-atomic="true">
         if @is_unfinished and not @music.is_playing {
           <p class="stopped muted">"The choir has stopped. That run doesn’t count."</p>
@@ -98,13 +105,17 @@ pub view Drilling(piece: Piece, score: Attempt, children: view(), on.back, on.re
         <Checklist drill={@drill}/>
       }
     </div>
-    <div class="scene">
-      <Stage missing={@drill.tune.bell} ringing={@music.ringing}>
-        if @music.is_playing and @run is some(run) {
-          <Lights passage={run.passage} time={@music.time} presses={run.presses}/>
-        }
-      </Stage>
-    </div>
+    if @reviewed is some(last) {
+      <RunScore run={last}/>
+    } else {
+      <div class="scene">
+        <Stage missing={@drill.tune.bell} ringing={@music.ringing}>
+          if @music.is_playing and @run is some(run) {
+            <Lights passage={run.passage} time={@music.time} presses={run.presses}/>
+          }
+        </Stage>
+      </div>
+    }
     <div class="controls">
       <BellButton label={@label} is_main={true} on.ring={ring(value)}/>
       <small class="muted">

@@ -32,6 +32,8 @@ ol {
   list-style: none;
 }
 
+.run { padding: 0 }
+
 li {
   position: relative;
   display: grid;

@@ -3,7 +3,7 @@ import icons { Icon }
 import ../rules/attempt { Attempt }
 import ../rules/choir
 import ../rules/melody { beats_per_phrase }
-import ../rules/pitch
+import ../rules/pitch { Pitch }
 import ../sound/playback { playback }
 import ./links { Links }
 import ./staff { Staff }
@@ -18,30 +18,44 @@ pub view Score(title: Str, attempt: Attempt, music: playback) {
     if @sounding_phrase is some(at) { Window.scroll_into_view("phrase-{at}") }
   }
 
+  <Sheet title={title} bell={attempt.passage.tune.bell}>
+    <div class="phrases">
+      <Links tune={attempt.passage.tune}/>
+      <ol>
+        for at in 0..attempt.passage.tune.phrases.size {
+          <PlayableRow attempt={attempt} at={at} music={music}/>
+        }
+      </ol>
+    </div>
+  </Sheet>
+}
+
+// Just the phrases of one run of a drill, in the order that they were played.
+pub view RunScore(run: Attempt) {
+  <Sheet title="Your last finished run" bell={run.passage.tune.bell}>
+    <ol class="run">
+      for order in 0..run.passage.phrases.size { <Row attempt={run} order={order} now={none}></Row> }
+    </ol>
+  </Sheet>
+}
+
+view Sheet(title: Str, bell: Pitch, children: view()) {
   <article class="sheet">
     <header>
       <h3>{title}</h3>
       <p class="legend">
-        <span><i class="key-rung"></i>"Your {pitch.name(attempt.passage.tune.bell)}, rung"</span>
+        <span><i class="key-rung"></i>"Your {pitch.name(bell)}, rung"</span>
         <span><i class="key-missed"></i>"Missed"</span>
         <span><b class="key-press">"▲"</b>"When you rang"</span>
         <span><b class="key-stray">"✕"</b>"A stray ring"</span>
         <span><b class="key-source"></b>"The shape it came from"</span>
       </p>
     </header>
-    <div class="phrases">
-      <Links tune={attempt.passage.tune}/>
-      <ol>
-        for at in 0..attempt.passage.tune.phrases.size {
-          <Row attempt={attempt} at={at} music={music}/>
-        }
-      </ol>
-    </div>
+    children()
   </article>
 }
 
-view Row(attempt: Attempt, at: Size, music: playback) {
-  live link = attempt.passage.tune.phrases[at].link
+view PlayableRow(attempt: Attempt, at: Size, music: playback) {
   live passage = choir.with_source(attempt.passage.tune, attempt.passage.beat_length, at)
   live is_playing = music.passage == @passage
   live now = if music.tune_beat is some(beat) and beat / beats_per_phrase == at {
@@ -50,13 +64,7 @@ view Row(attempt: Attempt, at: Size, music: playback) {
     none
   }
 
-  <li id="phrase-{at}" class={if @link is some(link) { "by-{link.pattern.name}" } else { "theme" }}>
-    <span class="numeral">"{at + 1}"</span>
-    <div class="caption">
-      <strong>{words.origin(attempt.passage.tune, at)}</strong>
-      <small>{words.role(attempt.passage.tune, at)}</small>
-    </div>
-    <div class="staff"><Staff attempt={attempt} order={at} now={@now}/></div>
+  <Row attempt={attempt} order={at} now={@now}>
     <button
       aria-label={words.invitation(@passage)}
       data-tip={words.invitation(@passage)}
@@ -65,5 +73,20 @@ view Row(attempt: Attempt, at: Size, music: playback) {
     >
       <Icon name={if @is_playing { icons.square } else { icons.play }}/>
     </button>
+  </Row>
+}
+
+view Row(attempt: Attempt, order: Size, now: Int?, children: view()) {
+  live at = attempt.passage.phrases[order]
+  live link = attempt.passage.tune.phrases[@at].link
+
+  <li id="phrase-{order}" class={if @link is some(link) { "by-{link.pattern.name}" } else { "theme" }}>
+    <span class="numeral">"{@at + 1}"</span>
+    <div class="caption">
+      <strong>{words.origin(attempt.passage.tune, @at)}</strong>
+      <small>{words.role(attempt.passage.tune, @at)}</small>
+    </div>
+    <div class="staff"><Staff attempt={attempt} order={order} now={now}/></div>
+    children()
   </li>
 }

@@ -102,6 +102,13 @@ table pace(speed: Speed) -> Str {
   :full => "at full speed"
 }
 
+pub fn result(run: Attempt) -> Text {
+  if drill.is_clean(run) { return "Your last finished run was clean." }
+  tally = run.tally()
+  missed = (tally.owed - tally.rung).with_noun("missed note", "missed notes")
+  "Your last finished run had {missed} and {tally.strays.with_noun("stray", "strays")}."
+}
+
 // The run that's next, or else how the whole drill went.
 pub fn prospect(drill: Drill) -> Text {
   if drill.current() is some(at) { return "Phrase {at + 1}, {pace(drill.speed())}" }
