@@ -254,3 +254,117 @@ test "a run shows the choir and its lights, and neither sheet music nor the last
   expect tab.count(css(".rung")) == 1 and tab.count(css(".stray")) == 1
   expect tab.count(css(".sheet")) == 0 and result(tab) == ""
 }
+
+test "a run that's stopped counts just if its phrase had ended" {
+  set_time_limit(120s)
+  tab = drill_phrase_7()
+  var player = begin_run(tab, slow)
+  player.ring_on([26.0])
+  tab.press("escape")
+  expect heading(tab) == "Phrase 7, slowly" and result(tab) == "" and tab.is_visible(stopped)
+
+  player = begin_run(tab, slow)
+  expect tab.texts(css(".progress li")) == ["1", "2", "6", "7"]
+  player.ring_on([26.0, 29.0])
+  player.wait_until(33.2)
+  tab.press("escape")
+  expect result(tab) == was_clean and not tab.is_visible(stopped)
+
+  player = begin_run(tab, full)
+  player.ring_on([3.0])
+  tab.hide()
+  tab.show()
+  expect heading(tab) == "Phrase 7, at full speed" and result(tab) == was_clean
+  expect tab.texts(css(".sheet .numeral")).size == 4 and tab.count(css(".mark.stray")) == 0
+  play_run(tab, [6, 7], full, [10.0, 13.0])
+  expect heading(tab) == "You learned 1 of 1 phrase in 2 runs."
+}
+
+const stopped = "The choir has stopped. That run doesn’t count."
+
+test "each way of stopping silences a run, and even one with all its notes counts for nothing" {
+  set_time_limit(120s)
+  tab = drill_phrase_7()
+  for way in 0..4 {
+    var player = begin_run(tab, slow)
+    player.ring_on([26.0, 29.0])
+    hushes = Speaker.hush.calls.size
+    match way {
+      0 => tab.press("escape")
+      1 => {
+        tab.hide()
+        tab.show()
+      }
+      2 => tab.set_frame_rate(1)
+      else => tab.click("Back to the score")
+    }
+
+    wait(2s)
+    sent = Speaker.schedule.calls.size
+    wait(10s)
+    expect Speaker.hush.calls.size == hushes + 1 and Speaker.schedule.calls.size == sent
+    if way < 3 {
+      expect heading(tab) == "Phrase 7, slowly" and result(tab) == ""
+    }
+  }
+
+  expect tab.is_visible("Drill my mistakes")
+}
+
+test "opening a drill silences what the score was playing" {
+  tab = play_fair([])
+  tab.click("Ring along")
+  wait(5s)
+  tab.click("Drill my mistakes")
+  sent = Speaker.schedule.calls.size
+  wait(1m)
+  expect Speaker.hush.calls.size == 1 and Speaker.schedule.calls.size == sent
+  expect heading(tab) == "Phrase 4, slowly"
+}
+
+test "at the end the bell sounds, but begins nothing and presses no button" {
+  set_time_limit(120s)
+  tab = drill_phrase_7()
+  tab.click("Skip this phrase")
+  (sent, rung) = (Speaker.schedule.calls.size, Speaker.play_now.calls.size)
+  tab.press("space")
+  tab.click("Your bell")
+  wait(10s)
+  expect heading(tab) == "You learned 0 of 1 phrase in 0 runs."
+  expect Speaker.schedule.calls.size == sent and Speaker.play_now.calls.size == rung + 2
+  expect not tab.is_visible("Skip this phrase")
+}
+
+test "a drill works by keyboard alone, with either key" {
+  set_time_limit(120s)
+  key = each("space", "enter")
+  tab = play_fair([])
+  for _ in 0..2 { tab.press("tab") }
+  tab.press(key)
+  expect heading(tab) == "Phrase 4, slowly" and tab.is_focused("Ring to begin")
+  tab.press("shift+tab")
+  tab.press(key)
+  expect heading(tab) == "Phrase 7, slowly" and tab.is_focused("Ring to begin")
+  tab.press(key)
+  expect heading(tab) == "Bells up…"
+
+  // While the choir plays, Space rings even from a button.
+  tab.press("shift+tab")
+  rung = Speaker.play_now.calls.size
+  tab.press("space")
+  expect tab.is_focused("Back to the score") and Speaker.play_now.calls.size == rung + 1
+  if key == "space" { tab.press("escape") }
+  tab.press(key)
+  expect tab.is_focused(css(".result"))
+
+  tab.press_in("Drill my mistakes", key)
+  for _ in 0..3 {
+    tab.press("shift+tab")
+    tab.press(key)
+  }
+
+  expect heading(tab) == "You learned 0 of 3 phrases in 0 runs." and tab.is_focused("Your bell")
+  for _ in 0..2 { tab.press("shift+tab") }
+  tab.press(key)
+  expect heading(tab) == "Tonight you have the B bell."
+}

@@ -61,14 +61,14 @@ pub view Drilling(piece: Piece, score: Attempt, children: view(), on.back, on.re
     if @music.time_of(page_time) is some(time) and edit @run is some(run) { run.press(time) }
   }
 
-  // While the choir waits, Space presses the button that has the focus.
-  fn press_space_on_button(event: KeyEvent) {
+  // While the choir waits, Space presses the button that has the focus, and doesn't ring.
+  fn keep_key(event: KeyEvent) {
     if not @music.is_playing { event.stop_propagation() }
   }
 
   <main class="dark" on.keydown={if keys.rings_bell(event) { ring(event.time_stamp) }}>
     children()
-    <div class="ways" on.keydown.space={press_space_on_button(event)}>
+    <div class="ways" on.keydown={keep_key(event)}>
       <button on.click={on.back()}>"Back to the score"</button>
       if not @music.is_playing and not @is_over {
         <button on.click={skip()}>"Skip this phrase"</button>
@@ -97,7 +97,7 @@ pub view Drilling(piece: Piece, score: Attempt, children: view(), on.back, on.re
         <Progress passage={passage} beat={beat}/>
       } else {
         if @is_over {
-          <div class="choices" on.keydown.space={press_space_on_button(event)}>
+          <div class="choices" on.keydown={keep_key(event)}>
             <button on.click={on.retry()}>"This tune again"</button>
             <button on.click={address.go_to_new_tune(piece.level)}>"A new tune"</button>
           </div>
