@@ -1,7 +1,9 @@
 // These tests run in Chromium. Those that play a tune can't use the real speaker, since the choir
 // waits for its device, and that doesn't keep to a test's clock.
-import test_tabs { BrowserTab, css, open_tab, wait }
-import ./helpers { SilentSpeaker, play_fair }
+import test_tabs { BrowserTab, css, open_blank_tab, open_tab, role, wait }
+import ./helpers {
+  Player, SilentSpeaker, begin_run, choir_bells, fair_address, full, play_fair, slow,
+}
 import ./sound/speaker { Speaker }
 
 with test_tabs
@@ -86,6 +88,87 @@ test "no screen scrolls sideways at any width, even with the longest tune"
   wait(10s)
   expect tab.is_visible(css(".sheet"))
   expect widths_that_overflow(tab) == []
+}
+
+// Whether all of these are in the window, along with a bell that covers none of them.
+fn are_in_view(tab: BrowserTab, height: Int, targets: List<Text>) -> Bool {
+  bell = tab.bounding_box(css("#bell"))
+  for target in targets {
+    box = tab.bounding_box(target)
+    if box.y < 0.0 or box.y + box.height > F64(height) or box.overlaps(bell) { return false }
+  }
+
+  bell.y >= 0.0
+    and bell.y + bell.height <= F64(height)
+    and not tab.overflows_horizontally(css("html"))
+}
+
+// Taps the bell to begin, and waits out the breath and the count-in.
+fn tap_to_begin(tab: BrowserTab, beat_length: Int) -> Player {
+  tab.tap("Ring to begin")
+  wait(1s + Duration.from_ms(beat_length) * 4)
+  Player { tab, beat_length }
+}
+
+test "a drill works by touch at 320 pixels, and leaves the score playing as it did"
+    with Speaker = SilentSpeaker {} {
+  set_time_limit(120s)
+  tab = open_blank_tab()
+  tab.add_touch_screen()
+  tab.resize(320, 640)
+  tab.visit(fair_address)
+  var player = begin_run(tab, full)
+  player.ring_on([26.0, 30.0, 50.0, 76.0, 78.0])
+  player.finish()
+  score = tab.screen()
+  performance = Speaker.schedule.calls.map(call => (call.args.sound, call.args.time))
+
+  tab.tap("Drill my mistakes")
+  player = tap_to_begin(tab, slow)
+  player.wait_until(26.0)
+  tab.tap("Ring")
+  player.wait_until(36.0)
+  expect tab.texts(role(:status)) == ["Your last finished run had 1 missed note and 0 strays."]
+  expect are_in_view(tab, 640, [role(:status), css("h2", text: "Phrase 7, slowly")])
+
+  tap_to_begin(tab, slow).wait_until(3.0)
+  expect tab.is_visible("Phrase 6: phrase 5, a step higher.")
+  tab.tap("Back to the score")
+  sent = Speaker.schedule.calls.size
+  wait(20s)
+  expect Speaker.hush.calls.size == 1 and Speaker.schedule.calls.size == sent
+
+  tab.tap("Ring along")
+  wait(10s)
+  tab.tap("Your bell")
+  wait(45s)
+  encore = Speaker.schedule.calls[sent..].map(call => (call.args.sound, call.args.time))
+  expect choir_bells(encore) == choir_bells(performance) and tab.screen() == score
+}
+
+test "the longest drill fits any screen, and its bell never moves" with Speaker = SilentSpeaker {} {
+  set_time_limit(120s)
+  (width, height) = each((320, 568), (740, 360), (1280, 640))
+  tab = open_tab("/?level=midnight&tune=1")
+  var player = begin_run(tab, 480)
+  player.ring_on(List.filled_by(13, at => F64(8 * at + 1)))
+  player.wait_until(110.0)
+  tab.resize(width, height)
+  tab.click("Drill my mistakes")
+  expect tab.count(css(".checklist li")) == 13
+  bell = tab.bounding_box(css("#bell"))
+  for _ in 0..11 { tab.click("Skip this phrase") }
+
+  begin_run(tab, 720).wait_until(26.0)
+  expect tab.is_visible("Phrase 12: phrase 10, two steps higher.")
+  expect are_in_view(tab, height, ["Back to the score", css("h2"), css(".stage")])
+  expect tab.bounding_box(css("#bell")) == bell
+  wait(8s)
+  expect are_in_view(tab, height, [role(:status), css("h2"), css(".checklist"), "Skip this phrase"])
+  expect tab.bounding_box(css("#bell")) == bell
+  for _ in 0..2 { tab.click("Skip this phrase") }
+  expect are_in_view(tab, height, [css("h2"), "This tune again", "A new tune"])
+  expect tab.bounding_box(css("#bell")) == bell
 }
 
 test "nothing breaks under random use" {

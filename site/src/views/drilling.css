@@ -29,10 +29,21 @@ h2 { font-size: clamp(1.45rem, 4vw, 2rem); line-height: 1.2 }
 }
 
 @media (width < 36rem) {
-  .conductor { min-height: 5.5rem }
+  .conductor { min-height: 6.2rem }
   .conductor p, .ways button { font-size: 0.875rem }
 }
 
 @media (hover: none) {
   .controls small { display: none }
+}
+
+/* On a phone that's held sideways, the bell goes beside the rest. */
+@media (height < 32rem) and (orientation: landscape) {
+  main { gap: 0.4rem; padding-block: 0.5rem; padding-inline-end: 9.5rem }
+  button { min-height: 2.2rem }
+  .conductor { gap: 0.2rem; min-height: 0 }
+  h2 { font-size: 1.3rem }
+  .controls { position: fixed; inset: 0.5rem 0.75rem 0.5rem auto; grid-template: 1fr / 8rem; margin: 0; padding: 0 }
+  .controls small { display: none }
+  .controls :global(button) { flex-direction: column; white-space: normal }
 }
