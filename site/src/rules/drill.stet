@@ -3,7 +3,7 @@ import ./attempt { Attempt, BeatLength }
 import ./choir { Passage }
 import ./levels { Level }
 import ./melody { Pattern, beats_per_phrase }
-import ./tune { Tune }
+import ./tune { Tune, is_heard_in_full }
 
 pub type Speed = slow | full
 pub type Fate = learned | skipped
@@ -17,9 +17,77 @@ pub type Drill {
   pub readonly fates: List<Fate>,
   pub readonly runs: List<Attempt>,
 }
+  claim @fates.size <= @phrases.size
+  claim every run in @runs { run.passage.tune == @tune }
+  // A phrase is learned only when its last two finished runs were a clean slow one and then a clean
+  // one at full speed.
+  claim every order, fate in @fates {
+    if fate == :learned {
+      is_earned(@runs.filter(run => drilled_by(run) == @phrases[order]), @level)
+    }
+  }
+  // Once a run has owed by a pattern, the drill has played that pattern's demonstration.
+  claim every run in @runs {
+    if drilled_by(run) is some(at) and owing_pattern(@tune, at) is some(pattern) {
+      any earlier in @runs { opens_by_showing(earlier.passage, pattern, @tune) }
+    }
+  }
+  claim every method {
+    @tune == old @tune and @level == old @level and @phrases == old @phrases
+  }
+  claim every later, at in @phrases {
+    at < @tune.phrases.size and every earlier in 0..later { @phrases[earlier] < at }
+  }
+
+spec fn is_earned(runs: [Attempt], level: Level) -> Bool {
+  runs.size >= 2
+    and is_faultless(runs[runs.size - 2])
+    and 2 * runs[runs.size - 2].passage.beat_length == 3 * level.beat_length
+    and is_faultless(runs[runs.size - 1])
+    and runs[runs.size - 1].passage.beat_length == level.beat_length
+}
+
+spec fn is_faultless(run: Attempt) -> Bool {
+  (every beat in 0..run.passage.beat_count() {
+    if run.passage.is_owed(beat) { run.is_rung(beat) }
+  }) and every press in run.presses { press.verdict == :rung }
+}
+
+// The passage opens with two phrases that are heard in full, and just this pattern leads from the
+// first to the second.
+spec fn opens_by_showing(passage: Passage, pattern: Pattern, tune: Tune) -> Bool {
+  passage.tune == tune
+    and passage.phrases.size > 2
+    and is_heard_in_full(tune.phrases[passage.phrases[0]], tune.bell)
+    and is_heard_in_full(tune.phrases[passage.phrases[1]], tune.bell)
+    and every other: Pattern {
+      tune.phrases[passage.phrases[1]].melody.follows(
+        tune.phrases[passage.phrases[0]].melody,
+        other,
+      ) == (other == pattern)
+    }
+}
+
+// Every note that's owed in a run follows from a phrase heard in full in that run, by a pattern
+// that was demonstrated in that run or in one that the drill has finished.
+pub proof fn owed_note_follows(drill: Drill, run: Passage, beat: Int) {
+  require drill.next_run() == run and run.is_owed(beat)
+
+  spec tune = drill.tune
+  spec order = beat / beats_per_phrase
+  claim order == run.phrases.size - 1 and order > 0
+  claim is_heard_in_full(tune.phrases[run.phrases[order - 1]], tune.bell)
+  claim tune.phrases[run.phrases[order]].link is some(link)
+    and tune.phrases[run.phrases[order - 1]].melody.moved(link.pattern, beat % beats_per_phrase)
+      == Int(tune.bell)
+    and (opens_by_showing(run, link.pattern, tune)
+      or any earlier in drill.runs { opens_by_showing(earlier.passage, link.pattern, tune) })
+}
 
 pub fn Drill.new(score: Attempt, level: Level) -> Drill {
   require score.passage == choir.whole(score.passage.tune, level.beat_length)
+  claim result.tune == score.passage.tune and result.level == level
+  claim result.phrases == mistakes(score) and result.fates.is_empty() and result.runs.is_empty()
 
   Drill { tune: score.passage.tune, level, phrases: mistakes(score), fates: [], runs: [] }
 }
@@ -34,6 +102,11 @@ pub fn Drill.speed(self) -> Speed {
 }
 
 pub fn Drill.next_run(self) -> Passage? {
+  claim (result is none) == (@fates.size == @phrases.size)
+  claim if result is some(run) {
+    run.tune == @tune and run.kind == :run and run.phrases.last() == @phrases[@fates.size]
+  }
+
   at = try @current()
   Passage {
     tune: @tune,
@@ -46,12 +119,25 @@ pub fn Drill.next_run(self) -> Passage? {
 // Takes a run whose phrase has ended. The drill never hears of one that's left unfinished.
 pub fn Drill.finish(edit self, run: Attempt) {
   require @next_run() == run.passage
+  claim @runs == old @runs + [run]
 
-  if @speed() == :full and is_clean(run) { @fates.push(:learned) }
+  // A clean run at full speed does make the phrase learned, and a clean slow one does lead to it.
+  spec is_slow = 2 * run.passage.beat_length == 3 * (old @level).beat_length
+  claim is_slow or run.passage.beat_length == @level.beat_length
+  claim @fates
+    == if is_faultless(run) and not is_slow { old @fates + [Fate.learned] } else { old @fates }
+  claim (@speed() == :full) == (is_faultless(run) and is_slow)
+
+  was_clean = is_clean(run)
+  if @speed() == :full and was_clean { @fates.push(:learned) }
   @runs.push(run)
+  prove @runs.last() == run
 }
 
 pub fn Drill.skip(edit self) {
+  claim @fates == if old @current() is none { old @fates } else { old @fates + [Fate.skipped] }
+  claim @runs == old @runs
+
   if @current() is not none { @fates.push(:skipped) }
 }
 
@@ -66,6 +152,8 @@ fn beat_length(level: Level, speed: Speed) -> BeatLength {
 }
 
 pub fn is_clean(run: Attempt) -> Bool {
+  claim result == is_faultless(run)
+
   tally = run.tally()
   tally.rung == tally.owed and tally.strays == 0
 }

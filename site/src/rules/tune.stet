@@ -159,7 +159,7 @@ pub fn Tune.is_owed(self, beat: Int) -> Bool {
   @note_on(beat) == @bell
 }
 
-spec fn is_heard_in_full(phrase: Phrase, bell: Pitch) -> Bool {
+pub spec fn is_heard_in_full(phrase: Phrase, bell: Pitch) -> Bool {
   every note in phrase.melody.notes { note != bell }
 }
 

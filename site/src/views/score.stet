@@ -34,7 +34,9 @@ pub view Score(title: Str, attempt: Attempt, music: playback) {
 pub view RunScore(run: Attempt) {
   <Sheet title="Your last finished run" bell={run.passage.tune.bell}>
     <ol class="run">
-      for order in 0..run.passage.phrases.size { <Row attempt={run} order={order} now={none}></Row> }
+      for order in 0..run.passage.phrases.size {
+        <Row attempt={run} order={order} now={none}></Row>
+      }
     </ol>
   </Sheet>
 }
@@ -80,7 +82,10 @@ view Row(attempt: Attempt, order: Size, now: Int?, children: view()) {
   live at = attempt.passage.phrases[order]
   live link = attempt.passage.tune.phrases[@at].link
 
-  <li id="phrase-{order}" class={if @link is some(link) { "by-{link.pattern.name}" } else { "theme" }}>
+  <li
+    id="phrase-{order}"
+    class={if @link is some(link) { "by-{link.pattern.name}" } else { "theme" }}
+  >
     <span class="numeral">"{@at + 1}"</span>
     <div class="caption">
       <strong>{words.origin(attempt.passage.tune, @at)}</strong>
