@@ -251,3 +251,26 @@ test("stopping the choir lets your own bell ring on", async () => {
   }, stopTime);
   assert.ok(strength(recording, bellHertz[yourBell], stopTime + 200, stopTime + 400) > 0.08);
 });
+
+test("a drill's slow run is heard on its own beat, with your pitch only where you ring", async () => {
+  // The drill is opened once the score is out. Its first run is phrases 2, 3 and 4.
+  const opened = 56_000;
+  const slowly = beat => opened + 40 + 1000 + 810 * (4 + beat);
+  const notes = [...score.slice(8, 32)].flatMap((mark, beat) =>
+    mark === "." ? [] : [{ bell: parseInt(mark, 16), time: slowly(beat) }],
+  );
+  const presses = notes.filter(note => note.bell === yourBell).map(note => note.time);
+  const device = { longestRecording: 90_000 };
+  const recording = await chromium.record(fair, device, async (studio, opened, presses, end) => {
+    studio.press("Space");
+    await studio.waitUntil(opened);
+    studio.click("Drill my mistakes");
+    for (const time of [opened, ...presses]) {
+      await studio.waitUntil(time);
+      studio.press("Space");
+    }
+    await studio.waitUntil(end);
+  }, opened, presses, slowly(28));
+  assertHeard(recording, slowly(-4), notes);
+  assert.match(recording.screen, /run was clean\.\s+Phrase 4, at full speed/);
+});

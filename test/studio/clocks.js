@@ -4,12 +4,13 @@
 // Times are in milliseconds. A sound takes `latency` to get from the device to the ear, and the
 // device takes `warmUp` to start once it's been asked to. Unless it `tellsWarmUp`, it says that
 // it's running meanwhile, as Chromium's does.
-function takeOverClocks({ latency = 0, warmUp = 0, tellsLatency = true, tellsWarmUp = true }) {
+function takeOverClocks({
+  latency = 0, warmUp = 0, tellsLatency = true, tellsWarmUp = true, longestRecording = 60_000,
+}) {
   // This isn't the rate that the bells are made at, since a real device's needn't be. A frame is a
   // whole number of Web Audio's blocks of 128 samples.
   const samplesPerMs = 32;
   const frameLength = 40;
-  const longestRecording = 60_000;
 
   // The page has been open for a while, so its clock is nowhere near the device's.
   const opened = 7000;
