@@ -280,7 +280,7 @@ test "a run that's stopped counts just if its phrase had ended" {
   expect heading(tab) == "You learned 1 of 1 phrase in 2 runs."
 }
 
-const stopped = "The choir has stopped. That run doesn’t count."
+const stopped = "The choir has stopped. An unfinished run doesn’t count."
 
 test "each way of stopping silences a run, and even one with all its notes counts for nothing" {
   set_time_limit(120s)

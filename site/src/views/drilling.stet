@@ -81,7 +81,7 @@ pub view Drilling(piece: Piece, score: Attempt, children: view(), on.back, on.re
       </p>
       <div aria-live="polite" aria-atomic="true">
         if @is_unfinished and not @music.is_playing {
-          <p class="stopped muted">"The choir has stopped. That run doesn’t count."</p>
+          <p class="stopped muted">"The choir has stopped. An unfinished run doesn’t count."</p>
         }
         <h2>
           if @music.is_kept_waiting {
