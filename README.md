@@ -26,10 +26,15 @@ It's written in Stet, whose pages are experimental. It has been tried only in Ch
 
 **One press can be credited to only one note.**
 
-- Proved: A press earns at most one note, and earns it exactly when that note is owed, not yet earned and within two fifths of a beat. No note is earned twice. Each press during the tune is recorded once, and the tally counts just the notes that were earned, with every other recorded press as a stray.
+- Proved: A press earns at most one note, and earns it exactly when that note is owed, not yet earned and within two fifths of a beat. No note is earned twice. Each press during a tune or a run's phrases is recorded once, and the tally counts just the notes that were earned, with every other recorded press as a stray.
 - Only tested: That one key, click, tap or screen reader's click makes one press, at the right time, and that you hear each beat at the moment that your press is judged against.
 
 **Stars.** It's proved that a tally gets the stars given below, that better play never gets fewer, and that a level's stars are its best. It's proved that a go becomes the one for stars just when its tune isn't yet in the diary, that it then puts the tune there, that practice changes nothing, and that no go removes an entry or changes stars that were kept. It's only tested that the page records each go at its first counted press and at its finish, that stars are saved and read back, whatever else is in the diary, and that ringing in every silence earns none.
+
+**The drill.** Its runs are played and judged by the same code as a tune, so what's proved above of your pitch and your presses holds for them too.
+
+- Proved: The drill takes just the phrases that had a missed note or a stray, once each and in order. A phrase is learned only when its last two finished runs were a clean slow one and then a clean one at full speed, and those two do make it learned. Every note that you owe in a run follows from the phrase just before it, which is heard in full, by a pattern that was demonstrated in that run or in one that this drill has finished. A run has no sound after its phrase.
+- Only tested: Just which phrases lead up to each, which is also compared with a plain model. That the page plays the run that's next, and counts it just when its phrase ends. That a drill never changes your score, your stars or your diary.
 
 **No two bells share a name.** That's proved, of both the names and the ringers' labels. It's only tested that they're the right ones, and that the page shows them.
 
@@ -39,13 +44,13 @@ What the page draws is only tested, and so is stopping the choir.
 
 ### Listening to it
 
-test/listen.mjs plays the built page in Chromium, records what Web Audio renders, and works out from the samples which bells were struck and when. Each has to be within 40 ms of its beat, with none of your pitch unless you rang it. It tries slow headphones, a device that's slow to start or is taken away, and short freezes, and checks that a stopped choir falls silent. Apart from one check that the choir begins, its clocks and its device are simulated. So it can't tell whether a real device reports its latency truly, or whether the bells sound good. It needs node, and `chromium` on the PATH. To run it alone:
+test/listen.mjs plays the built page in Chromium, records what Web Audio renders, and works out from the samples which bells were struck and when. Each has to be within 40 ms of its beat, with none of your pitch unless you rang it. It tries slow headphones, a device that's slow to start or is taken away, short freezes and a drill's slow run, and checks that a stopped choir falls silent. Apart from one check that the choir begins, its clocks and its device are simulated. So it can't tell whether a real device reports its latency truly, or whether the bells sound good. It needs node, and `chromium` on the PATH. To run it alone:
 
     stet build --dev && SITE=site/tmp/site test/listen.mjs
 
 ## Other rules
 
-- A phrase that has one of your notes is never "heard in full", even if you rang them all. So a plain repeat never owes a note, and its silences are all real rests.
+- A phrase that has one of your notes is never "heard in full", even if you rang them all, and no phrase is made from it. So a plain repeat never owes a note, and its silences are all real rests.
 - The choir leaves out your pitch after the score is out, too. The only way to hear a tune whole is to ring it.
 - The bell an octave below yours isn't your pitch, so someone else may ring it. Wherever words name a bell or a note, C to G are "low" or "high", and A and B are plain. Under the ringers, ↓ marks the low bell of a pair and ↑ the high one.
 - Only a tune's own demonstrations count, and not an earlier level's. So on the two levels without calls, the start screen says exactly which patterns can owe a note. It says the same for every tune of the level.
@@ -82,6 +87,6 @@ test/listen.mjs plays the built page in Chromium, records what Web Audio renders
 
 ## The code
 
-In site/src, rules/ has the tunes, the composer and the judging, with no vars or views. sound/ makes the sound and keeps time, and views/ has the screens.
+In site/src, rules/ has the tunes, the composer, the judging and the drill, with no vars or views. sound/ makes the sound and keeps time, and views/ has the screens.
 
 The page uses Stet's look, icons, shortcuts, tooltips and toasts. It leaves out extra/data_table, since the score is sheet music in a fixed order and not a table, and extra/zoomable, since the score fits itself to the screen. Nothing in it needs a dialog or tabs.
