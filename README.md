@@ -34,7 +34,7 @@ It's written in Stet, whose pages are experimental. It has been tried only in Ch
 **The drill.** Its runs are played and judged by the same code as a tune, so what's proved above of your pitch and your presses holds for them too.
 
 - Proved: The drill takes just the phrases that had a missed note or a stray, once each and in order. A phrase is learned only when its last two finished runs were a clean slow one and then a clean one at full speed, and those two do make it learned. Every note that you owe in a run follows from the phrase just before it, which is heard in full, by a pattern that was demonstrated in that run or in one that this drill has finished. A run has no sound after its phrase.
-- Only tested: Just which phrases lead up to each, which is also compared with a plain model. That the page plays the run that's next, and counts it just when its phrase ends. That a drill never changes your score, your stars or your diary.
+- Only tested: Which phrase a stray belongs to, and just which phrases lead up to each, which is also compared with a plain model. That the page plays the run that's next, and counts it just when its phrase ends. That a drill never changes your score, your stars or your diary.
 
 **No two bells share a name.** That's proved, of both the names and the ringers' labels. It's only tested that they're the right ones, and that the page shows them.
 
