@@ -65,14 +65,25 @@ test/listen.mjs plays the built page in Chromium, records what Web Audio renders
 - A tune is finished, and its stars are kept, as soon as its last phrase ends. Stopping the choir during the closing chord goes straight to the score.
 - Each level has 99,999 numbered tunes, which are composed when they're opened. So the composer and the levels' plans have to keep giving the same tunes, and new music needs a new level, at the end of the list.
 
+## Relaxed timing
+
+- A tune's start screen and stopped screen have a switch, "Relaxed timing", which is off at first. With it off, a press may be out by two fifths of a beat. With it on, a press may be out by three fifths, early or late, even if it's then nearer to another beat.
+- A press earns only one note. If it's within reach of two that aren't yet rung, it earns the earlier, which leaves the later one for the next press. So someone who's steadily late, or steadily early, gets both.
+- A press that earns nothing is a stray with either timing, and is marked by its nearest beat. Every press is drawn where it fell.
+- The same presses never earn fewer stars with relaxed timing. Stars are earned and kept as usual, and the switch never gives a tune another go for stars.
+- A go keeps the timing that it began with, and so do its score and that score's drill. Such a score says "Judged with relaxed timing."
+- Your browser remembers the switch, for every tune and tab. If it can't, the switch works until you reload, and nothing is said. A link doesn't carry it.
+- Using the switch never rings your bell or begins the tune. Space works it while it has the focus, so a click or a tap hands the focus back to the bell.
+
 ## The drill
 
 - A score with a missed note or a stray offers "Drill my mistakes", even after a practice go. The drill takes each phrase that had one, once, in the tune's order. A stray belongs to the phrase of its nearest beat.
 - A run is a count-in of four beats, a lead-up, the phrase and two silent beats. The lead-up is the phrase's source, and a new theme has none. If the phrase owes a note, the lead-up opens with the phrase that showed its pattern, after that phrase's own source, until this drill has finished a run that owed by that pattern. A phrase that would come twice in a row is played once.
 - On every level a run has lights and no sheet music, and the conductor calls each phrase by its number and origin.
-- Presses are judged as in a tune, through the lead-up and the phrase, by the run's own beat. So a press is free if its nearest beat is in the count-in or is a silent one. A run is finished when its phrase ends, and is clean if it has every owed note and no stray.
+- Presses are judged as in a tune, through the lead-up and the phrase, by the score's timing and the run's own beat. So a press is free if its nearest beat is in the count-in or is a silent one. A run is finished when its phrase ends, and is clean if it has every owed note and no stray.
 - Each phrase starts slow, with beats half as long again as the level's. A clean slow run leads to one at full speed, and if that's clean too, the phrase is learned. After any other finished run, the next is slow.
 - The choir waits before each run, until you ring. Ringing begins nothing during the two silent beats, or at the end of the drill. Between runs you see what's next, which phrases are learned or skipped, and the last finished run's result and sheet music, which stay after a skip or a stop. "Skip this phrase" moves on without learning it.
+- A run's sheet music begins with the phrase that was drilled, so that it's in view without scrolling. Its lead-up comes below, in the order that it was played.
 - Whatever stops the choir in a tune stops a run. An unfinished run counts for nothing, and is offered again.
 - While the choir plays, Space rings, whatever has the focus. Otherwise it presses a button that has the focus, so a skip hands the focus back to the bell.
 - "Back to the score" silences the choir and ends the drill. Nothing of a drill is saved, and it never changes your score, your stars or your diary.
