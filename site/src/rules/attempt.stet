@@ -4,16 +4,35 @@ import ./choir { Passage }
 
 pub type BeatLength = Int where 200 <= it <= 2000
 
+// How many fifths of a beat a press may be out by, either way.
+pub table Timing | leeway: Int {
+  strict         | 2
+  relaxed        | 3
+}
+
 pub type Verdict = rung | early | late | twice | on_a_rest | over_a_note
 
-// `beat` is the one that's nearest to the press. Only the verdict `rung` credits a note.
+// Only the verdict `rung` credits a note, and then `beat` is that note's. A stray's is the nearest.
 pub data Press { time: Int, beat: Int, verdict: Verdict }
 
-pub type Attempt { pub readonly passage: Passage, pub readonly presses: List<Press> }
+pub type Attempt {
+  pub readonly passage: Passage,
+  pub readonly timing: Timing,
+  pub readonly presses: List<Press>,
+}
   // A press is credited only to a note that was owed, and only if it was on time.
   claim every press in @presses {
     if press.verdict == :rung {
-      @passage.is_owed(press.beat) and is_on_time(press.time, press.beat, @passage.beat_length)
+      @passage.is_owed(press.beat)
+        and is_on_time(press.time, press.beat, @passage.beat_length, @timing)
+    }
+  }
+  // A stray belongs to its nearest beat.
+  claim every press in @presses {
+    if press.verdict != :rung {
+      -@passage.beat_length
+        <= 2 * (press.time - press.beat * @passage.beat_length)
+        < @passage.beat_length
     }
   }
   // No note is credited twice.
@@ -23,9 +42,17 @@ pub type Attempt { pub readonly passage: Passage, pub readonly presses: List<Pre
     }
   }
 
-// A press may be out by two fifths of a beat, either way.
-spec fn is_on_time(time: Int, beat: Int, beat_length: Int) -> Bool {
-  5 * (time - beat * beat_length).abs() <= 2 * beat_length
+// A press may be out by two fifths of a beat, either way, or by three with relaxed timing.
+spec fn is_on_time(time: Int, beat: Int, beat_length: Int, timing: Timing) -> Bool {
+  5 * (time - beat * beat_length).abs()
+    <= if timing == :relaxed { 3 * beat_length } else { 2 * beat_length }
+}
+
+// The note is owed, it isn't yet rung, and a press at this time is near enough to it.
+spec fn is_in_reach(attempt: Attempt, time: Int, beat: Int) -> Bool {
+  attempt.passage.is_owed(beat)
+    and not attempt.is_rung(beat)
+    and is_on_time(time, beat, attempt.passage.beat_length, attempt.timing)
 }
 
 // Each beat reaches half way to its neighbors.
@@ -35,10 +62,10 @@ spec fn is_during(time: Int, passage: Passage) -> Bool {
 
 fn credits(press: Press, beat: Int) -> Bool { press.verdict == :rung and press.beat == beat }
 
-pub fn Attempt.new(passage: Passage) -> Attempt {
-  claim result.presses.is_empty() and result.passage == passage
+pub fn Attempt.new(passage: Passage, timing: Timing) -> Attempt {
+  claim result.presses.is_empty() and result.passage == passage and result.timing == timing
 
-  Attempt { passage, presses: [] }
+  Attempt { passage, timing, presses: [] }
 }
 
 pub fn Attempt.is_rung(self, beat: Int) -> Bool {
@@ -47,7 +74,8 @@ pub fn Attempt.is_rung(self, beat: Int) -> Bool {
   @presses.any(press => credits(press, beat))
 }
 
-// A press before or after the passage's phrases is free, so it isn't recorded.
+// A press before or after the passage's phrases is free, so it isn't recorded unless it earns a
+// note.
 pub fn Attempt.press(edit self, time: Int) {
   // One press can be credited to only one note.
   claim every a: Int {
@@ -56,34 +84,55 @@ pub fn Attempt.press(edit self, time: Int) {
     }
   }
 
-  // A press that's on time does earn its note, and no press takes a note away.
+  // With strict timing, a press that's on time does earn its note, and no press takes a note away.
+  claim if @timing == :strict {
+    every beat: Int {
+      @is_rung(beat)
+        == (old @is_rung(beat)
+          or (@passage.is_owed(beat) and is_on_time(time, beat, @passage.beat_length, :strict)))
+    }
+  }
+
+  // Relaxed timing is the same, but a press may have two notes in reach. It earns the earlier.
   claim every beat: Int {
     @is_rung(beat)
       == (old @is_rung(beat)
-        or (@passage.is_owed(beat) and is_on_time(time, beat, @passage.beat_length)))
+        or (is_in_reach(old self, time, beat) and not is_in_reach(old self, time, beat - 1)))
   }
 
   // A press during the phrases is recorded once, and the earlier ones stay as they were.
-  claim if is_during(time, @passage) {
+  claim if is_during(time, @passage) or any beat: Int { is_in_reach(old self, time, beat) } {
     @presses.last() is some(latest) and latest.time == time and @presses == old @presses + [latest]
   } else {
     @presses == old @presses
   }
 
-  claim @passage == old @passage
+  claim @passage == old @passage and @timing == old @timing
+
+  if @note_in_reach(time) is some(beat) {
+    return @presses.push(Press { time, beat, verdict: :rung })
+  }
 
   nearest = (time + @passage.beat_length / 2).floor_div(@passage.beat_length)
   if nearest < 0 or nearest >= @passage.beat_count() { return }
-  @presses.push(Press { time, beat: nearest, verdict: @judge(time, nearest) })
+  @presses.push(Press { time, beat: nearest, verdict: @judge_stray(time, nearest) })
 }
 
-fn Attempt.judge(self, time: Int, beat: Int) -> Verdict {
+// The earlier note comes first, since the next press may still reach the later one.
+fn Attempt.note_in_reach(self, time: Int) -> Int? {
+  earlier = time.floor_div(@passage.beat_length)
+  [earlier, earlier + 1].first_where(beat => {
+    @passage.is_owed(beat)
+      and not @is_rung(beat)
+      and 5 * (time - beat * @passage.beat_length).abs() <= @timing.leeway * @passage.beat_length
+  })
+}
+
+fn Attempt.judge_stray(self, time: Int, beat: Int) -> Verdict {
   pitch = @passage.note_on(beat) else return :on_a_rest
   if pitch != @passage.tune.bell { return :over_a_note }
   if @is_rung(beat) { return :twice }
-  lateness = time - beat * @passage.beat_length
-  if 5 * lateness.abs() <= 2 * @passage.beat_length { return :rung }
-  if lateness < 0 { :early } else { :late }
+  if time < beat * @passage.beat_length { :early } else { :late }
 }
 
 pub data Tally { owed: Size, rung: Size, strays: Size }

@@ -1,6 +1,6 @@
 import codec
 import sha256
-import ./attempt { Attempt }
+import ./attempt { Attempt, Timing }
 import ./choir
 import ./helpers { owed_beats }
 
@@ -79,9 +79,9 @@ test "a tune owes notes only by the patterns that its level names" (level: Level
   }
 }
 
-test "ringing in every silence earns no star" (level: Level, seed: u32) {
+test "ringing in every silence earns no star" (level: Level, seed: u32, timing: Timing) {
   tune = compose(level, seed)
-  var attempt = Attempt(choir.whole(tune, level.beat_length))
+  var attempt = Attempt(choir.whole(tune, level.beat_length), timing)
   for beat in 0..tune.beat_count() {
     if tune.note_on(beat) is none or tune.is_owed(beat) { attempt.press(beat * level.beat_length) }
   }

@@ -4,7 +4,7 @@ import ./composer
 const fair_owed = [26, 30, 50, 53, 76, 78]
 
 fn score_of(level: Level, seed: Int, times: [Int]) -> Attempt {
-  var score = Attempt(choir.whole(composer.compose(level, seed), level.beat_length))
+  var score = Attempt(choir.whole(composer.compose(level, seed), level.beat_length), :strict)
   for time in times { score.press(time) }
   score
 }
@@ -50,7 +50,7 @@ type Step = clean | sloppy | silent | skip
 fn take_step(edit drill: Drill, step: Step) {
   if step == :skip { return drill.skip() }
   passage = drill.next_run() else panic("the drill is over")
-  var run = Attempt(passage)
+  var run = Attempt(passage, :strict)
   if step == :sloppy { run.press(0) }
   if step != :silent {
     for beat in passage.owed_beats() { run.press(beat * passage.beat_length) }

@@ -37,7 +37,7 @@ pub view Drilling(piece: Piece, score: Attempt, children: view(), on.back, on.re
 
   fn begin() {
     passage = @drill.next_run() else return
-    @run = Attempt(passage)
+    @run = Attempt(passage, :strict)
     @is_unfinished = true
     @music.play(passage)
   }
