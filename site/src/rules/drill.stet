@@ -1,5 +1,5 @@
 // A drill of the phrases that the player got wrong, each in short runs until it's learned.
-import ./attempt { Attempt, BeatLength }
+import ./attempt { Attempt, BeatLength, Timing }
 import ./choir { Passage }
 import ./levels { Level }
 import ./melody { Pattern, beats_per_phrase }
@@ -13,12 +13,13 @@ pub type Fate = learned | skipped
 pub type Drill {
   pub readonly tune: Tune,
   pub readonly level: Level,
+  pub readonly timing: Timing,
   pub readonly phrases: List<Size>,
   pub readonly fates: List<Fate>,
   pub readonly runs: List<Attempt>,
 }
   claim @fates.size <= @phrases.size
-  claim every run in @runs { run.passage.tune == @tune }
+  claim every run in @runs { run.passage.tune == @tune and run.timing == @timing }
   // A phrase is learned only when its last two finished runs were a clean slow one and then a clean
   // one at full speed.
   claim every order, fate in @fates {
@@ -33,7 +34,10 @@ pub type Drill {
     }
   }
   claim every method {
-    @tune == old @tune and @level == old @level and @phrases == old @phrases
+    @tune == old @tune
+      and @level == old @level
+      and @timing == old @timing
+      and @phrases == old @phrases
   }
   claim every later, at in @phrases {
     at < @tune.phrases.size and every earlier in 0..later { @phrases[earlier] < at }
@@ -86,10 +90,19 @@ pub proof fn owed_note_follows(drill: Drill, run: Passage, beat: Int) {
 
 pub fn Drill.new(score: Attempt, level: Level) -> Drill {
   require score.passage == choir.whole(score.passage.tune, level.beat_length)
-  claim result.tune == score.passage.tune and result.level == level
+  claim result.tune == score.passage.tune
+    and result.level == level
+    and result.timing == score.timing
   claim result.phrases == mistakes(score) and result.fates.is_empty() and result.runs.is_empty()
 
-  Drill { tune: score.passage.tune, level, phrases: mistakes(score), fates: [], runs: [] }
+  Drill {
+    tune: score.passage.tune,
+    level,
+    timing: score.timing,
+    phrases: mistakes(score),
+    fates: [],
+    runs: [],
+  }
 }
 
 // This is none once the drill is over.
@@ -118,7 +131,7 @@ pub fn Drill.next_run(self) -> Passage? {
 
 // Takes a run whose phrase has ended. The drill never hears of one that's left unfinished.
 pub fn Drill.finish(edit self, run: Attempt) {
-  require @next_run() == run.passage
+  require @next_run() == run.passage and run.timing == @timing
   claim @runs == old @runs + [run]
 
   // A clean run at full speed does make the phrase learned, and a clean slow one does lead to it.

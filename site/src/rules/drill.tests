@@ -3,8 +3,8 @@ import ./composer
 // The fair tune owes these beats, of 540 ms each.
 const fair_owed = [26, 30, 50, 53, 76, 78]
 
-fn score_of(level: Level, seed: Int, times: [Int]) -> Attempt {
-  var score = Attempt(choir.whole(composer.compose(level, seed), level.beat_length), :strict)
+fn score_of(level: Level, seed: Int, times: [Int], timing: Timing = :strict) -> Attempt {
+  var score = Attempt(choir.whole(composer.compose(level, seed), level.beat_length), timing)
   for time in times { score.press(time) }
   score
 }
@@ -30,6 +30,14 @@ test "a stray belongs to the phrase of its nearest beat" {
   expect fair_mistakes(fair_owed, strays: [-271, 540 * 88 - 270]) == []
 }
 
+test "a drill has its score's timing, and doesn't take a note that relaxed timing earned" {
+  times = fair_owed.map(beat => 540 * beat + if beat == 50 { 325 } else { 324 })
+  relaxed = Drill(score_of(:fair, 1, times, :relaxed), :fair)
+  expect relaxed.timing == :relaxed and numbers(relaxed.phrases) == [7]
+  strict = Drill(score_of(:fair, 1, times, :strict), :fair)
+  expect strict.timing == :strict and numbers(strict.phrases) == [4, 7, 10]
+}
+
 test "a lead-up is the source, after a demonstration if the phrase owes by a new pattern" {
   tune = composer.compose(:fair, 1)
   (number, first, later): (Size, List<Int>, List<Int>) = each(
@@ -50,7 +58,7 @@ type Step = clean | sloppy | silent | skip
 fn take_step(edit drill: Drill, step: Step) {
   if step == :skip { return drill.skip() }
   passage = drill.next_run() else panic("the drill is over")
-  var run = Attempt(passage, :strict)
+  var run = Attempt(passage, drill.timing)
   if step == :sloppy { run.press(0) }
   if step != :silent {
     for beat in passage.owed_beats() { run.press(beat * passage.beat_length) }

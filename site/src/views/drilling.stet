@@ -37,7 +37,7 @@ pub view Drilling(piece: Piece, score: Attempt, children: view(), on.back, on.re
 
   fn begin() {
     passage = @drill.next_run() else return
-    @run = Attempt(passage, :strict)
+    @run = Attempt(passage, @drill.timing)
     @is_unfinished = true
     @music.play(passage)
   }
