@@ -1,7 +1,7 @@
 import test_tabs { BrowserTab, css, open_tab, role, wait }
 import ./helpers {
   Player, SilentSpeaker, begin_fair, begin_run, drill_phrase_7, fair_address, fair_notes, fair_owed,
-  full, play_fair, slow,
+  full, late, play_fair, slow,
 }
 import ./rules/choir { Sound }
 import ./sound/speaker { Speaker }
@@ -190,10 +190,6 @@ const was_clean = "Your last finished run was clean."
 fn result(tab: BrowserTab) -> Text { tab.texts(role(:status)).join("|") }
 
 fn in_row(row: Int, selector: Str) -> Text { css(".sheet li:nth-child({row}) {selector}") }
-
-fn late(beats: [F64], by: F64, beat_length: Int) -> List<F64> {
-  beats.map(beat => beat + by / F64(beat_length))
-}
 
 test "a press is judged by the run's own beat, and a failed run goes back to slow" {
   set_time_limit(120s)

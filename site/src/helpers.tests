@@ -1,4 +1,4 @@
-import test_tabs { BrowserTab, open_tab, wait }
+import test_tabs { BrowserTab, css, open_tab, wait }
 import ./rules/choir { Sound }
 import ./sound/speaker { Speaker }
 
@@ -90,4 +90,13 @@ pub fn begin_run(tab: BrowserTab, beat_length: Int) -> Player {
   player.begin()
   tab.set_frame_rate(2)
   player
+}
+
+pub fn late(beats: [F64], by: F64, beat_length: Int) -> List<F64> {
+  beats.map(beat => beat + by / F64(beat_length))
+}
+
+pub fn stars_by_level(tab: BrowserTab) -> List<Int> {
+  expect tab.count(css(".levels li")) == 6
+  List.filled_by(6, at => tab.count(css(".levels li:nth-child({at + 1}) .earned")))
 }

@@ -146,6 +146,24 @@ test "a drill works by touch at 320 pixels, and leaves the score playing as it d
   expect choir_bells(encore) == choir_bells(performance) and tab.screen() == score
 }
 
+test "the switch works by touch at 320 pixels, and is in view with the bell"
+    with Speaker = SilentSpeaker {} {
+  set_time_limit(120s)
+  level = each("fair", "midnight")
+  tab = open_blank_tab()
+  tab.add_touch_screen()
+  tab.resize(320, 640)
+  tab.visit("/?level={level}&tune=1")
+  expect are_in_view(tab, 640, [css(".timing")])
+  tab.store(:local, "diary", `{"entries":[{"level":"` + level + `","seed":1,"stars":0}]}`)
+  expect are_in_view(tab, 640, [css(".timing"), css(".next-go")])
+  tab.tap(role(:switch))
+  expect tab.is_checked("Relaxed timing") and tab.is_focused("Ring to begin")
+  tab.tap(css(".timing"))
+  expect not tab.is_checked("Relaxed timing") and tab.is_focused("Ring to begin")
+  expect Speaker.play_now.calls.is_empty()
+}
+
 test "the longest drill fits any screen, and its bell never moves" with Speaker = SilentSpeaker {} {
   set_time_limit(120s)
   (width, height) = each((320, 568), (740, 360), (1280, 640))

@@ -1,15 +1,12 @@
 import json
 import test_tabs { BrowserTab, css, open_blank_tab, open_tab, wait }
-import ./helpers { Player, SilentSpeaker, begin_fair, fair_address, fair_owed, play_fair }
+import ./helpers {
+  Player, SilentSpeaker, begin_fair, fair_address, fair_owed, play_fair, stars_by_level,
+}
 import ./rules/diary { Diary }
 import ./sound/speaker { Speaker }
 
 with test_tabs, Speaker = SilentSpeaker {}
-
-fn stars_by_level(tab: BrowserTab) -> List<Int> {
-  expect tab.count(css(".levels li")) == 6
-  List.filled_by(6, at => tab.count(css(".levels li:nth-child({at + 1}) .earned")))
-}
 
 fn diary_of(entries: [Str]) -> Text { `{"entries":[` + entries.join(",") + "]}" }
 

@@ -6,12 +6,13 @@
 }
 
 /* There's more to read between goes, and the stage makes room so that the bell stays put. */
-.concert:not(.playing) { --least-air: 2rem }
+.concert:not(.playing) { --least-air: 0rem }
 
 .conductor { display: grid; align-content: start; justify-items: center; gap: 0.5rem; min-height: 4.5rem; text-align: center }
 h2 { font-size: clamp(1.45rem, 4vw, 2rem); line-height: 1.2 }
 .next-go { display: flex; align-items: center; gap: 0.75rem; color: var(--gold); text-align: start }
 .next-go button { flex: none }
+.timing { padding-block: 0.25rem }
 .unseen { position: absolute; clip-path: inset(50%) }
 
 .progress { display: flex; flex-wrap: wrap; align-items: center; justify-content: center; gap: 0.3rem; margin: 0; padding: 0; list-style: none }

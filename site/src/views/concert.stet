@@ -7,6 +7,7 @@ import ../rules/levels { Level }
 import ../rules/melody { beats_per_phrase }
 import ../rules/pitch
 import ../rules/tune { Tune }
+import ../saved
 import ../sound/playback { playback }
 import ./bell_button { BellButton }
 import ./lights { Lights }
@@ -55,6 +56,7 @@ pub view Concert(
         }
       }
       if is_next_go_practice and not music.is_playing { <PracticeNotice level={level}/> }
+      if not music.is_playing { <TimingSwitch/> }
     </div>
     <Stage missing={attempt.passage.tune.bell} ringing={music.ringing}>
       if level.has_lights and music.passage is some(passage) {
@@ -86,6 +88,30 @@ view PracticeNotice(level: Level) {
       "A new tune"
     </button>
   </div>
+}
+
+// While this has the focus, Space works it and doesn't begin the tune.
+view TimingSwitch() {
+  var is_by_pointer = false
+
+  fn choose(is_relaxed: Bool) {
+    saved.set_timing(if is_relaxed { :relaxed } else { :strict })
+
+    // Otherwise the Space that's meant to begin the tune would undo a click.
+    if @is_by_pointer { Window.focus("bell") }
+  }
+
+  <label class="timing">
+    <input
+      type="checkbox"
+      role="switch"
+      checked={saved.timing == :relaxed}
+      on.keydown={event.stop_propagation()}
+      on.click={@is_by_pointer = event.click_count > 0}
+      on.change={choose(checked)}
+    />
+    "Relaxed timing"
+  </label>
 }
 
 // A numbered bead for each phrase. The one that's playing opens out to show its beats.

@@ -24,10 +24,10 @@ pub view Game(piece: Piece) {
   live music = playback(on.finish: keep_stars(), on.stop: reveal_score())
   var phase = Phase.waiting
   var go = Go.undecided
-  var attempt = Attempt(choir.whole(@tune, piece.level.beat_length), :strict)
+  var attempt = Attempt(choir.whole(@tune, piece.level.beat_length), saved.timing)
 
   fn begin() {
-    @attempt = Attempt(choir.whole(@tune, piece.level.beat_length), :strict)
+    @attempt = Attempt(choir.whole(@tune, piece.level.beat_length), saved.timing)
     @phase = :begun
     @go = :undecided
     @music.play(@attempt.passage)

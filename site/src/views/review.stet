@@ -34,6 +34,7 @@ pub view Review(
     <p class="award"><StarRow stars={@tally.stars()}/></p>
     <h2>{words.praise(@tally.stars())}</h2>
     <p class="tally muted">{words.summary(@tally)}</p>
+    if attempt.timing == :relaxed { <p class="timing muted">"Judged with relaxed timing."</p> }
     if is_practice {
       <small class="practice muted">
         "Another go at this tune was the one for stars, so these aren’t kept."
