@@ -92,7 +92,9 @@ test "a phrase that had only a stray is passed by keeping still" {
   expect checklist(tab) == ["2", "5"]
   play_run(tab, [1, 2], slow, [])
   play_run(tab, [1, 2], full, [])
+  expect tab.is_visible("What led up to it")
   play_run(tab, [5], slow, [])
+  expect tab.texts(css(".sheet .numeral")) == ["5"] and not tab.is_visible("What led up to it")
   play_run(tab, [5], full, [])
   expect heading(tab) == "You learned 2 of 2 phrases in 4 runs."
   tab.click("A new tune")
@@ -191,6 +193,8 @@ fn result(tab: BrowserTab) -> Text { tab.texts(role(:status)).join("|") }
 
 fn in_row(row: Int, selector: Str) -> Text { css(".sheet li:nth-child({row}) {selector}") }
 
+fn in_drilled(selector: Str) -> Text { css(".drilled {selector}") }
+
 test "a press is judged by the run's own beat, and a failed run goes back to slow" {
   set_time_limit(120s)
   tab = drill_phrase_7()
@@ -199,13 +203,13 @@ test "a press is judged by the run's own beat, and a failed run goes back to slo
   expect result(tab) == was_clean and heading(tab) == "Phrase 7, at full speed"
 
   // The third beat is at 192, and a beat is 58 wide.
-  expect tab.attribute(in_row(4, ".mark:nth-last-child(2)"), "transform") == "translate(213 88)"
-  expect tab.count(in_row(4, ".note.rung")) == 2 and tab.count(css(".mark")) == 2
+  expect tab.attribute(in_drilled(".mark:nth-last-child(2)"), "transform") == "translate(213 88)"
+  expect tab.count(in_drilled(".note.rung")) == 2 and tab.count(css(".mark")) == 2
   play_run(tab, [6, 7], full, late([10.0, 13.0], 250.0, full))
   expect result(tab) == "Your last finished run had 2 missed notes and 2 strays."
-  expect tab.texts(css(".sheet .numeral")) == ["6", "7"]
-  expect tab.texts(in_row(2, "text")) == ["late", "late"]
-  expect tab.name_of(in_row(2, "[role=img]"))
+  expect tab.texts(css(".sheet .numeral")) == ["7", "6"]
+  expect tab.texts(in_drilled("text")) == ["late", "late"]
+  expect tab.name_of(in_drilled("[role=img]"))
     == "high D, high C, your B (missed), rest, A, your B (missed), high C, rest"
   expect heading(tab) == "Phrase 7, slowly"
   play_run(tab, [6, 7], slow, [10.0, 13.0])
@@ -221,7 +225,7 @@ test "a press in the lead-up is a stray, and those before and after the phrases 
   tab = drill_phrase_7()
   play_run(tab, [1, 2, 6, 7], slow, [19.0, 26.0, 29.0])
   expect result(tab) == "Your last finished run had 0 missed notes and 1 stray."
-  expect tab.texts(css(".sheet .numeral")) == ["1", "2", "6", "7"]
+  expect tab.texts(css(".sheet .numeral")) == ["7", "1", "2", "6"]
   expect tab.texts(in_row(3, "text")) == ["a rest"] and tab.count(css(".mark.stray")) == 1
   expect heading(tab) == "Phrase 7, slowly"
 

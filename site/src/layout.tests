@@ -2,7 +2,8 @@
 // waits for its device, and that doesn't keep to a test's clock.
 import test_tabs { BrowserTab, css, open_blank_tab, open_tab, role, wait }
 import ./helpers {
-  Player, SilentSpeaker, begin_run, choir_bells, fair_address, full, play_fair, slow,
+  Player, SilentSpeaker, begin_run, choir_bells, drill_phrase_7, fair_address, full, play_fair,
+  slow,
 }
 import ./sound/speaker { Speaker }
 
@@ -146,6 +147,33 @@ test "a drill works by touch at 320 pixels, and leaves the score playing as it d
   expect choir_bells(encore) == choir_bells(performance) and tab.screen() == score
 }
 
+test "between runs the drilled phrase is in view, and its lead-up can be scrolled to"
+    with Speaker = SilentSpeaker {} {
+  set_time_limit(120s)
+  (width, height) = each((1280, 800), (320, 640))
+  tab = drill_phrase_7()
+  tab.resize(width, height)
+  wanted = [role(:status), css("h2"), css(".drilled li")].list()
+  var player = begin_run(tab, slow)
+  player.ring_on([26.0, 27.0])
+  player.wait_until(35.0)
+  expect tab.texts(css(".drilled .numeral")) == ["7"] and tab.count(css(".drilled .mark")) == 2
+  expect are_in_view(tab, height, wanted + [css(".drilled .stray")])
+
+  expect tab.texts(css(".lead-up .numeral")) == ["1", "2", "6"]
+  tab.scroll_by(role(:status), 0.0, 2000.0)
+  expect are_in_view(tab, height, [css(".lead-up")])
+
+  // That scrolling doesn't hide the phrase after the next run, and nor does a stop or the end.
+  begin_run(tab, slow).wait_until(19.0)
+  expect are_in_view(tab, height, wanted)
+  tab.press("space")
+  tab.press("escape")
+  expect are_in_view(tab, height, wanted + [css(".stopped")])
+  tab.click("Skip this phrase")
+  expect are_in_view(tab, height, wanted + ["This tune again"])
+}
+
 test "the switch works by touch at 320 pixels, and is in view with the bell"
     with Speaker = SilentSpeaker {} {
   set_time_limit(120s)
@@ -183,6 +211,7 @@ test "the longest drill fits any screen, and its bell never moves" with Speaker 
   expect tab.bounding_box(css("#bell")) == bell
   wait(8s)
   expect are_in_view(tab, height, [role(:status), css("h2"), css(".checklist"), "Skip this phrase"])
+  expect are_in_view(tab, height, [css(".drilled li")])
   expect tab.bounding_box(css("#bell")) == bell
   for _ in 0..2 { tab.click("Skip this phrase") }
   expect are_in_view(tab, height, [css("h2"), "This tune again", "A new tune"])

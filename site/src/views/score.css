@@ -32,7 +32,11 @@ ol {
   list-style: none;
 }
 
-.run { padding: 0 }
+.run { padding-top: 0.5rem }
+.run ol { padding: 0 }
+.run :is(h3, h4) { font: italic 500 1.15rem var(--font-heading); text-align: center }
+.run h4 { margin: 1rem 0 0; padding-top: 0.75rem; border-top: 1px solid #cdbf9f }
+.run .legend { margin-top: 0.5rem }
 
 li {
   position: relative;

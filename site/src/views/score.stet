@@ -18,7 +18,11 @@ pub view Score(title: Str, attempt: Attempt, music: playback) {
     if @sounding_phrase is some(at) { Window.scroll_into_view("phrase-{at}") }
   }
 
-  <Sheet title={title} bell={attempt.passage.tune.bell}>
+  <article class="sheet">
+    <header>
+      <h3>{title}</h3>
+      <Legend bell={attempt.passage.tune.bell}/>
+    </header>
     <div class="phrases">
       <Links tune={attempt.passage.tune}/>
       <ol>
@@ -27,34 +31,35 @@ pub view Score(title: Str, attempt: Attempt, music: playback) {
         }
       </ol>
     </div>
-  </Sheet>
-}
-
-// Just the phrases of one run of a drill, in the order that they were played.
-pub view RunScore(run: Attempt) {
-  <Sheet title="Your last finished run" bell={run.passage.tune.bell}>
-    <ol class="run">
-      for order in 0..run.passage.phrases.size {
-        <Row attempt={run} order={order} now={none}></Row>
-      }
-    </ol>
-  </Sheet>
-}
-
-view Sheet(title: Str, bell: Pitch, children: view()) {
-  <article class="sheet">
-    <header>
-      <h3>{title}</h3>
-      <p class="legend">
-        <span><i class="key-rung"></i>"Your {pitch.name(bell)}, rung"</span>
-        <span><i class="key-missed"></i>"Missed"</span>
-        <span><b class="key-press">"▲"</b>"When you rang"</span>
-        <span><b class="key-stray">"✕"</b>"A stray ring"</span>
-        <span><b class="key-source"></b>"The shape it came from"</span>
-      </p>
-    </header>
-    children()
   </article>
+}
+
+// Just the phrases of one run of a drill. The one that was drilled was played last, but it comes
+// first here, so that it's in view.
+pub view RunScore(run: Attempt) {
+  drilled = Size(run.passage.phrases.size - 1)
+
+  <article class="sheet run">
+    <h3>"Your last finished run"</h3>
+    <ol class="drilled"><Row attempt={run} order={drilled} now={none}></Row></ol>
+    <Legend bell={run.passage.tune.bell}/>
+    if drilled > 0 {
+      <h4>"What led up to it"</h4>
+      <ol class="lead-up">
+        for order in 0..drilled { <Row attempt={run} order={order} now={none}></Row> }
+      </ol>
+    }
+  </article>
+}
+
+view Legend(bell: Pitch) {
+  <p class="legend">
+    <span><i class="key-rung"></i>"Your {pitch.name(bell)}, rung"</span>
+    <span><i class="key-missed"></i>"Missed"</span>
+    <span><b class="key-press">"▲"</b>"When you rang"</span>
+    <span><b class="key-stray">"✕"</b>"A stray ring"</span>
+    <span><b class="key-source"></b>"The shape it came from"</span>
+  </p>
 }
 
 view PlayableRow(attempt: Attempt, at: Size, music: playback) {
