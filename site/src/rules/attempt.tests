@@ -142,9 +142,11 @@ type FewMoments = List<u8> where it.size <= 10
 
 test "relaxed timing earns all the notes that it could, and no fewer stars" (moments: FewMoments) {
   times = crowded_times(moments).sorted()
-  relaxed = played(crowded(), :relaxed, times).tally()
+  (strict, relaxed) = tally_both_ways(crowded(), times)
+  expect strict == played(crowded(), :strict, times).tally()
+  expect relaxed == played(crowded(), :relaxed, times).tally()
   expect relaxed.rung == most_notes([1000, 1500, 2000, 3500], times)
-  expect relaxed.stars() >= played(crowded(), :strict, times).tally().stars()
+  expect relaxed.stars() >= strict.stars()
 }
 
 test "missed notes and stray presses both cost stars" {
