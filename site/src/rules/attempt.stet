@@ -205,8 +205,6 @@ pub fn tally_both_ways(passage: Passage, times: [Int]) -> (Tally, Tally) {
 
   var strict = Attempt(passage, :strict), relaxed = Attempt(passage, :relaxed)
   for at, time in times {
-    invariant strict.passage == passage and strict.timing == :strict
-    invariant relaxed.passage == passage and relaxed.timing == :relaxed
     invariant if at == 0 {
       relaxed.presses.is_empty() and strict.presses.is_empty()
     } else {
@@ -218,6 +216,8 @@ pub fn tally_both_ways(passage: Passage, times: [Int]) -> (Tally, Tally) {
     spec near = time.floor_div(length)
     strict.press(time)
     relaxed.press(time)
+
+    // A free press from before the tune can't use up a note, since the first beat is never owed.
     prove not passage.is_owed(0)
     prove every beat: Int {
       if is_on_time(time, beat, length, :relaxed) { beat == near or beat == near + 1 }
@@ -232,6 +232,8 @@ pub fn tally_both_ways(passage: Passage, times: [Int]) -> (Tally, Tally) {
     prove stray_count(relaxed)
       == stray_count(was_relaxed)
         + if is_during(time, passage) and not relaxed_earns { 1 } else { 0 }
+
+    // Only the coming beat can have been earned ahead of strict timing.
     prove every beat: Int {
       if relaxed.is_rung(beat)
           and not strict.is_rung(beat)
@@ -242,8 +244,6 @@ pub fn tally_both_ways(passage: Passage, times: [Int]) -> (Tally, Tally) {
 
     prove if relaxed.is_rung(near + 1) and not strict.is_rung(near + 1) {
       stray_count(strict) > stray_count(relaxed)
-    } by {
-      cases was_relaxed.is_rung(near + 1)
     }
   }
 
@@ -251,8 +251,7 @@ pub fn tally_both_ways(passage: Passage, times: [Int]) -> (Tally, Tally) {
 }
 
 // Relaxed timing may earn a note so early that strict timing could still earn it by a later press,
-// which would then be a stray. But the early press was a stray to strict timing, so that's paid
-// for.
+// which would then be a stray. But whenever that's so, it has already saved a stray.
 spec fn has_kept_up(relaxed: Attempt, strict: Attempt, now: Int) -> Bool {
   length = strict.passage.beat_length
   saved = stray_count(strict) - stray_count(relaxed)
