@@ -2,7 +2,7 @@
 
 A handbell choir is one ringer short, and you have that ringer's bell but no music. The choir plays a newly composed tune, whose phrases repeat, climb by one or two steps, or turn upside down. Some of its silences are rests, and some are your note. Hear the pattern, and ring where you belong. Afterward you get the score, with each phrase linked to the one that it came from, and each press marked.
 
-Turn your sound on. Ring with Space or the gold button, and stop the choir with Escape. There are six levels. At first the conductor calls each pattern, and each note leaves a light in the air, but by the last level both are gone. From the score you can hear any phrase after its source, ring along, drill the phrases that you got wrong, or copy a link to the tune. Your stars are kept in your browser. The page synthesizes all of its sound.
+Turn your sound on. Ring with Space or the gold button, and stop the choir with Escape. There are six levels. At first the conductor calls each pattern, and each note leaves a light in the air, but by the last level both are gone. If you ring a little behind, as on wireless headphones, turn on "Relaxed timing". From the score you can hear any phrase after its source, ring along, drill the phrases that you got wrong, or copy a link to the tune. Your stars are kept in your browser. The page synthesizes all of its sound.
 
 It's written in Stet, whose pages are experimental. It has been tried only in Chromium.
 
@@ -26,15 +26,20 @@ It's written in Stet, whose pages are experimental. It has been tried only in Ch
 
 **One press can be credited to only one note.**
 
-- Proved: A press earns at most one note, and earns it exactly when that note is owed, not yet earned and within two fifths of a beat. No note is earned twice. Each press during a tune or a run's phrases is recorded once, and the tally counts just the notes that were earned, with every other recorded press as a stray.
-- Only tested: That one key, click, tap or screen reader's click makes one press, at the right time, and that you hear each beat at the moment that your press is judged against.
+- Proved: A press earns at most one note, and earns it exactly when that note is owed, not yet earned and within two fifths of a beat. With relaxed timing that's three fifths, and of two such notes it earns the earlier. No note is earned twice, and a stray belongs to its nearest beat. Each press during a tune or a run's phrases is recorded once, and the tally counts just the notes that were earned, with every other recorded press as a stray.
+- Only tested: The word that a stray is marked with. That one key, click, tap or screen reader's click makes one press, at the right time, and that you hear each beat at the moment that your press is judged against.
 
 **Stars.** It's proved that a tally gets the stars given below, that better play never gets fewer, and that a level's stars are its best. It's proved that a go becomes the one for stars just when its tune isn't yet in the diary, that it then puts the tune there, that practice changes nothing, and that no go removes an entry or changes stars that were kept. It's only tested that the page records each go at its first counted press and at its finish, that stars are saved and read back, whatever else is in the diary, and that ringing in every silence earns none.
+
+**Relaxed timing.**
+
+- Proved: The same presses, taken in the order of their times, never earn fewer notes, more strays or fewer stars than with strict timing. An attempt's timing never changes, and every run that a drill counts has its score's timing.
+- Only tested: That a go takes its timing from the switch as it begins, that the score says so, and all that the switch itself does. That relaxed timing earns as many notes as any way of matching presses to notes would.
 
 **The drill.** Its runs are played and judged by the same code as a tune, so what's proved above of your pitch and your presses holds for them too.
 
 - Proved: The drill takes just the phrases that had a missed note or a stray, once each and in order. A phrase is learned only when its last two finished runs were a clean slow one and then a clean one at full speed, and those two do make it learned. Every note that you owe in a run follows from the phrase just before it, which is heard in full, by a pattern that was demonstrated in that run or in one that this drill has finished. A run has no sound after its phrase.
-- Only tested: Which phrase a stray belongs to, and just which phrases lead up to each, which is also compared with a plain model. That the page plays the run that's next, and counts it just when its phrase ends. That a drill never changes your score, your stars or your diary.
+- Only tested: Just which phrases lead up to each, which is also compared with a plain model. That the page plays the run that's next, and counts it just when its phrase ends. That a drill never changes your score, your stars or your diary.
 
 **No two bells share a name.** That's proved, of both the names and the ringers' labels. It's only tested that they're the right ones, and that the page shows them.
 
@@ -92,6 +97,7 @@ test/listen.mjs plays the built page in Chromium, records what Web Audio renders
 
 - A few tunes are slow to compose. About one in a thousand at The Village Fair and Evensong takes a noticeable moment to open, and the worst, Evensong's tune 70680, takes eight seconds on a desktop. Having the composer give up sooner would change those tunes.
 - A device that hangs in the middle of a tune, while saying that it's running, isn't noticed.
+- On a small phone, the end screen of a drill of many phrases can push the last run's staff below the bell, where it takes scrolling to see.
 - A finished score doesn't come back after a reload, though its stars are kept.
 - Tabs learn of each other's goes through the browser's storage. If that's full or blocked, the page says so, and only the tab that had the go knows of it, until it's reloaded. Nor is there a lock on it, so if two tabs save within a few milliseconds, one save may be lost.
 - An earlier release, in an old tab or after a rollback, still sets a whole diary aside for one unreadable entry. Nothing is read back from "diary.unread".
