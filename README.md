@@ -49,7 +49,7 @@ What the page draws is only tested, and so is stopping the choir.
 
 ### Listening to it
 
-test/listen.mjs plays the built page in Chromium, records what Web Audio renders, and works out from the samples which bells were struck and when. Each has to be within 40 ms of its beat, with none of your pitch unless you rang it. It tries slow headphones, a device that's slow to start or is taken away, short freezes and a drill's slow run, and checks that a stopped choir falls silent. Apart from one check that the choir begins, its clocks and its device are simulated. So it can't tell whether a real device reports its latency truly, or whether the bells sound good. It needs node, and `chromium` on the PATH. To run it alone:
+test/listen.mjs plays the built page in Chromium, records what Web Audio renders, and works out from the samples which bells were struck and when. Each has to be within 40 ms of its beat, with none of your pitch unless you rang it. It tries slow headphones, a device that's slow to start or is taken away, short freezes and a drill's slow run, and checks that a stopped choir falls silent. Apart from one check that the choir begins, its clocks and its device are simulated. So it can't tell whether a real device reports its latency truly, or whether the bells sound good. Its longest recordings are in test/listen_through.mjs. Both need node, and `chromium` on the PATH. To run one alone:
 
     stet build --dev && SITE=site/tmp/site test/listen.mjs
 
