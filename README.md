@@ -13,39 +13,46 @@ It's written in Stet, whose pages are experimental. It has been tried only in Ch
 
 ## The rules, and what's proved
 
+A *go* is one try at a tune, and a *stray* is a press that earns no note. The *diary* is your browser's list of the tunes that you've played for stars. A *run* is one try at a phrase in a drill.
+
+Nothing is proved about what the page draws, or about stopping the choir. Both are only tested.
+
 **Nobody else ever rings your pitch.**
 
-- Proved: On no beat does the choir ring your bell or hum its note. It rings every other note of the melody, and the beat of a missing note has just the same sounds as a rest. When a beat is sent to the speaker, that gets exactly the beat's sounds, for that beat's moment. A beat is held back just when the speaker is too late for it, or isn't playing. No composed tune gives you the highest bell, whose pitch is the lowest bell's main overtone.
-- Checked by the compiler: The speaker is given sounds only by the choir's beats and by the function that rings your bell, and no other file uses the browser's audio API.
-- Only tested: That every beat is sent or else the choir stops, how soon the speaker can be heard, that your bell's function is called just when you press and with the right bell, and all that the speaker then does, including the waveforms.
+- Proved: The choir never rings your bell or hums its note. It rings every other note of the melody, and your missing note sounds just like a rest. When a beat is sent to the speaker, exactly its sounds are sent, timed for that beat. A beat is held back only if the speaker isn't playing, or is too late for it. You never get the highest bell, whose pitch can be heard in the lowest bell's ring.
+- Checked by the compiler: Only the choir's beats and your own bell send sounds to the speaker, and nothing else uses the browser's audio.
+- Only tested: That every beat is sent, or else the choir stops. That your bell sounds just when you press, and is the right bell. All that the speaker does, including the sounds themselves and knowing how soon they'll be heard.
 
-**Every note you owe follows from a phrase already heard in full and a pattern already demonstrated.** The composer proposes phrases, and a tune checks each one at run time as it's added.
+**Every note you owe follows from a phrase already heard in full and a pattern already demonstrated.** Each phrase is checked as the tune is composed, and is left out if it fails.
 
-- Proved: That check accepts only fair phrases, so the rule holds for every tune. Each pattern moves a note as its name says, and each phrase's link is true. You needn't guess, either. You owe nothing in a phrase's first two beats. And if a demonstrated pattern turns a heard phrase into one that leaves your bell out of those two beats, and sounds like what's been played so far, then it's right about whether the next beat is yours.
-- Only tested: That the composer always finds a tune, with at least three notes for you, and that the conductor's calls and the start screen's list of patterns are true. The proof counts a pattern as demonstrated only between linked phrases. In the tests a separately written listener, who has no score and learns from any two phrases heard in full, has to find exactly the owed notes.
+- Proved: That check accepts only fair phrases, so the rule holds for every tune. Each pattern moves a note as its name says, and each phrase does come from the one that it's linked to.
+- Proved: You needn't guess. You owe nothing in a phrase's first two beats. After those, take any phrase heard in full and any demonstrated pattern. If together they give the notes and silences played so far, without your bell in the first two beats, they're right about whether the next beat is yours.
+- Only tested: That the composer always finds a tune, with at least three notes for you. That the conductor's calls and the start screen's list of patterns are true. That you aren't misled by a pattern that you notice between two phrases that aren't linked, since the proof counts only linked ones as a demonstration.
 
 **One press can be credited to only one note.**
 
-- Proved: A press earns at most one note, and earns it exactly when that note is owed, not yet earned and within two fifths of a beat. With relaxed timing that's three fifths, and of two such notes it earns the earlier. No note is earned twice, and a stray belongs to its nearest beat. Each press during a tune or a run's phrases is recorded once, and the tally counts just the notes that were earned, with every other recorded press as a stray.
-- Only tested: The word that a stray is marked with. That one key, click, tap or screen reader's click makes one press, at the right time, and that you hear each beat at the moment that your press is judged against.
+- Proved: A press earns at most one note, and no note is earned twice. It earns a note exactly when that note is owed, not yet earned and within two fifths of a beat. With relaxed timing that's three fifths, and of two such notes it earns the earlier. Every other press during the phrases is one stray, which belongs to its nearest beat. The score's totals count exactly those notes and strays.
+- Only tested: The word that a stray is marked with. That one key, click, tap or screen reader's click makes one press, at the right time. That you hear each beat at the moment that your press is judged against.
 
-**Stars.** It's proved that a tally gets the stars given below, that better play never gets fewer, and that a level's stars are its best. It's proved that a go becomes the one for stars just when its tune isn't yet in the diary, that it then puts the tune there, that practice changes nothing, and that no go removes an entry or changes stars that were kept. It's only tested that the page records each go at its first counted press and at its finish, that stars are saved and read back, whatever else is in the diary, and that ringing in every silence earns none.
+**A tune has one go for stars.**
 
-**Relaxed timing.**
+- Proved: Notes and strays earn the stars given under "Other rules", and better play never earns fewer. A level's stars are the best of its tunes'. A go is the one for stars just when its tune isn't yet in the diary, and it then puts the tune there. Practice changes nothing in the diary, and no go removes a tune from it or changes stars that were kept.
+- Only tested: That the page records a go at its first note or stray, and again at its finish. That the diary is saved and read back, even with a damaged entry, and that other tabs see it. "Known limits" says when a save can be lost. That ringing in every silence earns no star.
 
-- Proved: The same presses, taken in the order of their times, never earn fewer notes, more strays or fewer stars than with strict timing. An attempt's timing never changes, and every run that a drill counts has its score's timing.
+**Relaxed timing never costs a star.**
+
+- Proved: The same presses, taken in the order of their times, never earn fewer notes, more strays or fewer stars than with the switch off. A go keeps its timing from one press to the next, and a drill takes its score's timing.
+- Checked on every run: A drill counts a run only if it was judged with that timing.
 - Only tested: That a go takes its timing from the switch as it begins, that the score says so, and all that the switch itself does. That relaxed timing earns as many notes as any way of matching presses to notes would.
 
-**The drill.** Its runs are played and judged by the same code as a tune, so what's proved above of your pitch and your presses holds for them too.
+**The drill.** Its runs are played and judged by the same code as a tune, so what's said above of your pitch and your presses holds for them too.
 
-- Proved: The drill takes just the phrases that had a missed note or a stray, once each and in order. A phrase is learned only when its last two finished runs were a clean slow one and then a clean one at full speed, and those two do make it learned. Every note that you owe in a run follows from the phrase just before it, which is heard in full, by a pattern that was demonstrated in that run or in one that this drill has finished. A run has no sound after its phrase.
-- Only tested: Just which phrases lead up to each, which is also compared with a plain model. That the page plays the run that's next, and counts it just when its phrase ends. That a drill never changes your score, your stars or your diary.
+- Proved: The drill takes just the phrases that had a missed note or a stray, once each and in order. A phrase is learned exactly when its last two finished runs were a clean slow one and then a clean one at full speed. Every note that you owe in a run follows from the phrase just before it, which is heard in full. Its pattern was demonstrated in that run, or in one that you've finished in this drill. The choir plays nothing after a run's phrase.
+- Only tested: Just which phrases lead up to each, and that a clean slow run is followed by one at full speed. That the page plays the run that's next, and counts it just when its phrase ends. That a drill never changes your score, your stars or your diary.
 
-**No two bells share a name.** That's proved, of both the names and the ringers' labels. It's only tested that they're the right ones, and that the page shows them.
+**No two bells share a name.** That's proved, of both the names and the ringers' labels. It's only tested that they're the right ones.
 
 **A link always gives the same tune.** This is only tested. A thousand tunes of each level are held to the title, bell, notes, links and speed that they were published with.
-
-What the page draws is only tested, and so is stopping the choir.
 
 ### Listening to it
 
