@@ -1,6 +1,9 @@
 // Where the bell is, as a tune or a run begins and goes on. These tests run in Chromium.
-import test_tabs { BrowserTab, css, open_blank_tab, open_tab, wait }
-import ./helpers { Player, SilentSpeaker, fair_address, fair_owed, stars_by_level }
+import test_tabs { BoundingBox, BrowserTab, css, open_blank_tab, open_tab, role, wait }
+import ./helpers {
+  Player, SilentSpeaker, begin_run, drill_phrase_7, fair_address, fair_owed, full, slow,
+  stars_by_level, window_sizes,
+}
 import ./sound/speaker { Speaker }
 
 with test_tabs, Speaker = SilentSpeaker {}
@@ -50,4 +53,72 @@ test "on a short touch screen, the tap that begins the tune also allows its soun
   wakings = Speaker.wake.calls.size
   tab.finger_up()
   expect Speaker.wake.calls.size > wakings and tab.is_visible("Bells up…")
+}
+
+// Where the bell is in each window. It has to be wholly in view there, with nothing over it.
+fn places(tab: BrowserTab) -> List<BoundingBox> {
+  var found = List<BoundingBox>()
+  for (width, height) in window_sizes() {
+    tab.resize(width, height)
+    bell = tab.bounding_box(css("#bell"))
+    expect 0.0 <= bell.x and bell.x + bell.width <= F64(width)
+    expect 0.0 <= bell.y and bell.y + bell.height <= F64(height)
+    tab.hover(css("#bell"))
+    found.push(bell)
+  }
+
+  found
+}
+
+// The windows in which the bell isn't where it was.
+fn moved_in(tab: BrowserTab, before: [BoundingBox]) -> List<(Int, Int)> {
+  var windows = List<(Int, Int)>()
+  for at, bell in places(tab) {
+    if bell != before[at] { windows.push(window_sizes()[at]) }
+  }
+
+  windows
+}
+
+test "in any window, the bell is in view and in one place before, during and after a go" {
+  set_time_limit(120s)
+  tab = open_tab(fair_address)
+  first = places(tab)
+  var player = begin_run(tab, full)
+  player.ring_on([2.0])
+  expect tab.is_visible("A new theme. Remember it.") and moved_in(tab, first) == []
+  tab.press("escape")
+  expect tab.is_visible("A new tune") and moved_in(tab, first) == []
+  begin_run(tab, full).wait_until(89.0)
+  expect tab.is_visible("And that’s the tune.") and moved_in(tab, first) == []
+}
+
+test "in any window, the bell keeps its place on the fullest start screen, even if it's scrolled" {
+  set_time_limit(120s)
+  tab = open_tab("/?level=midnight&tune=1")
+  tab.set_storage_full(true)
+  var player = begin_run(tab, 480)
+  player.wait_until(110.0)
+  tab.click("This tune again")
+  expect tab.is_visible(role(:alert)) and tab.is_visible(css(".patterns"))
+  expect tab.is_visible(css(".next-go"))
+  first = places(tab)
+  tab.resize(320, 568)
+  tab.scroll_by(css("#bell"), 0.0, 2000.0)
+  expect moved_in(tab, first) == []
+  begin_run(tab, 480).wait_until(98.0)
+  expect tab.is_visible("Phrase 13") and moved_in(tab, first) == []
+}
+
+test "in any window, the bell is in view and in one place before, during and after a run" {
+  set_time_limit(120s)
+  tab = drill_phrase_7()
+  first = places(tab)
+  var player = begin_run(tab, slow)
+  player.wait_until(26.0)
+  expect tab.is_visible(css(".stage")) and moved_in(tab, first) == []
+  player.wait_until(35.0)
+  expect tab.is_visible(css(".lead-up")) and moved_in(tab, first) == []
+  tab.scroll_by(css("#bell"), 0.0, 2000.0)
+  expect moved_in(tab, first) == []
 }

@@ -1,3 +1,4 @@
+import random
 import test_tabs { BrowserTab, css, open_tab, wait }
 import ./rules/choir { Sound }
 import ./sound/speaker { Speaker }
@@ -99,4 +100,21 @@ pub fn late(beats: [F64], by: F64, beat_length: Int) -> List<F64> {
 pub fn stars_by_level(tab: BrowserTab) -> List<Int> {
   expect tab.count(css(".levels li")) == 6
   List.filled_by(6, at => tab.count(css(".levels li:nth-child({at + 1}) .earned")))
+}
+
+// Windows from 320 by 568, or 568 by 320, up. A layout is tightest at the least sizes and on either
+// side of where its styles change, so those are all here, along with some that are drawn at random.
+pub fn window_sizes() -> List<(Int, Int)> {
+  var sizes: List<(Int, Int)> = [(320, 568), (320, 640), (567, 568), (568, 320), (568, 512)]
+  for width in [640, 703, 704, 1920] {
+    for height in [320, 511, 512, 608, 704] { sizes.push((width, height)) }
+  }
+
+  var rng = random.new(1)
+  for _ in 0..5 {
+    sizes.push((320 + rng.below(500), 568 + rng.below(600)))
+    sizes.push((568 + rng.below(1000), 320 + rng.below(400)))
+  }
+
+  sizes
 }
