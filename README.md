@@ -72,6 +72,7 @@ test/listen.mjs plays the built page in Chromium, records what Web Audio renders
 - Every other go, in any tab, is practice. The start screen and the stopped screen say so beforehand, and offer a new tune of the level.
 - Stars that were kept are never lost or lowered by another go or another entry. Two of them bring an offer of the next level, though every level is open from the start.
 - A diary entry that can't be read, such as one for an unknown level, counts for nothing. It stays in the diary through later saves, and the other entries count as usual. A diary with no readable list of entries is set aside whole, under the key "diary.unread".
+- In any window from 320 by 568, or 568 by 320, up, with text of the usual size, the bell is wholly in view, and doesn't move from the press that begins a tune or a run until the choir ends. It's at the foot of the window, or at its side in a wide one that's under 512 pixels high.
 - The choir waits until your sound has started.
 - Escape, hiding the tab, a long freeze or losing the sound stops the choir. The tune then starts again from the top, and its score stays hidden. One Escape is enough on any screen, even while a tip is showing.
 - A tune is finished, and its stars are kept, as soon as its last phrase ends. Stopping the choir during the closing chord goes straight to the score.

@@ -74,7 +74,10 @@ fn places(tab: BrowserTab) -> List<BoundingBox> {
 fn moved_in(tab: BrowserTab, before: [BoundingBox]) -> List<(Int, Int)> {
   var windows = List<(Int, Int)>()
   for at, bell in places(tab) {
-    if bell != before[at] { windows.push(window_sizes()[at]) }
+    // A page scrolls by whole pixels, so its end can be half of one from the window's.
+    is_level = (bell.y - before[at].y).abs() <= 0.5
+    is_same = BoundingBox { ..bell, y: before[at].y } == before[at]
+    if not (is_level and is_same) { windows.push(window_sizes()[at]) }
   }
 
   windows

@@ -1,11 +1,6 @@
-.concert {
-  display: flex;
-  flex-direction: column;
-  gap: 0.9rem;
-  min-height: min(100dvh - 7rem, 52rem);
-}
+.concert { display: flex; flex: 1; flex-direction: column; gap: 0.9rem }
 
-/* There's more to read between goes, and the stage makes room so that the bell stays put. */
+/* There's more to read between goes, and the stage makes room for it. */
 .concert:not(.playing) { --least-air: 0rem }
 
 .conductor { display: grid; align-content: start; justify-items: center; gap: 0.5rem; min-height: 4.5rem; text-align: center }
@@ -35,8 +30,6 @@ h2 { font-size: clamp(1.45rem, 4vw, 2rem); line-height: 1.2 }
 i { width: 0.4rem; height: 0.4rem; border-radius: 50%; background: var(--edge) }
 i.lit { background: var(--moonlight) }
 
-.controls { display: grid; grid-template-rows: 4rem; gap: 0.7rem; width: min(100%, 24rem); margin-inline: auto; text-align: center }
-
 @media (width < 36rem) {
   .conductor { min-height: 5.4rem }
   .conductor p { font-size: 0.875rem }
@@ -45,17 +38,9 @@ i.lit { background: var(--moonlight) }
   .progress li:not([aria-current]) { min-width: 1.1rem; height: 1.1rem; font-size: 0.6rem }
 }
 
-@media (hover: none) {
-  .controls small { display: none }
-}
-
-/* On a phone that's held sideways, the bell goes beside the stage. */
 @media (height < 32rem) and (orientation: landscape) {
-  .concert { --least-air: 3rem; display: grid; grid-template: auto 1fr / 1fr 8rem; gap: 0.5rem; min-height: calc(100dvh - 6rem) }
-  .conductor { grid-column: span 2; gap: 0.2rem; min-height: 3.3rem }
+  .concert { gap: 0.5rem }
+  .conductor { gap: 0.2rem; min-height: 3.3rem }
   .conductor p { font-size: 0.8rem }
   h2 { font-size: 1.3rem }
-  .controls { grid-template-rows: 1fr }
-  .controls small { display: none }
-  .controls :global(button) { flex-direction: column; white-space: normal }
 }

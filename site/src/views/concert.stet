@@ -1,5 +1,4 @@
 // What the player sees before and during a tune. None of it shows a note that's still to come.
-import widgets/shortcuts { KeyCaps }
 import ../address
 import ../rules/attempt { Attempt }
 import ../rules/choir { Passage }
@@ -9,7 +8,7 @@ import ../rules/pitch
 import ../rules/tune { Tune }
 import ../saved
 import ../sound/playback { playback }
-import ./bell_button { BellButton }
+import ./controls { Controls }
 import ./lights { Lights }
 import ./stage { Stage }
 import ./words
@@ -63,13 +62,8 @@ pub view Concert(
         <Lights passage={passage} time={music.time} presses={attempt.presses}/>
       }
     </Stage>
-    <div class="controls">
-      <BellButton label={@label} is_main={true} on.ring={on.ring(value)}/>
-      <small class="muted">
-        <KeyCaps keys="space"/>" rings, and "<KeyCaps keys="escape"/>" stops."
-      </small>
-    </div>
   </div>
+  <Controls label={@label} on.ring={on.ring(value)}/>
 }
 
 fn announcement(level: Level, tune: Tune, beat: Int) -> Text {

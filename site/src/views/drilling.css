@@ -1,5 +1,3 @@
-main { gap: 0.75rem; min-height: 100dvh; padding-bottom: 0 }
-
 .ways { display: flex; flex-wrap: wrap; justify-content: space-between; gap: 0.4rem }
 .choices { display: flex; flex-wrap: wrap; justify-content: center; gap: 0.5rem }
 button { min-height: 2.6rem }
@@ -12,38 +10,15 @@ h2 { font-size: clamp(1.45rem, 4vw, 2rem); line-height: 1.2 }
 .checklist .learned { border-color: var(--gold); color: var(--gold) }
 .checklist [aria-current] { border-color: var(--moonlight); color: white }
 
-.scene { --least-air: 2rem; display: flex; flex: 1; flex-direction: column; max-height: 42rem }
-
-/* The bell stays at the foot of the window, so that it's never moved from under a finger. */
-.controls {
-  position: sticky;
-  bottom: 0;
-  display: grid;
-  grid-template: 4rem / min(100%, 24rem);
-  justify-content: center;
-  gap: 0.7rem;
-  margin-top: auto;
-  padding-block: 0.5rem 1rem;
-  background: var(--night);
-  text-align: center;
-}
+.scene { display: flex; flex: 1; flex-direction: column; max-height: 42rem }
 
 @media (width < 36rem) {
   .conductor { min-height: 6.2rem }
   .conductor p, .ways button { font-size: 0.875rem }
 }
 
-@media (hover: none) {
-  .controls small { display: none }
-}
-
-/* On a phone that's held sideways, the bell goes beside the rest. */
 @media (height < 32rem) and (orientation: landscape) {
-  main { gap: 0.4rem; padding-block: 0.5rem; padding-inline-end: 9.5rem }
   button { min-height: 2.2rem }
   .conductor { gap: 0.2rem; min-height: 0 }
   h2 { font-size: 1.3rem }
-  .controls { position: fixed; inset: 0.5rem 0.75rem 0.5rem auto; grid-template: 1fr / 8rem; margin: 0; padding: 0 }
-  .controls small { display: none }
-  .controls :global(button) { flex-direction: column; white-space: normal }
 }

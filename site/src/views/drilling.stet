@@ -1,5 +1,4 @@
 // A drill, from its first run to its end. All of its state is here, and goes when the screen does.
-import widgets/shortcuts { KeyCaps }
 import ../address { Piece }
 import ../rules/attempt { Attempt }
 import ../rules/choir { Passage }
@@ -7,8 +6,8 @@ import ../rules/drill { Drill }
 import ../rules/melody { beats_per_phrase }
 import ../sound/handbell
 import ../sound/playback { playback }
-import ./bell_button { BellButton }
 import ./concert { Progress }
+import ./controls { Controls }
 import ./keys
 import ./lights { Lights }
 import ./score { RunScore }
@@ -66,7 +65,7 @@ pub view Drilling(piece: Piece, score: Attempt, children: view(), on.back, on.re
     if not @music.is_playing { event.stop_propagation() }
   }
 
-  <main class="dark" on.keydown={if keys.rings_bell(event) { ring(event.time_stamp) }}>
+  <main class="dark staged" on.keydown={if keys.rings_bell(event) { ring(event.time_stamp) }}>
     children()
     <div class="ways" on.keydown={keep_key(event)}>
       <button on.click={on.back()}>"Back to the score"</button>
@@ -116,12 +115,7 @@ pub view Drilling(piece: Piece, score: Attempt, children: view(), on.back, on.re
         </Stage>
       </div>
     }
-    <div class="controls">
-      <BellButton label={@label} is_main={true} on.ring={ring(value)}/>
-      <small class="muted">
-        <KeyCaps keys="space"/>" rings, and "<KeyCaps keys="escape"/>" stops."
-      </small>
-    </div>
+    <Controls label={@label} on.ring={ring(value)}/>
   </main>
 }
 

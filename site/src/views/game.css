@@ -1,3 +1,4 @@
+main.staged { --tallest: 59rem }
 header { display: flex; align-items: center; justify-content: space-between; gap: 1rem }
 hgroup { text-align: end }
 h1 { color: var(--gold); font-size: 1.25rem; font-style: italic }

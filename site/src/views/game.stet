@@ -76,7 +76,11 @@ pub view Game(piece: Piece) {
     return
   }
 
-  <main class="dark" on.keydown={if @music.is_playing or @phase != :revealed { press_key(event) }}>
+  <main
+    class="dark"
+    class.staged={@phase != :revealed}
+    on.keydown={if @music.is_playing or @phase != :revealed { press_key(event) }}
+  >
     <Heading piece={piece}/>
     if saved.has_failed and (@phase == :revealed or not @music.is_playing) {
       <p role="alert">"Your last go couldn’t be saved on this device."</p>

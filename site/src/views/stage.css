@@ -5,7 +5,8 @@
   flex: 1;
   flex-direction: column;
   overflow: hidden;
-  padding-inline: 2%;
+  isolation: isolate;
+  padding-inline: max(2%, (100% - var(--widest-choir, 100%)) / 2);
   border: 1px solid var(--edge);
   border-radius: 20px;
   background: radial-gradient(80% 55% at 50% 100%, #5b3a4a, transparent), linear-gradient(#15122c, #241c42);
@@ -42,7 +43,7 @@
 .choir::before {
   content: "";
   position: absolute;
-  inset: auto -3% 0;
+  inset: auto -50% 0;
   height: var(--table-height);
   border-top: 2px solid #b98f45;
   background: linear-gradient(#20344f, #142036);
