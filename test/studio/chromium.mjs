@@ -62,8 +62,10 @@ export async function startChromium(site) {
   const call = connect(chromium);
 
   // Opens a tab that runs `setUp` before the page's own script, and evaluates `expression` there.
+  // Each tab has storage of its own.
   async function evaluate(address, setUp, expression) {
-    const { targetId } = await call("Target.createTarget", { url: "about:blank" });
+    const { browserContextId } = await call("Target.createBrowserContext");
+    const { targetId } = await call("Target.createTarget", { url: "about:blank", browserContextId });
     const { sessionId } = await call("Target.attachToTarget", { targetId, flatten: true });
     const tab = (method, params) => call(method, params, sessionId);
     await tab("Page.enable");
@@ -75,7 +77,7 @@ export async function startChromium(site) {
       returnByValue: true,
       userGesture: true,
     });
-    await call("Target.closeTarget", { targetId });
+    await call("Target.disposeBrowserContext", { browserContextId });
     if (exceptionDetails) throw new Error(exceptionDetails.exception.description);
     return result.value;
   }

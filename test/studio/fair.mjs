@@ -16,6 +16,7 @@ export const melody = [...score].flatMap((mark, beat) =>
   mark === "." ? [] : [{ bell: parseInt(mark, 16), time: due(beat) }],
 );
 export const choirsPart = melody.filter(note => note.bell !== yourBell);
+export const yourPart = melody.filter(note => note.bell === yourBell).map(note => note.time);
 export const closingChord = [0, 2, 4, 7].map(bell => ({ bell, time: due(88) }));
 
 // The ear places most strikes within 5 ms, but a bell that's still ringing only within 30. A press

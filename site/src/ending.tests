@@ -1,0 +1,71 @@
+// A go that's stopped near the tune's last note.
+import test_tabs { BrowserTab, css, open_tab, wait }
+import ./helpers { Player, SilentSpeaker, fair_address, fair_owed, stars_by_level }
+import ./sound/speaker { Speaker }
+
+with test_tabs, Speaker = SilentSpeaker {}
+
+// Beat 7 of the fair tune's phrase 11.
+const last_note = 86.0
+
+// Plays a tune up to this long after a beat. There are many frames at either end, so that the
+// test's time is within 20 ms of the choir's.
+fn play_up_to(address: Str, beat_length: Int, presses: [F64], beat: F64, after: Int) -> BrowserTab {
+  var player = Player { tab: open_tab(address), beat_length }
+  player.tab.press("space")
+  wait(1s)
+  player.tab.set_frame_rate(2)
+  wait(Duration.from_ms(beat_length) * 4)
+  end = beat + F64(after) / F64(beat_length)
+  player.ring_on(presses.filter(press => press < end - 2.0))
+  player.wait_until(end - 2.0)
+  player.tab.set_frame_rate(60)
+  player.ring_on(presses.filter(press => end - 2.0 <= press < end))
+  player.wait_until(end)
+  player.tab
+}
+
+fn stars_after_reload(tab: BrowserTab) -> List<Int> {
+  tab.visit("/")
+  stars_by_level(tab)
+}
+
+test "Escape or hiding the tab just after the last note gives the score, and keeps the stars" {
+  set_time_limit(120s)
+  tab = play_up_to(fair_address, 540, fair_owed, last_note, 100)
+  if each(true, false) {
+    tab.press("escape")
+  } else {
+    tab.hide()
+    tab.show()
+  }
+
+  expect tab.texts(css(".tally")) == ["You rang 6 of your 6 notes, with no stray rings."]
+  expect Speaker.hush.calls.size == 1 and stars_after_reload(tab)[2] == 3
+}
+
+test "Escape just before the last note gives no score and no stars" {
+  set_time_limit(120s)
+  tab = play_up_to(fair_address, 540, fair_owed, last_note, -100)
+  tab.press("escape")
+  wait(10s)
+  expect tab.is_visible("The choir has stopped.") and tab.count(css(".tally")) == 0
+  expect stars_after_reload(tab)[2] == 0
+}
+
+test "a press in the last rest is a stray, whether or not Escape follows it" {
+  set_time_limit(120s)
+  tab = play_up_to(fair_address, 540, fair_owed.list() + [87.0 + 100.0 / 540.0], 87.0, 200)
+  if each(true, false) { tab.press("escape") } else { wait(3s) }
+  expect tab.texts(css(".tally")) == ["You rang 6 of your 6 notes, with 1 stray ring."]
+  expect tab.texts(css(".stray text")) == ["a rest"] and stars_after_reload(tab)[2] == 2
+}
+
+test "a last note that's yours, and isn't rung before Escape, is missed" {
+  set_time_limit(120s)
+  presses = [52.0, 54.0, 58.0, 60.0, 83.0, 86.0, 91.0]
+  tab = play_up_to("/?level=midnight&tune=23353", 480, presses, 94.0, 100)
+  tab.press("escape")
+  expect tab.texts(css(".tally")) == ["You rang 7 of your 8 notes, with no stray rings."]
+  expect stars_after_reload(tab)[5] == 2
+}
