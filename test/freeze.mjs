@@ -9,28 +9,43 @@ const chromium = await startChromium(process.env.SITE);
 after(() => chromium.stop());
 
 const lastNote = due(86);
-const perfect = /You rang 6 of your 6 notes, with no stray rings/;
 
-// Plays every note, and then freezes. Returns the stars that were kept.
-async function freezeAtEnd(studio, presses, frozenAt, length) {
-  for (const time of [0, ...presses]) {
-    await studio.waitUntil(time);
+// Plays every note, and then has things go wrong. Returns the stars that were kept.
+async function playUntil(studio, presses, time, { freeze = 0, key, isInterrupted }) {
+  for (const press of [0, ...presses]) {
+    await studio.waitUntil(press);
     studio.press("Space");
   }
-  await studio.waitUntil(frozenAt);
-  await studio.freezeUntil(frozenAt + length);
-  await studio.waitUntil(frozenAt + length + 80);
+  await studio.waitUntil(time);
+  if (freeze) await studio.freezeUntil(time + freeze);
+  if (key) studio.press(key);
+  if (isInterrupted) studio.interrupt();
+  await studio.waitUntil(time + freeze + 80);
   return JSON.parse(localStorage.diary).entries[0].stars;
 }
 
-test("a long freeze that begins just after the last note gives the score", async () => {
-  const recording = await chromium.record(fair, {}, freezeAtEnd, yourPart, lastNote + 100, 900);
-  assert.match(recording.screen, perfect);
-  assert.equal(recording.seen, 3);
-});
-
-test("a long freeze that begins just before the last note gives none", async () => {
-  const recording = await chromium.record(fair, {}, freezeAtEnd, yourPart, lastNote - 100, 900);
-  assert.match(recording.screen, /The choir has stopped/);
-  assert.equal(recording.seen, 0);
-});
+// Each of these stops the choir, and begins this long after the last note. A freeze of 760 ms does
+// so only if it holds back a beat, and a key that's pressed in a freeze is heard before any frame.
+for (const [delay, mishap] of [
+  [-100, { freeze: 900 }],
+  [0, { freeze: 900 }],
+  [100, { freeze: 900 }],
+  [-600, { freeze: 9000 }],
+  [600, { freeze: 9000 }],
+  [-200, { freeze: 760 }],
+  [360, { freeze: 760 }],
+  [-100, { freeze: 900, key: "Escape" }],
+  [100, { freeze: 900, key: "Escape" }],
+  [-100, { isInterrupted: true }],
+  [0, { isInterrupted: true }],
+]) {
+  const isScored = delay >= 0;
+  const kind = `${JSON.stringify(mishap)} at ${delay} ms from the last note`;
+  test(`${kind} gives ${isScored ? "the" : "no"} score`, async () => {
+    const { screen, seen } = await chromium.record(
+      fair, {}, playUntil, yourPart, lastNote + delay, mishap,
+    );
+    assert.match(screen, isScored ? /6 of your 6 notes, with no stray/ : /The choir has stopped/);
+    assert.equal(seen, isScored ? 3 : 0);
+  });
+}

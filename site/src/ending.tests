@@ -1,6 +1,10 @@
 // A go that's stopped near the tune's last note.
 import test_tabs { BrowserTab, css, open_tab, wait }
-import ./helpers { Player, SilentSpeaker, fair_address, fair_owed, stars_by_level }
+import ./helpers {
+  Interruption, Player, SilentSpeaker, cut_short, fair_address, fair_owed, stars_by_level,
+}
+import ./rules/composer
+import ./rules/levels { Level }
 import ./sound/speaker { Speaker }
 
 with test_tabs, Speaker = SilentSpeaker {}
@@ -68,4 +72,26 @@ test "a last note that's yours, and isn't rung before Escape, is missed" {
   tab.press("escape")
   expect tab.texts(css(".tally")) == ["You rang 7 of your 8 notes, with no stray rings."]
   expect stars_after_reload(tab)[5] == 2
+}
+
+test "whatever cuts a go short, it keeps its stars just if its last note was due" {
+  set_time_limit(120s)
+  way = each(Interruption.all)
+  (order, after) = each((0, -300), (1, -60), (2, 40), (3, 400), (4, 900))
+
+  // Each way meets each moment in another tune, and the tune's own notes say which is its last.
+  level = Level.all[(Int(way) + order) % Level.all.size]
+  seed = 1 + 5 * Int(way) + order
+  tune = composer.compose(level, seed)
+  beats = List.filled_by(tune.beat_count(), beat => beat)
+  last = beats.last_where(beat => tune.note_on(beat) is not none) else panic("a tune has notes")
+  presses = beats.filter(beat => tune.is_owed(beat)).map(beat => F64(beat))
+  tab = play_up_to("/?level={level.name}&tune={seed}", level.beat_length, presses, F64(last), after)
+  cut_short(tab, way)
+  if way is :escape | :hiding | :freeze {
+    expect tab.is_visible(css(".sheet")) == (after > 0)
+    expect tab.is_visible("The choir has stopped.") == (after < 0)
+  }
+
+  expect stars_by_level(open_tab("/"))[Int(level)] == if after > 0 { 3 } else { 0 }
 }

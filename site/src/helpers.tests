@@ -118,3 +118,29 @@ pub fn window_sizes() -> List<(Int, Int)> {
 
   sizes
 }
+
+pub type Interruption = escape | hiding | freeze | leaving | reload | closing
+
+pub fn cut_short(tab: BrowserTab, way: Interruption) {
+  match way {
+    :escape => tab.press("escape")
+    :hiding => {
+      tab.hide()
+      tab.show()
+    }
+    :freeze => tab.set_frame_rate(1)
+    :leaving => tab.press_in("Levels", "enter")
+
+    // A browser hides a page as it unloads. An unloading page can't call a test's fake speaker.
+    :reload => {
+      tab.hide()
+      tab.reload()
+    }
+    :closing => {
+      tab.hide()
+      tab.close()
+    }
+  }
+
+  wait(10s)
+}

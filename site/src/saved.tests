@@ -1,7 +1,7 @@
 import json
 import test_tabs { BrowserTab, css, open_blank_tab, open_tab, wait }
 import ./helpers {
-  Player, SilentSpeaker, begin_fair, fair_address, fair_owed, play_fair, stars_by_level,
+  Interruption, Player, SilentSpeaker, begin_fair, cut_short, fair_address, fair_owed, play_fair, stars_by_level,
 }
 import ./rules/diary { Diary }
 import ./sound/speaker { Speaker }
@@ -76,32 +76,6 @@ test "Escape during the closing chord goes to the score, and keeps the stars" {
   expect player.tab.count(css(".practice")) == 0
   player.tab.click("Levels")
   expect stars_by_level(player.tab) == [0, 0, 3, 0, 0, 0]
-}
-
-type Interruption = escape | hiding | freeze | leaving | reload | closing
-
-fn cut_short(tab: BrowserTab, way: Interruption) {
-  match way {
-    :escape => tab.press("escape")
-    :hiding => {
-      tab.hide()
-      tab.show()
-    }
-    :freeze => tab.set_frame_rate(1)
-    :leaving => tab.press_in("Levels", "enter")
-
-    // A browser hides a page as it unloads. An unloading page can't call a test's fake speaker.
-    :reload => {
-      tab.hide()
-      tab.reload()
-    }
-    :closing => {
-      tab.hide()
-      tab.close()
-    }
-  }
-
-  wait(10s)
 }
 
 test "however the choir is cut short, a tune counts just if its last phrase was over" {
