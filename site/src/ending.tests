@@ -1,7 +1,8 @@
 // A go that's stopped near the tune's last note.
 import test_tabs { BrowserTab, css, open_tab, wait }
 import ./helpers {
-  Interruption, Player, SilentSpeaker, cut_short, fair_address, fair_owed, stars_by_level,
+  Interruption, Player, SilentSpeaker, begin_run, cut_short, fair_address, fair_owed,
+  stars_by_level,
 }
 import ./rules/composer
 import ./rules/levels { Level }
@@ -86,7 +87,10 @@ test "whatever cuts a go short, it keeps its stars just if its last note was due
   beats = List.filled_by(tune.beat_count(), beat => beat)
   last = beats.last_where(beat => tune.note_on(beat) is not none) else panic("a tune has notes")
   presses = beats.filter(beat => tune.is_owed(beat)).map(beat => F64(beat))
-  tab = play_up_to("/?level={level.name}&tune={seed}", level.beat_length, presses, F64(last), after)
+
+  // A test tab's freeze begins at some time in the next second. test/freeze.mjs times it exactly.
+  delay = if way == :freeze and after < 0 { after - 1000 } else { after }
+  tab = play_up_to("/?level={level.name}&tune={seed}", level.beat_length, presses, F64(last), delay)
   cut_short(tab, way)
   if way is :escape | :hiding | :freeze {
     expect tab.is_visible(css(".sheet")) == (after > 0)
@@ -94,4 +98,20 @@ test "whatever cuts a go short, it keeps its stars just if its last note was due
   }
 
   expect stars_by_level(open_tab("/"))[Int(level)] == if after > 0 { 3 } else { 0 }
+}
+
+test "going back in the history after the last note keeps the stars too" {
+  set_time_limit(120s)
+  tab = open_tab("/")
+  tab.click(css(".levels button", showing: "The Village Fair"))
+  seed = tab.address().cut_last('=').1?.to_int() else panic("the address ends with the tune")
+  tune = composer.compose(:fair, seed)
+  var player = begin_run(tab, 540)
+  for beat in 0..tune.beat_count() {
+    if tune.is_owed(beat) { player.ring_on([F64(beat)]) }
+  }
+
+  player.wait_until(F64(tune.beat_count() - 1))
+  tab.back()
+  expect stars_by_level(tab)[2] == 3 and Speaker.hush.calls.size == 1
 }

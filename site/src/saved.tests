@@ -1,7 +1,8 @@
 import json
 import test_tabs { BrowserTab, css, open_blank_tab, open_tab, wait }
 import ./helpers {
-  Interruption, Player, SilentSpeaker, begin_fair, cut_short, fair_address, fair_owed, play_fair, stars_by_level,
+  Interruption, Player, SilentSpeaker, begin_fair, cut_short, fair_address, fair_owed, play_fair,
+  stars_by_level,
 }
 import ./rules/diary { Diary }
 import ./sound/speaker { Speaker }

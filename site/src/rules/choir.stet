@@ -50,6 +50,9 @@ pub fn Passage.first_beat(self) -> Int { -Int(@kind.count_in) }
 
 pub fn Passage.end_beat(self) -> Int { @beat_count() + @kind.closing }
 
+// Every phrase has its last note on beat 7, and ends with a rest.
+pub fn Passage.last_note_time(self) -> Int { (@beat_count() - 2) * @beat_length }
+
 // The beat of the tune that's played on this beat of the passage.
 pub fn Passage.tune_beat(self, beat: Int) -> Int? {
   claim every order, at in @phrases {

@@ -1,4 +1,6 @@
+import ./composer
 import ./helpers { short_tune }
+import ./levels { Level }
 
 fn bells_on(passage: Passage, beat: Int) -> Text {
   bells = passage.sounds_on(beat)
@@ -33,4 +35,15 @@ test "the conductor taps loudly only for the count-in, and the choir hums once i
   expect passage.sounds_on(-1) == [:tap(is_loud: true)]
   expect passage.sounds_on(0) == [:tap(is_loud: false), :bell(1), :hum(-14)]
   expect passage.sounds_on(1) == [:tap(is_loud: false), :bell(2)]
+}
+
+test "a tune's last note is on the beat from which a stop finishes it" {
+  set_time_limit(120s)
+  level = each(Level.all)
+  for seed in 1..=20 {
+    passage = whole(composer.compose(level, seed), level.beat_length)
+    beat = passage.last_note_time() / level.beat_length
+    expect passage.note_on(beat) is not none and passage.note_on(beat + 1) is none
+    expect beat + 2 == passage.beat_count()
+  }
 }

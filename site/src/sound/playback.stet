@@ -9,6 +9,7 @@ const lookahead = 700
 const longest_stall = lookahead + 100
 const breath = 250
 const patience = 1000
+const frame_length = 20
 
 // The player gets longer before a count-in, since they've just rung their own bell.
 const breath_before_count_in = 1000
@@ -17,8 +18,9 @@ const breath_before_count_in = 1000
 unique type SoundsAhead {} cleanup Speaker.hush()
 
 // `on.finish` is called as the last phrase ends, which is before any closing chord. `on.stop` is
-// called when the choir falls silent, whether or not it was cut short.
-pub helper playback(on.finish, on.stop) {
+// called when the choir falls silent, whether or not it was cut short, with the time that it had
+// reached.
+pub helper playback(on.finish, on.stop: Int?) {
   pub var passage: Passage? = none
 
   // This is in milliseconds from the passage's beat 0.
@@ -53,11 +55,19 @@ pub helper playback(on.finish, on.stop) {
     @times_started += 1
   }
 
-  pub fn stop() {
+  // How far the player has followed the choir, which is none if it isn't playing yet.
+  pub fn time_reached() -> Int? {
+    now = try time_of(window.performance.now())
+    if now - @time > longest_stall { start_of_stall(@time) } else { now }
+  }
+
+  pub fn stop() { stop_at(time_reached()) }
+
+  fn stop_at(reached: Int?) {
     @passage = none
     @is_kept_waiting = false
     @origin = none
-    on.stop()
+    on.stop(reached)
   }
 
   pub fn toggle(chosen: Passage) {
@@ -86,11 +96,11 @@ pub helper playback(on.finish, on.stop) {
     @time = time_of(frame) else panic("a frame's time is finite")
 
     finish = playing.beat_count() * playing.beat_length
-    var next_beat = playing.first_beat()
+    var next_beat = playing.first_beat(), frame_before = @time
     while @time < playing.end_beat() * playing.beat_length {
       horizon = (soonest_heard() else return stop()) + lookahead
       while start + F64(next_beat * playing.beat_length) <= horizon {
-        if not send_beat(playing, next_beat, start) { return stop() }
+        if not send_beat(playing, next_beat, start) { return stop_at(start_of_stall(frame_before)) }
         next_beat += 1
       }
 
@@ -99,6 +109,7 @@ pub helper playback(on.finish, on.stop) {
       // In a long stall the player can't see the choir or hear their own bell, which isn't fair.
       if now - @time > longest_stall { return stop() }
       if @time < finish <= now { on.finish() }
+      frame_before = @time
       @time = now
     }
 
@@ -121,6 +132,9 @@ pub helper playback(on.finish, on.stop) {
     }
   }
 }
+
+// A stall counts from when it began. That can be as late as the first frame that it held up.
+fn start_of_stall(last_frame: Int) -> Int { last_frame + frame_length }
 
 // The soonest that a sound could reach the ear, by the page's clock. A frame's time won't do for
 // this, since it may be from before a stall.

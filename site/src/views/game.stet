@@ -21,7 +21,7 @@ type Phase = waiting | begun | finished | revealed | drilling
 
 pub view Game(piece: Piece) {
   live tune = composer.compose(piece.level, piece.seed)
-  live music = playback(on.finish: keep_stars(), on.stop: reveal_score())
+  live music = playback(on.finish: keep_stars(), on.stop: end_go(value))
   var phase = Phase.waiting
   var go = Go.undecided
   var attempt = Attempt(choir.whole(@tune, piece.level.beat_length), saved.timing)
@@ -43,8 +43,16 @@ pub view Game(piece: Piece) {
     record_go(@attempt.tally().stars())
   }
 
-  fn reveal_score() {
+  // Once its last note is due, whatever stops a tune finishes it.
+  fn end_go(reached: Int?) {
+    if reached is some(time) and time >= @attempt.passage.last_note_time() { keep_stars() }
     if @phase == :finished { @phase = :revealed }
+  }
+
+  // Leaving this screen silences the choir with no call of `on.stop`.
+  task end_go_on_leaving {
+    on_exit(() => end_go(@music.time_reached()))
+    await until false
   }
 
   fn retry() {
