@@ -72,6 +72,12 @@ function takeOverClocks({
 
   const settle = () => scheduler.postTask(() => {});
 
+  function drawFrame(time) {
+    const due = [...frames.values()];
+    frames.clear();
+    for (const draw of due) draw(time);
+  }
+
   const base64 = samples => new Promise(done => {
     const reader = new FileReader();
     reader.onload = () => done(reader.result.split(",")[1]);
@@ -85,9 +91,7 @@ function takeOverClocks({
         await settle();
         now += frameLength;
         await device?.catchUp();
-        const due = [...frames.values()];
-        frames.clear();
-        for (const draw of due) draw(now);
+        drawFrame(now);
       }
       await settle();
     },
@@ -96,6 +100,14 @@ function takeOverClocks({
     async freezeUntil(time) {
       now = opened + time;
       await device.catchUp();
+    },
+
+    // The same, but a frame had already begun. As in Chromium, it's then drawn with its old time.
+    async holdFrameUntil(time) {
+      await settle();
+      const begun = now;
+      await this.freezeUntil(time);
+      drawFrame(begun);
     },
 
     // Something else takes the device, as a phone call does, while the page stays in view.
