@@ -35,8 +35,9 @@ async function beginSlowly(studio, { at = 0, length, holdsFrame, isImpatient }, 
 function assertCountedIn(recording) {
   assert.doesNotMatch(recording.screen, /The choir has stopped/);
   for (const time of [-4, -3, -2, -1].map(beat => recording.seen.start + 540 * beat)) {
-    assert.ok(loudness(recording, time - 80, time - 24) < 0.1, `it isn't quiet before ${time}`);
-    assert.ok(loudness(recording, time - 24, time + 40) > 0.2, `there's no tap at ${time}`);
+    // The player's own bell may still be ringing under it.
+    const rise = loudness(recording, time - 24, time + 40) - loudness(recording, time - 80, time - 24);
+    assert.ok(rise > 0.2, `there's no tap at ${time}`);
   }
 }
 

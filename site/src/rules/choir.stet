@@ -50,6 +50,8 @@ pub fn Passage.first_beat(self) -> Int { -Int(@kind.count_in) }
 
 pub fn Passage.end_beat(self) -> Int { @beat_count() + @kind.closing }
 
+pub fn Passage.first_beat_time(self) -> Int { @first_beat() * @beat_length }
+
 // Every phrase has its last note on beat 7, and ends with a rest.
 pub fn Passage.last_note_time(self) -> Int { (@beat_count() - 2) * @beat_length }
 

@@ -43,21 +43,25 @@ pub helper playback(on.finish, on.stop: Int?) {
     []
   }
 
-  // Turns the time of an event or a frame into a time in the passage.
-  pub fn time_of(page_time: F64) -> Int? { (page_time - (try @origin)).round().to_int() }
+  // Turns the time of a press into a time in the passage. It has none until the first beat has
+  // come, since a stall may yet put that off.
+  pub fn time_of(page_time: F64) -> Int? {
+    if @time < (try @passage).first_beat_time() { return none }
+    since(try @origin, page_time)
+  }
 
   pub fn play(chosen: Passage) {
     Speaker.wake()
     pause = if chosen.kind == :excerpt { breath } else { breath_before_count_in }
     @passage = chosen
-    @time = chosen.first_beat() * chosen.beat_length - pause
+    @time = chosen.first_beat_time() - pause
     @origin = none
     @times_started += 1
   }
 
   // How far the player has followed the choir, which is none if it isn't playing yet.
   pub fn time_reached() -> Int? {
-    now = try time_of(window.performance.now())
+    now = since(try @origin, window.performance.now())
     if now - @time > longest_stall { start_of_stall(@time) } else { now }
   }
 
@@ -68,6 +72,12 @@ pub helper playback(on.finish, on.stop: Int?) {
     @is_kept_waiting = false
     @origin = none
     on.stop(reached)
+  }
+
+  // A stall before the first beat costs the player nothing, so the choir just takes a new breath.
+  fn recover_from_stall(playing: Passage, last_frame: Int) {
+    if last_frame < playing.first_beat_time() { return play(playing) }
+    stop_at(start_of_stall(last_frame))
   }
 
   pub fn toggle(chosen: Passage) {
@@ -81,33 +91,36 @@ pub helper playback(on.finish, on.stop: Int?) {
 
     playing = @passage else return
     ahead = SoundsAhead {}
-    asked = await Window.next_frame()
+    asked = await next_frame()
     var frame = asked
     while soonest_heard() is none {
       @is_kept_waiting = frame - asked > patience
-      frame = await Window.next_frame()
+      frame = await next_frame()
     }
 
     // However slow the device is, a breath is heard before the first beat.
     opening = (soonest_heard() else return stop()) + breath
-    start = max(asked - F64(@time), opening - F64(playing.first_beat() * playing.beat_length))
+    start = max(asked - F64(@time), opening - F64(playing.first_beat_time()))
     @is_kept_waiting = false
     @origin = start
-    @time = time_of(frame) else panic("a frame's time is finite")
+    @time = since(start, frame)
 
     finish = playing.beat_count() * playing.beat_length
     var next_beat = playing.first_beat(), frame_before = @time
     while @time < playing.end_beat() * playing.beat_length {
       horizon = (soonest_heard() else return stop()) + lookahead
       while start + F64(next_beat * playing.beat_length) <= horizon {
-        if not send_beat(playing, next_beat, start) { return stop_at(start_of_stall(frame_before)) }
+        if not send_beat(playing, next_beat, start) {
+          return recover_from_stall(playing, frame_before)
+        }
+
         next_beat += 1
       }
 
-      now = time_of(await Window.next_frame()) else panic("a frame's time is finite")
+      now = since(start, await next_frame())
 
       // In a long stall the player can't see the choir or hear their own bell, which isn't fair.
-      if now - @time > longest_stall { return stop() }
+      if now - @time > longest_stall { return recover_from_stall(playing, @time) }
       if @time < finish <= now { on.finish() }
       frame_before = @time
       @time = now
@@ -133,11 +146,20 @@ pub helper playback(on.finish, on.stop: Int?) {
   }
 }
 
+// Gives the page's clock as the frame is drawn. The frame's own time may be from before a stall.
+fn next_frame() -> F64 {
+  _ = await Window.next_frame()
+  window.performance.now()
+}
+
+fn since(origin: F64, page_time: F64) -> Int {
+  (page_time - origin).round().to_int() else panic("the page's clock is finite")
+}
+
 // A stall counts from when it began. That can be as late as the first frame that it held up.
 fn start_of_stall(last_frame: Int) -> Int { last_frame + frame_length }
 
-// The soonest that a sound could reach the ear, by the page's clock. A frame's time won't do for
-// this, since it may be from before a stall.
+// The soonest that a sound could reach the ear, by the page's clock.
 fn soonest_heard() -> F64? { window.performance.now() + (try Speaker.latency()) }
 
 // Returns false, and sends nothing, if the beat couldn't be heard on time.
