@@ -3,9 +3,11 @@
 //
 // Times are in milliseconds. A sound takes `latency` to get from the device to the ear, and the
 // device takes `warmUp` to start once it's been asked to. Unless it `tellsWarmUp`, it says that
-// it's running meanwhile, as Chromium's does.
+// it's running meanwhile, as Chromium's does. One that has a `buffer` renders that much at a time,
+// just as it's needed, so its clock moves in jumps. Its clock gains `drift` on each millisecond.
 function takeOverClocks({
   latency = 0, warmUp = 0, tellsLatency = true, tellsWarmUp = true, longestRecording = 60_000,
+  buffer = 0, drift = 0,
 }) {
   // This isn't the rate that the bells are made at, since a real device's needn't be. A frame is a
   // whole number of Web Audio's blocks of 128 samples.
@@ -23,16 +25,29 @@ function takeOverClocks({
   window.requestAnimationFrame = draw => (frames.set(++lastFrameId, draw), lastFrameId);
   window.cancelAnimationFrame = id => frames.delete(id);
 
+  // When each sound that was sent ahead is to start by the device's clock, until it's rendered.
+  let unrendered = [];
+  const { start } = AudioBufferSourceNode.prototype;
+  AudioBufferSourceNode.prototype.start = function (when) {
+    if (when > 0) unrendered.push(1000 * Math.max(when, device.currentTime));
+    start.call(this, when);
+  };
+
+  // When each of those beats reaches the ear.
+  const beats = [];
+
   let device;
   window.AudioContext = class extends OfflineAudioContext {
     startsAt = Infinity;
     stopsAt = Infinity;
     rendering;
+    rendered = 0;
 
     constructor() {
       super(2, longestRecording * samplesPerMs, 1000 * samplesPerMs);
       if (device) throw new Error("The page opened a second AudioContext.");
       if (tellsLatency) this.outputLatency = latency / 1000;
+      if (buffer) this.baseLatency = buffer / 1000;
       device = this;
     }
 
@@ -49,11 +64,21 @@ function takeOverClocks({
     async catchUp() {
       if (now <= this.startsAt || now > this.stopsAt) return;
 
+      const played = (now - this.startsAt) * (1 + drift);
+      const needed = buffer ? buffer * Math.ceil(played / buffer) : played;
+      if (needed <= this.rendered) return;
+
       // Chromium rounds this up to the end of a block.
-      const paused = super.suspend((now - this.startsAt - 1) / 1000);
+      const paused = super.suspend((needed - 1) / 1000);
       if (this.rendering) super.resume();
       else this.rendering = this.startRendering();
       await paused;
+
+      this.rendered = 1000 * this.currentTime;
+      for (const time of new Set(unrendered.filter(time => time < this.rendered))) {
+        beats.push(this.startsAt + time / (1 + drift) + latency - opened);
+      }
+      unrendered = unrendered.filter(time => time >= this.rendered);
     }
 
     // What has reached each ear since the scene began.
@@ -85,6 +110,9 @@ function takeOverClocks({
   });
 
   return {
+    beats,
+    now: () => now - opened,
+
     // A scene's times count from its start, and fall on frames.
     async waitUntil(time) {
       while (now + frameLength / 2 <= opened + time) {
@@ -115,6 +143,14 @@ function takeOverClocks({
       device.stopsAt = now;
     },
 
+    // The sound moves to headphones, and the device stands still for `pause`. Only `beats` follows
+    // this and `drift`, and the recording doesn't.
+    changeDevice({ latency: newLatency, pause }) {
+      latency = newLatency;
+      device.outputLatency = latency / 1000;
+      device.startsAt += pause;
+    },
+
     press(code) {
       const key = code === "Space" ? " " : code;
       for (const type of ["keydown", "keyup"]) {
@@ -135,7 +171,7 @@ function takeOverClocks({
       }
       const seen = await scene(this, ...values);
       const ears = await Promise.all((await device.ears()).map(base64));
-      return { ears, samplesPerMs, seen, screen: document.body.innerText };
+      return { ears, samplesPerMs, beats, seen, screen: document.body.innerText };
     },
   };
 }
