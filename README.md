@@ -73,6 +73,7 @@ test/listen.mjs plays the built page in Chromium, records what Web Audio renders
 - Stars that were kept are never lost or lowered by another go or another entry. Two of them bring an offer of the next level, though every level is open from the start.
 - A diary entry that can't be read, such as one for an unknown level, counts for nothing. It stays in the diary through later saves, and the other entries count as usual. A diary with no readable list of entries is set aside whole, under the key "diary.unread".
 - In any window from 320 by 568, or 568 by 320, up, with text of the usual size, the bell is wholly in view, and doesn't move from the press that begins a tune or a run until the choir ends. It's at the foot of the window, or at its side in a wide one that's under 512 pixels high.
+- On a device that plays steadily, with a buffer of up to 200 ms, each beat lasts its length to within 10 ms. Presses are judged against the beat that you hear, and that follows the sound to headphones in the middle of a tune.
 - The choir waits until your sound has started. However long the page takes to answer the press that begins, you get the whole count-in. A long freeze that begins before the first beat only starts it over.
 - Escape, hiding the tab, losing the sound or any later long freeze stops the choir. Before its last note is due, the tune then starts again from the top, and its score stays hidden. One Escape is enough on any screen, even while a tip is showing.
 - A tune is finished, and its stars are kept, as soon as its last phrase ends. From the moment that its last note is due, on beat 7 of that phrase, whatever stops the choir finishes it too, and goes straight to the score of the presses so far. Leaving the tune or closing its tab then keeps those stars. A freeze counts from when it began, which is taken to be 20 ms after the last frame that was drawn.

@@ -2,6 +2,7 @@
 import browser
 import ../rules/choir { Sound }
 import ../rules/pitch
+import ./clocks { Clocks }
 import ./timbre
 
 pub port Speaker {
@@ -9,6 +10,7 @@ pub port Speaker {
   wake()
 
   // How many milliseconds a sound takes to reach the ear, or none while the device isn't playing.
+  // Ask on every frame while sounds are being scheduled, since that's how its clock is watched.
   latency() -> F64?
 
   // Has the sound reach the ear at `time`, in milliseconds on the clock that frames and events use.
@@ -22,8 +24,7 @@ pub port Speaker {
 
 data Voice { samples: AudioBuffer, speed: F64 = 1.0, level: F64, pan: F64 = 0.0 }
 
-// Scheduled sounds pass through `choir`, and then everything goes into `room`. `clock_gap` is how
-// many seconds the audio clock is ahead of the page's.
+// Scheduled sounds pass through `choir`, and then everything goes into `room`.
 data Mixer {
   context: AudioContext,
   room: GainNode,
@@ -31,7 +32,7 @@ data Mixer {
   bell: AudioBuffer,
   hum: AudioBuffer,
   tap: AudioBuffer,
-  clock_gap: F64 = 0.0,
+  clocks: Clocks = Clocks(),
 }
 
 // This is none until the first press, and in a browser that has no sound.
@@ -47,17 +48,25 @@ pub WebSpeaker is Speaker {
 
   fn latency(self) -> F64? {
     // In a browser that has no sound there's nothing to wait for, and the choir can be watched.
-    device = speaker.mixer else return 0.0
+    edit device = speaker.mixer else return 0.0
 
     // Chromium says that a context is running before its device has started.
-    if device.context.state != :running or device.context.current_time == 0.0 { return none }
-    1000.0 * device.latency()
+    if device.context.state != :running or device.context.current_time == 0.0 {
+      device.clocks = Clocks()
+      return none
+    }
+
+    // A large buffer has to be watched for a while, to tell which part of it is being heard.
+    device.read_clocks()
+    buffer = device.buffer()
+    if buffer > clocks.tolerance and not device.clocks.have_watched(buffer) { return none }
+    F64(device.latency())
   }
 
   fn schedule(self, sound: Sound, time: F64) {
     if edit speaker.mixer is some(mixer) {
-      mixer.compare_clocks()
-      mixer.start(sound, mixer.choir, time / 1000.0 + mixer.clock_gap)
+      when = mixer.clocks.audio_time(time, mixer.latency())
+      mixer.start(sound, mixer.choir, when / 1000.0)
     }
   }
 
@@ -116,16 +125,24 @@ fn buffer_of(channels: [List<F32>], rate: F64) -> AudioBuffer {
   buffer
 }
 
-// How many seconds a sound takes to get from the device to the ear.
-fn Mixer.latency(self) -> F64 {
-  if @context.supports("outputLatency") { @context.output_latency } else { 0.0 }
+// How many milliseconds of sound are rendered at a time.
+fn Mixer.buffer(self) -> Int {
+  if @context.supports("baseLatency") { milliseconds(@context.base_latency) } else { 0 }
 }
 
-// The audio clock moves in jumps, and following each would make the rhythm uneven. So the gap
-// changes only when it's well out, as after the sound has moved to headphones.
-fn Mixer.compare_clocks(edit self) {
-  gap = @context.current_time - @latency() - window.performance.now() / 1000.0
-  if (gap - @clock_gap).abs() > 0.04 { @clock_gap = gap }
+// How many milliseconds a sound takes to get through that buffer, and from the device to the ear.
+fn Mixer.latency(self) -> Int {
+  output = if @context.supports("outputLatency") { @context.output_latency } else { 0.0 }
+  @buffer() + milliseconds(output)
+}
+
+fn Mixer.read_clocks(edit self) {
+  audio = milliseconds(@context.current_time)
+  @clocks.read(milliseconds(window.performance.now() / 1000.0), audio)
+}
+
+fn milliseconds(seconds: F64) -> Int {
+  (1000.0 * seconds).round().to_int() else panic("a clock's time is finite")
 }
 
 fn Mixer.voice(self, sound: Sound) -> Voice {
