@@ -174,6 +174,43 @@ test "between runs the drilled phrase is in view, and its lead-up can be scrolle
   expect are_in_view(tab, height, wanted + ["This tune again"])
 }
 
+// Opens a drill on a touch screen, after a go that rang on these beats.
+fn drill_by_touch(address: Str, beat_length: Int, beats: [F64]) -> BrowserTab {
+  tab = open_blank_tab()
+  tab.add_touch_screen()
+  tab.resize(640, 320)
+  tab.visit(address)
+  var player = begin_run(tab, beat_length)
+  player.ring_on(beats)
+  player.wait_until(110.0)
+  tab.tap("Drill my mistakes")
+  tab
+}
+
+test "on a small phone held sideways, the drilled phrase's marks are in view, even after a stop"
+    with Speaker = SilentSpeaker {} {
+  set_time_limit(120s)
+  (go, run, phrases, next) = each(
+    ([26.0, 30.0, 50.0, 76.0, 78.0].list(), [26.0, 27.0], 4, "Phrase 7, slowly"),
+    (List.filled_by(11, at => F64(8 * at + 1)), [2.0, 3.0], 1, "Phrase 1, slowly"),
+  )
+  tab = drill_by_touch(fair_address, full, go)
+  var player = tap_to_begin(tab, slow)
+  player.ring_on(run)
+  player.wait_until(F64(8 * phrases + 3))
+  expect tab.count(css(".drilled .mark")) == 2
+  var wanted =
+    [role(:status), css("h2", text: next), css(".drilled svg"), css("text", text: "a rest")].list()
+  expect are_in_view(tab, 320, wanted)
+
+  tab.tap("Ring to begin")
+  tab.press("escape")
+  wanted.push(css(".stopped"))
+  expect are_in_view(tab, 320, wanted)
+  tab.resize(667, 331)
+  expect are_in_view(tab, 331, wanted)
+}
+
 test "the switch works by touch at 320 pixels, and is in view with the bell"
     with Speaker = SilentSpeaker {} {
   set_time_limit(120s)
