@@ -3,7 +3,7 @@
 import test_tabs { BrowserTab, css, open_blank_tab, open_tab, role, wait }
 import ./helpers {
   Player, SilentSpeaker, begin_run, choir_bells, drill_phrase_7, fair_address, full, play_fair,
-  slow,
+  slow, window_sizes,
 }
 import ./sound/speaker { Speaker }
 
@@ -209,6 +209,52 @@ test "on a small phone held sideways, the drilled phrase's marks are in view, ev
   expect are_in_view(tab, 320, wanted)
   tab.resize(667, 331)
   expect are_in_view(tab, 331, wanted)
+}
+
+// The windows, from 640 by 320 up, in which any of these is cut off or is under the bell's strip.
+fn windows_that_hide(tab: BrowserTab, selector: Str) -> List<(Int, Int)> {
+  var windows = List<(Int, Int)>()
+  for (width, height) in window_sizes() {
+    if width < 640 { continue }
+    tab.resize(width, height)
+    strip = tab.bounding_box(css(".controls"))
+    is_hidden = tab.bounding_boxes(css(selector)).any(box => {
+      box.x < 0.0
+        or box.y < 0.0
+        or box.x + box.width > F64(width)
+        or box.y + box.height > F64(height)
+        or box.overlaps(strip)
+    })
+
+    if is_hidden { windows.push((width, height)) }
+  }
+
+  windows
+}
+
+test "between the longest drill's runs, all that matters is in view in any window from 640 by 320"
+    with Speaker = SilentSpeaker {} {
+  set_time_limit(120s)
+  tab = open_tab("/?level=midnight&tune=1")
+  var player = begin_run(tab, 480)
+  player.ring_on(List.filled_by(13, at => F64(8 * at + 1)))
+  player.wait_until(110.0)
+  tab.click("Drill my mistakes")
+  for _ in 0..11 { tab.click("Skip this phrase") }
+
+  // Phrase 12 has the longest caption, and gets a word at each end of its staff.
+  player = begin_run(tab, 720)
+  player.ring_on([23.8, 27.0, 31.2])
+  player.wait_until(35.0)
+  expect tab.texts(css(".drilled text")) == ["not yours", "a rest"]
+  wanted = "[role=status], h2, .stopped, .checklist, .ways, .drilled :is(svg, .mark)"
+  expect windows_that_hide(tab, wanted) == []
+
+  tab.click("Skip this phrase")
+  tab.press("space")
+  tab.press("escape")
+  expect tab.is_visible(css(".stopped")) and tab.is_visible("Phrase 13, slowly")
+  expect windows_that_hide(tab, wanted) == []
 }
 
 test "the switch works by touch at 320 pixels, and is in view with the bell"
