@@ -98,6 +98,7 @@ test/listen.mjs plays the built page in Chromium, records what Web Audio renders
 - Each phrase starts slow, with beats half as long again as the level's. A clean slow run leads to one at full speed, and if that's clean too, the phrase is learned. After any other finished run, the next is slow.
 - The choir waits before each run, until you ring. Ringing begins nothing during the two silent beats, or at the end of the drill. Between runs you see what's next, which phrases are learned or skipped, and the last finished run's result and sheet music, which stay after a skip or a stop. "Skip this phrase" moves on without learning it.
 - A run's sheet music begins with the phrase that was drilled, so that it's in view without scrolling. Its lead-up comes below, in the order that it was played.
+- Between runs, in any window from 640 by 320 up, the result, what's next, the bell and that phrase's whole staff, with its marks and their words, are all in view, however many phrases the drill has.
 - Whatever stops the choir in a tune stops a run. An unfinished run counts for nothing, and is offered again.
 - While the choir plays, Space rings, whatever has the focus. Otherwise it presses a button that has the focus, so a skip hands the focus back to the bell.
 - "Back to the score" silences the choir and ends the drill. Nothing of a drill is saved, and it never changes your score, your stars or your diary.

@@ -38,7 +38,7 @@ main.staged { --least-air: 2rem; gap: 0.75rem; min-height: min(100dvh, var(--tal
 html:has(main.staged) { overflow-y: scroll }
 
 /* In a short window the ringers are smaller, to leave air for the lights. */
-@media (height < 38rem) {
+@media (height < 40rem) {
   main.staged { --widest-choir: 42rem }
 }
 

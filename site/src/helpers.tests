@@ -107,7 +107,7 @@ pub fn stars_by_level(tab: BrowserTab) -> List<Int> {
 pub fn window_sizes() -> List<(Int, Int)> {
   var sizes: List<(Int, Int)> = [(320, 568), (320, 640), (567, 568), (568, 320), (568, 512)]
   for width in [640, 703, 704, 1920] {
-    for height in [320, 511, 512, 608, 704] { sizes.push((width, height)) }
+    for height in [320, 511, 512, 639, 640] { sizes.push((width, height)) }
   }
 
   var rng = random.new(1)

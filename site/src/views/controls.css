@@ -18,7 +18,7 @@
 
 /* On a phone that's held sideways, the bell goes beside the rest. */
 @media (height < 32rem) and (orientation: landscape) {
-  .controls { position: fixed; inset: 0.5rem 0.75rem 0.5rem auto; grid-template: 1fr / 8rem; margin: 0; padding: 0 }
+  .controls { position: fixed; inset: 0.5rem 0.75rem 0.5rem auto; grid-template: 1fr / 8rem; margin: var(--above-bell, 0) 0 0; padding: 0 }
   small { display: none }
   .controls :global(button) { flex-direction: column; white-space: normal }
 }

@@ -17,8 +17,19 @@ h2 { font-size: clamp(1.45rem, 4vw, 2rem); line-height: 1.2 }
   .conductor p, .ways button { font-size: 0.875rem }
 }
 
-@media (height < 32rem) and (orientation: landscape) {
+/* A short window has to hold all this and the drilled phrase, even with two rows of phrases. */
+@media (height < 40rem) and (orientation: landscape) {
   button { min-height: 2.2rem }
   .conductor { gap: 0.2rem; min-height: 0 }
+  .conductor p { font-size: 0.8rem }
   h2 { font-size: 1.3rem }
+  .checklist { gap: 0.2rem }
+  .checklist li { padding-inline: 0.35rem; font-size: 0.7rem; line-height: 1.1rem }
+}
+
+/* Where the bell is at the side, these buttons go above it. */
+@media (height < 32rem) and (orientation: landscape) {
+  main { --above-bell: 5.5rem }
+  .ways { position: fixed; inset: 0.5rem 0.75rem auto auto; display: grid; grid-template-columns: 8rem }
+  .ways button { padding-inline: 0; font-size: 0.875rem }
 }
