@@ -15,7 +15,7 @@ It's written in Stet, whose pages are experimental. It has been tried only in Ch
 
 A *go* is one try at a tune, and a *stray* is a press that earns no note. The *diary* is your browser's list of the tunes that you've played for stars. A *run* is one try at a phrase in a drill.
 
-Nothing is proved about what the page draws, or about stopping the choir. Both are only tested.
+Nothing is proved about what the page draws, or about starting and stopping the choir. So it's only tested that the bell stays put, that a slow start costs nothing, and that a go that has reached its last note gets its score. The layout is tested in 35 windows.
 
 **Nobody else ever rings your pitch.**
 
@@ -50,13 +50,20 @@ Nothing is proved about what the page draws, or about stopping the choir. Both a
 - Proved: The drill takes just the phrases that had a missed note or a stray, once each and in order. A phrase is learned exactly when its last two finished runs were a clean slow one and then a clean one at full speed. Every note that you owe in a run follows from the phrase just before it, which is heard in full. Its pattern was demonstrated in that run, or in one that you've finished in this drill. The choir plays nothing after a run's phrase.
 - Only tested: Just which phrases lead up to each, and that a clean slow run is followed by one at full speed. That the page plays the run that's next, and counts it just when its phrase ends. That a drill never changes your score, your stars or your diary.
 
+**The beat is even.** The page has to work out how far the sound device's clock is from its own, and each reading gives only a range.
+
+- Proved: While those ranges agree, that gap moves by at most 10 ms from one beat to the next. A range that misses what's known by over 40 ms, as after a move to headphones, is followed at once.
+- Only tested: That a steady device's ranges do agree, and that the beats are timed by that gap. That it comes close to the true one.
+
 **No two bells share a name.** That's proved, of both the names and the ringers' labels. It's only tested that they're the right ones.
 
 **A link always gives the same tune.** This is only tested. A thousand tunes of each level are held to the title, bell, notes, links and speed that they were published with.
 
 ### Listening to it
 
-test/listen.mjs plays the built page in Chromium, records what Web Audio renders, and works out from the samples which bells were struck and when. Each has to be within 40 ms of its beat, with none of your pitch unless you rang it. It tries slow headphones, a device that's slow to start or is taken away, short freezes and a drill's slow run, and checks that a stopped choir falls silent. Apart from one check that the choir begins, its clocks and its device are simulated. So it can't tell whether a real device reports its latency truly, or whether the bells sound good. Its longest recordings are in test/listen_through.mjs. Both need node, and `chromium` on the PATH. To run one alone:
+test/listen.mjs plays the built page in Chromium, records what Web Audio renders, and works out from the samples which bells were struck and when. Each has to be within 40 ms of its beat, with none of your pitch unless you rang it. It tries slow headphones, a device that's slow to start or is taken away, short freezes and a drill's slow run, and checks that a stopped choir falls silent. Apart from one check that the choir begins, its clocks and its device are simulated. So it can't tell whether a real device reports its latency truly, or whether the bells sound good. Its longest recordings are in test/listen_through.mjs.
+
+The other scripts use the same simulation. steady_beat.mjs tries large buffers and a move to headphones, slow_start.mjs tries stalls before the count-in, freeze.mjs tries freezes around the last note, and scrollbar.mjs checks that a scrollbar doesn't move the bell. They all need node, and `chromium` on the PATH. To run one alone:
 
     stet build --dev && SITE=site/tmp/site test/listen.mjs
 
@@ -72,7 +79,7 @@ test/listen.mjs plays the built page in Chromium, records what Web Audio renders
 - Every other go, in any tab, is practice. The start screen and the stopped screen say so beforehand, and offer a new tune of the level.
 - Stars that were kept are never lost or lowered by another go or another entry. Two of them bring an offer of the next level, though every level is open from the start.
 - A diary entry that can't be read, such as one for an unknown level, counts for nothing. It stays in the diary through later saves, and the other entries count as usual. A diary with no readable list of entries is set aside whole, under the key "diary.unread".
-- In any window from 320 by 568, or 568 by 320, up, with text of the usual size, the bell is wholly in view, and doesn't move from the press that begins a tune or a run until the choir ends. It's at the foot of the window, or at its side in a wide one that's under 512 pixels high.
+- In any window from 320 by 568, or 568 by 320, up, with text of the usual size, the bell is wholly in view, and doesn't move from the press that begins a tune or a run until the choir ends. It's below the stage, or beside it in a wide window that's under 512 pixels high.
 - On a device that plays steadily, with a buffer of up to 200 ms, each beat lasts its length to within 10 ms. Presses are judged against the beat that you hear, and that follows the sound to headphones in the middle of a tune.
 - The choir waits until your sound has started. However long the page takes to answer the press that begins, you get the whole count-in. A long freeze that begins before the first beat only starts it over.
 - Escape, hiding the tab, losing the sound or any later long freeze stops the choir. Before its last note is due, the tune then starts again from the top, and its score stays hidden. One Escape is enough on any screen, even while a tip is showing.
@@ -108,6 +115,10 @@ test/listen.mjs plays the built page in Chromium, records what Web Audio renders
 - A few tunes are slow to compose. About one in a thousand at The Village Fair and Evensong takes a noticeable moment to open, and the worst, Evensong's tune 70680, takes eight seconds on a desktop. Having the composer give up sooner would change those tunes.
 - A device that hangs in the middle of a tune, while saying that it's running, isn't noticed.
 - On a small phone, the end screen of a drill of many phrases can push the last run's staff below the bell, where it takes scrolling to see.
+- If the browser crashes within a few seconds of a tune's end, its stars may be lost, though the tune has still had its one go.
+- A first touch that slides on the bell doesn't start the sound. The page stays at "Waiting for your sound…" until another tap, and doesn't say so.
+- With large text on a small phone, a tune doesn't fit the window. The bell covers the choir, and can cover some of the conductor's words, until you scroll. At twice the usual size, a page that's 320 pixels wide also overflows sideways.
+- On a phone, the notice from "Copy a link" covers the bell for five seconds, even after "This tune again". A tap on the notice doesn't ring.
 - A finished score doesn't come back after a reload, though its stars are kept.
 - Tabs learn of each other's goes through the browser's storage. If that's full or blocked, the page says so, and only the tab that had the go knows of it, until it's reloaded. Nor is there a lock on it, so if two tabs save within a few milliseconds, one save may be lost.
 - An earlier release, in an old tab or after a rollback, still sets a whole diary aside for one unreadable entry. Nothing is read back from "diary.unread".
