@@ -5,7 +5,7 @@ import { after, test } from "node:test";
 import { startChromium } from "./studio/chromium.mjs";
 import { bellHertz, peak, strength } from "./studio/ear.mjs";
 import {
-  assertHeard, choirsPart, closingChord, due, fair, melody, ringAt, score, yourBell,
+  assertHeard, choirsPart, closingChord, due, fair, ringAt, score, yourBell, yourPart,
 } from "./studio/fair.mjs";
 
 const chromium = await startChromium(process.env.SITE);
@@ -29,10 +29,9 @@ test("the choir sounds each of its notes on the beat, and never your pitch", asy
 test("on slow headphones, a press on the beat that's heard earns its note", async () => {
   // This is more than a press may be out by.
   const latency = 240;
-  const presses = melody.filter(note => note.bell === yourBell).map(note => note.time);
-  const recording = await chromium.record(fair, { latency }, ringAt, [0, ...presses], due(93));
-  const yourPart = presses.map(time => ({ bell: yourBell, time: time + latency }));
-  assertHeard(recording, due(-4), [...choirsPart, ...yourPart, ...closingChord]);
+  const recording = await chromium.record(fair, { latency }, ringAt, [0, ...yourPart], due(93));
+  const rung = yourPart.map(time => ({ bell: yourBell, time: time + latency }));
+  assertHeard(recording, due(-4), [...choirsPart, ...rung, ...closingChord]);
   assert.match(recording.screen, /You rang 6 of your 6 notes, with no stray rings/);
 });
 

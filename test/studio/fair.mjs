@@ -12,7 +12,7 @@ export const yourBell = 6;
 // breath and four beats of count-in come first.
 export const due = beat => 40 + 1000 + 540 * (4 + beat);
 
-export const melody = [...score].flatMap((mark, beat) =>
+const melody = [...score].flatMap((mark, beat) =>
   mark === "." ? [] : [{ bell: parseInt(mark, 16), time: due(beat) }],
 );
 export const choirsPart = melody.filter(note => note.bell !== yourBell);

@@ -24,7 +24,8 @@ fn Gap.new(seen: Range) -> Gap { Gap { used: seen.least, known: seen } }
 
 // Gives the gap for the next beat, when the latest readings put the true one in `seen`.
 fn Gap.next(self, seen: Range) -> Gap {
-  // While the true gap stays the same it's never lost, and no beat is out by more than 10 ms.
+  // While the true gap stays the same it's never lost, no beat is out by more than 10 ms, and the
+  // gap that's used never strays further from it than the least that it's known to be.
   claim every truth in @known.least..=@known.most {
     if seen.least <= truth <= seen.most {
       result.known.least <= truth <= result.known.most
