@@ -1,8 +1,8 @@
 // Where the bell is, as a tune or a run begins and goes on. These tests run in Chromium.
 import test_tabs { BoundingBox, BrowserTab, css, open_blank_tab, open_tab, role, wait }
 import ./helpers {
-  Player, SilentSpeaker, begin_run, drill_phrase_7, fair_address, fair_owed, full, slow,
-  stars_by_level, window_sizes,
+  SilentSpeaker, begin, drill_phrase_7, fair, follow, midnight, play, slow, stars_by_level,
+  window_sizes,
 }
 import ./sound/speaker { Speaker }
 
@@ -16,27 +16,25 @@ fn click_in_place(tab: BrowserTab) {
 test "in a short window, clicks on the spot that began the tune earn three stars" {
   set_time_limit(120s)
   (width, height, was_stopped) = each((1280, 550, false), (1920, 512, false), (1280, 550, true))
-  var player = Player { tab: open_tab(fair_address) }
-  tab = player.tab
+  tab = open_tab(fair.address)
   tab.resize(width, height)
   if was_stopped {
-    player.begin()
-    player.wait_until(2.0)
+    begin(tab).wait_until(2.0)
     tab.press("escape")
   }
 
   tab.set_frame_rate(10)
   tab.hover("Ring to begin")
   click_in_place(tab)
-  wait(1s + 540ms * 4)
+  var player = follow(tab)
+  player.wait_until(0.0)
   tab.set_frame_rate(2)
-  player.beat = 0.0
-  for beat in fair_owed {
+  for beat in fair.owed {
     player.wait_until(beat)
     click_in_place(tab)
   }
 
-  player.finish()
+  player.wait_until(fair.end)
   expect tab.texts(css(".tally")) == ["You rang 6 of your 6 notes, with no stray rings."]
   tab.visit("/")
   expect stars_by_level(tab)[2] == 3
@@ -47,7 +45,7 @@ test "on a short touch screen, the tap that begins the tune also allows its soun
   tab = open_blank_tab()
   tab.add_touch_screen()
   tab.resize(1024, 530)
-  tab.visit(fair_address)
+  tab.visit(fair.address)
   tab.finger_down("Ring to begin", 192.0, 32.0)
   wait(100ms)
   wakings = Speaker.wake.calls.size
@@ -85,23 +83,22 @@ fn moved_in(tab: BrowserTab, before: [BoundingBox]) -> List<(Int, Int)> {
 
 test "in any window, the bell is in view and in one place before, during and after a go" {
   set_time_limit(120s)
-  tab = open_tab(fair_address)
+  tab = open_tab(fair.address)
   first = places(tab)
-  var player = begin_run(tab, full)
+  var player = begin(tab)
   player.ring_on([2.0])
   expect tab.is_visible("A new theme. Remember it.") and moved_in(tab, first) == []
   tab.press("escape")
   expect tab.is_visible("A new tune") and moved_in(tab, first) == []
-  begin_run(tab, full).wait_until(89.0)
+  begin(tab).wait_until(89.0)
   expect tab.is_visible("And that’s the tune.") and moved_in(tab, first) == []
 }
 
 test "in any window, the bell keeps its place on the fullest start screen, even if it's scrolled" {
   set_time_limit(120s)
-  tab = open_tab("/?level=midnight&tune=1")
+  tab = open_tab(midnight.address)
   tab.set_storage_full(true)
-  var player = begin_run(tab, 480)
-  player.wait_until(110.0)
+  play(tab, [], midnight)
   tab.click("This tune again")
   expect tab.is_visible(role(:alert)) and tab.is_visible(css(".patterns"))
   expect tab.is_visible(css(".next-go"))
@@ -109,7 +106,7 @@ test "in any window, the bell keeps its place on the fullest start screen, even 
   tab.resize(320, 568)
   tab.scroll_by(css("#bell"), 0.0, 2000.0)
   expect moved_in(tab, first) == []
-  begin_run(tab, 480).wait_until(98.0)
+  begin(tab, midnight.beat_length).wait_until(98.0)
   expect tab.is_visible("Phrase 13") and moved_in(tab, first) == []
 }
 
@@ -117,7 +114,7 @@ test "in any window, the bell is in view and in one place before, during and aft
   set_time_limit(120s)
   tab = drill_phrase_7()
   first = places(tab)
-  var player = begin_run(tab, slow)
+  var player = begin(tab, slow)
   player.wait_until(26.0)
   expect tab.is_visible(css(".stage")) and moved_in(tab, first) == []
   player.wait_until(35.0)

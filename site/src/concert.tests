@@ -1,6 +1,6 @@
 import test_tabs { BrowserTab, css, open_tab, wait }
 import ./helpers {
-  SilentSpeaker, begin_fair, choir_bells, fair_address, fair_notes, fair_owed, play_fair,
+  SilentSpeaker, begin, choir_bells, fair, fair_notes, follow, midnight, play, score_after,
 }
 import ./rules/choir { Sound }
 import ./rules/composer
@@ -11,7 +11,7 @@ import ./sound/speaker { Speaker }
 with test_tabs, Speaker = SilentSpeaker {}
 
 test "the choir waits for the player's first ring" {
-  tab = open_tab(fair_address)
+  tab = open_tab(fair.address)
   wait(10s)
   expect tab.is_visible("Tonight you have the B bell.") and tab.is_focused("Ring to begin")
   expect tab.texts(css(".place.yours")) == ["B"]
@@ -19,7 +19,7 @@ test "the choir waits for the player's first ring" {
 }
 
 test "the choir rings every note on its beat, except the player's" {
-  _ = play_fair([])
+  _ = score_after([])
   var expected = List<(Int, Int)>()
   for beat, mark in fair_notes.replace(" ", "").bytes {
     if mark.to_digit(16) is some(pitch) and pitch != 6 { expected.push((Int(pitch), 540 * beat)) }
@@ -34,7 +34,7 @@ test "the choir rings every note on its beat, except the player's" {
 }
 
 test "the conductor calls each phrase, and the beads keep count" {
-  var player = begin_fair()
+  var player = begin(open_tab(fair.address), frame_rate: 10)
   var calls = List<Text>()
   for phrase in 0..11 {
     player.wait_until(8.0 * F64(phrase) + 2.5)
@@ -50,8 +50,7 @@ test "the conductor calls each phrase, and the beads keep count" {
 }
 
 test "a screen reader is told of a second climb, though its call is the same as the first's" {
-  var player = begin_fair()
-  player.tab.set_frame_rate(2)
+  var player = begin(open_tab(fair.address))
   player.wait_until(18.0)
   first = player.tab.texts(css(".conductor [aria-live]"))
   player.wait_until(26.0)
@@ -62,17 +61,14 @@ test "each phrase gives a screen reader something new to say, with the whole of 
   set_time_limit(120s)
   level = each(Level.all)
   tab = open_tab("/?level={level.name}&tune=2")
-  tab.set_frame_rate(2)
-  tab.press("space")
-  beat = Duration.from_ms(level.beat_length)
-  wait(1s + beat * 6)
+  var player = begin(tab, level.beat_length)
   region = css(".conductor [aria-live]")
   var spoken = ""
-  for _ in 0..tab.count(css(".progress li")) {
+  for phrase in 0..tab.count(css(".progress li")) {
+    player.wait_until(F64(8 * phrase + 2))
     expect tab.texts(region) != [spoken]
     spoken = tab.texts(region)[0]
     expect spoken.ends_with(tab.texts(css(".conductor h2"))[0])
-    wait(beat * 8)
   }
 }
 
@@ -102,7 +98,7 @@ test "the calls go at the fifth level, and the lights at the sixth" {
 }
 
 test "an owed note looks like a rest, with no bell raised and no new light" {
-  var player = begin_fair()
+  var player = begin(open_tab(fair.address), frame_rate: 10)
   player.wait_until(25.3)
   expect player.tab.texts(css(".place.sounding")) == ["A"]
   screen = player.tab.screen()
@@ -121,26 +117,25 @@ test "at Evensong the conductor gives nothing away" {
 }
 
 test "ringing each owed note is a perfect performance, and the count-in is free" {
-  tab = open_tab(fair_address)
+  tab = open_tab(fair.address)
   tab.press("space")
-  wait(1s)
+  var player = follow(tab)
+  player.wait_until(-4.0)
   tab.click("Ring")
-  wait(540ms * 4)
   tab.set_frame_rate(10)
-  var player = helpers.Player { tab }
-  player.ring_on(fair_owed)
-  player.finish()
+  player.ring_on(fair.owed)
+  player.wait_until(fair.end)
   expect tab.texts(css(".tally")) == ["You rang 6 of your 6 notes, with no stray rings."]
 }
 
 test "a double press, a rest and someone else's note are all stray" {
-  tab = play_fair([26.0, 26.1, 27.0, 28.0, 50.0])
+  tab = score_after([26.0, 26.1, 27.0, 28.0, 50.0])
   expect tab.texts(css(".tally")) == ["You rang 2 of your 6 notes, with 3 stray rings."]
 }
 
 test "an interrupted tune reveals nothing, and starts again with a clean slate" {
   set_time_limit(120s)
-  var player = begin_fair()
+  var player = begin(open_tab(fair.address), frame_rate: 10)
   player.ring_on([3.0, 26.0])
   if each(true, false) {
     player.tab.press("escape")
@@ -153,9 +148,7 @@ test "an interrupted tune reveals nothing, and starts again with a clean slate" 
   wait(2m)
   expect player.tab.is_visible("The choir has stopped.") and player.tab.count(css(".tally")) == 0
   expect Speaker.hush.calls.size == 1 and Speaker.schedule.calls.size == sounds
-  player.begin()
-  player.ring_on([30.0])
-  player.finish()
+  play(player.tab, [30.0])
   expect player.tab.texts(css(".tally")) == ["You rang 1 of your 6 notes, with no stray rings."]
 }
 
@@ -195,7 +188,7 @@ fn lit_places(tab: BrowserTab) -> List<Int> {
 }
 
 test "lights rise from the notes that have sounded, and never from one that's missed or to come" {
-  var player = begin_fair()
+  var player = begin(open_tab(fair.address), frame_rate: 10)
   player.wait_until(4.5)
   expect lit_places(player.tab) == [2, 1, 0, 1]
   player.wait_until(28.5)
@@ -206,14 +199,14 @@ test "lights rise from the notes that have sounded, and never from one that's mi
 }
 
 test "there are no lights at midnight" {
-  tab = open_tab("/?level=midnight&tune=1")
+  tab = open_tab(midnight.address)
   tab.press("space")
   wait(5s)
   expect tab.is_visible("Phrase 1") and tab.count(css(".light")) == 0
 }
 
 test "a light is half way up after nine beats" {
-  var player = begin_fair()
+  var player = begin(open_tab(fair.address), frame_rate: 10)
   player.wait_until(9.0)
   height = player.tab.attribute(css(".light:nth-of-type(1) .core"), "cy") else ""
   expect height.starts_with("45")
@@ -229,8 +222,7 @@ test "the bell that sounds is the one that this tune leaves out" {
 
 test "the button is judged as it goes down, however long it's held" {
   set_time_limit(120s)
-  var player = begin_fair()
-  player.tab.set_frame_rate(2)
+  var player = begin(open_tab(fair.address))
   player.tab.hover("Ring")
   player.wait_until(26.0)
   player.tab.pointer_down()
@@ -245,9 +237,8 @@ type Input = space | held_space_elsewhere | enter | mouse | finger
 test "each way of ringing makes one press, which is judged at its own moment" {
   set_time_limit(120s)
   input = each(Input.all)
-  var player = begin_fair()
+  var player = begin(open_tab(fair.address))
   tab = player.tab
-  tab.set_frame_rate(2)
 
   // One press is almost too early and the other almost too late, so a shift either way loses one.
   for beat in [25.65, 30.35] {
@@ -272,8 +263,7 @@ test "each way of ringing makes one press, which is judged at its own moment" {
 
 test "two fingers at once earn one note and one stray" {
   set_time_limit(120s)
-  var player = begin_fair()
-  player.tab.set_frame_rate(2)
+  var player = begin(open_tab(fair.address))
   player.wait_until(26.0)
   for finger in [1, 2] {
     player.tab.finger_down("Ring", 30.0 * F64(finger), 20.0, finger: finger)
@@ -284,7 +274,7 @@ test "two fingers at once earn one note and one stray" {
 }
 
 test "the choir stops if the page freezes for long enough to lose a note" {
-  player = begin_fair()
+  player = begin(open_tab(fair.address), frame_rate: 10)
   player.tab.set_frame_rate(1)
   wait(3s)
   expect player.tab.is_visible("The choir has stopped.") and Speaker.hush.calls.size == 1
@@ -303,7 +293,7 @@ BlockedSpeaker is Speaker {
 
 test "the choir says that it's waiting for the sound, and can be stopped meanwhile"
     with Speaker = BlockedSpeaker {} {
-  tab = open_tab(fair_address)
+  tab = open_tab(fair.address)
   tab.set_frame_rate(2)
   tab.press("space")
   wait(500ms)
@@ -316,19 +306,7 @@ test "the choir says that it's waiting for the sound, and can be stopped meanwhi
 
 test "presses are judged at the level's own speed" {
   set_time_limit(120s)
-  tab = open_tab("/?level=midnight&tune=1")
-  tab.set_frame_rate(10)
-  tab.press("space")
-  wait(1s + 480ms * 4)
-  tab.set_frame_rate(2)
-  var now = 0
-  for beat in [53, 54, 60, 62, 83, 91, 94] {
-    wait(480ms * (beat - now))
-    now = beat
-    tab.press("space")
-  }
-
-  wait(10s)
+  tab = score_after(midnight.owed, midnight)
   expect tab.texts(css(".tally")) == ["You rang 7 of your 7 notes, with no stray rings."]
 }
 
@@ -336,7 +314,7 @@ test "the player's bell has a name of its own, for the eye and for a screen read
   (address, name) = each(
     ("/?level=rehearsal&tune=1", "high C"),
     ("/?level=evensong&tune=2", "high D"),
-    (fair_address, "B"),
+    (fair.address, "B"),
   )
   tab = open_tab(address)
   expect tab.texts(css(".conductor h2")) == ["Tonight you have the {name} bell."]
@@ -356,14 +334,10 @@ test "a level without calls says which patterns can owe a note" {
 test "at Evensong a phrase that opens like a climb of two steps still owes nothing" {
   set_time_limit(120s)
   tab = open_tab("/?level=evensong&tune=2")
-  tab.press("space")
-  wait(1s + 520ms * 4)
-  tab.set_frame_rate(2)
-  wait(520ms * 60)
-  tab.press("space")
+  var player = begin(tab, 520)
+  player.ring_on([60.0])
   expect tab.count(css(".rung")) == 0 and tab.count(css(".stray")) == 1
-  wait(520ms * 10)
-  tab.press("space")
+  player.ring_on([70.0])
   expect tab.count(css(".rung")) == 1 and tab.count(css(".stray")) == 1
 }
 

@@ -1,7 +1,7 @@
 import test_tabs { BrowserTab, css, open_tab, role, wait }
 import ./helpers {
-  Player, SilentSpeaker, begin_fair, begin_run, drill_phrase_7, fair_address, fair_notes, fair_owed,
-  full, late, play_fair, slow,
+  SilentSpeaker, begin, drill_phrase_7, fair, fair_notes, follow, full, late, midnight, play,
+  score_after, slow, stars_shown,
 }
 import ./rules/choir { Sound }
 import ./sound/speaker { Speaker }
@@ -22,7 +22,7 @@ fn heard_since(sent: Size) -> List<(Sound, F64)> {
 // this speed, with a count-in, no B and no closing chord.
 fn play_run(tab: BrowserTab, phrases: [Int], beat_length: Int, beats: [F64]) {
   sent = Speaker.schedule.calls.size
-  var player = begin_run(tab, beat_length)
+  var player = begin(tab, beat_length)
   player.ring_on(beats)
   player.wait_until(F64(8 * phrases.size + 3))
 
@@ -37,34 +37,30 @@ fn play_run(tab: BrowserTab, phrases: [Int], beat_length: Int, beats: [F64]) {
 }
 
 fn drill_after(beats: [F64]) -> BrowserTab {
-  tab = play_fair(beats)
+  tab = score_after(beats)
   tab.click("Drill my mistakes")
   tab
 }
 
 test "only a score with a mistake offers a drill, even after a practice go" {
   set_time_limit(120s)
-  var player = Player { tab: open_tab(fair_address) }
-  tab = player.tab
+  tab = open_tab(fair.address)
   expect not tab.is_visible("Drill my mistakes")
-  player.begin()
-  player.ring_on([3.0])
+  begin(tab).ring_on([3.0])
   tab.press("escape")
   expect tab.is_visible("The choir has stopped.") and not tab.is_visible("Drill my mistakes")
   for strays in 0..2 {
-    player = begin_run(tab, full)
-    player.ring_on(fair_owed.list() + List.filled(strays, 80.0))
-    player.finish()
+    play(tab, fair.owed + List.filled(strays, 80.0))
     expect tab.count(css(".practice")) == 1 and tab.is_visible("Drill my mistakes") == (strays > 0)
     tab.click("This tune again")
   }
 
-  expect not play_fair(fair_owed).is_visible("Drill my mistakes")
+  expect not score_after(fair.owed).is_visible("Drill my mistakes")
 }
 
 test "three phrases are learned in six clean runs, which leave the score and the diary alone" {
   set_time_limit(120s)
-  tab = play_fair([])
+  tab = score_after([])
   score = tab.screen()
   diary = tab.stored(:local, "diary")
   tab.click("Drill my mistakes")
@@ -98,7 +94,7 @@ test "a phrase that had only a stray is passed by keeping still" {
   play_run(tab, [5], full, [])
   expect heading(tab) == "You learned 2 of 2 phrases in 4 runs."
   tab.click("A new tune")
-  expect tab.address().starts_with("/?level=fair&") and tab.address() != fair_address
+  expect tab.address().starts_with("/?level=fair&") and tab.address() != fair.address
   expect tab.is_focused("Ring to begin")
 }
 
@@ -107,7 +103,7 @@ test "a skipped phrase isn't learned and demonstrates nothing, and another drill
   tab = drill_after([])
   for _ in 0..2 { tab.click("Skip this phrase") }
   expect heading(tab) == "Phrase 10, slowly" and checklist(tab) == ["4 skipped", "7 skipped", "10"]
-  var player = begin_run(tab, slow)
+  var player = begin(tab, slow)
   player.wait_until(18.0)
   expect heading(tab) == "Phrase 9: phrase 8, upside down."
   expect tab.texts(css(".progress li")) == ["2", "3", "9", "10"]
@@ -125,10 +121,7 @@ test "a skipped phrase isn't learned and demonstrates nothing, and another drill
 
 test "at midnight a drill has calls and lights, and the next go has neither" {
   set_time_limit(120s)
-  tab = open_tab("/?level=midnight&tune=1")
-  tab.set_frame_rate(2)
-  tab.press("space")
-  wait(60s)
+  tab = score_after([], midnight)
   tab.click("Drill my mistakes")
   expect checklist(tab) == ["7", "8", "11", "12"]
   drilled: List<(List<Text>, List<F64>)> = [
@@ -166,7 +159,7 @@ test "at midnight a drill has calls and lights, and the next go has neither" {
     for beat_length in [720, 480] {
       calls = all_calls[if beat_length == 720 { 0 } else { all_calls.size - 2 }..]
       sent = Speaker.schedule.calls.size
-      var player = begin_run(tab, beat_length)
+      var player = begin(tab, beat_length)
       for order, call in calls {
         player.wait_until(F64(8 * order + 2))
         expect heading(tab) == "Phrase {call}." and tab.count(css(".light")) > 0
@@ -182,7 +175,7 @@ test "at midnight a drill has calls and lights, and the next go has neither" {
   tab.click("This tune again")
   expect tab.is_visible("This tune has had its one go for stars, so your next go is practice.")
   sent = Speaker.schedule.calls.size
-  begin_run(tab, 480).wait_until(10.0)
+  begin(tab, midnight.beat_length).wait_until(10.0)
   expect heading(tab) == "Phrase 2" and tab.count(css(".light")) == 0
   expect heard_since(sent)[1].1 == 480.0
 }
@@ -216,7 +209,7 @@ test "a press is judged by the run's own beat, and a failed run goes back to slo
   play_run(tab, [6, 7], full, [10.0, 13.0])
   expect result(tab) == was_clean and heading(tab) == "You learned 1 of 1 phrase in 4 runs."
   tab.click("Back to the score")
-  expect tab.name_of(css(".award .stars")) == "2 of 3 stars"
+  expect stars_shown(tab) == "2 of 3 stars"
   expect tab.count(css(".note.missed")) == 1 and tab.count(in_row(7, ".note.missed")) == 1
 }
 
@@ -231,8 +224,7 @@ test "a press in the lead-up is a stray, and those before and after the phrases 
 
   tab.set_frame_rate(10)
   tab.press("space")
-  wait(1s)
-  var player = Player { tab, beat: -4.0, beat_length: slow }
+  var player = follow(tab, slow)
   player.ring_on([-3.0, 10.0, 13.0, 16.0, 17.7])
   expect heading(tab) == "And bells down."
   player.wait_until(18.3)
@@ -248,7 +240,7 @@ test "a run shows the choir and its lights, and neither sheet music nor the last
   play_run(tab, [1, 2, 6, 7], slow, [])
   expect result(tab) == "Your last finished run had 2 missed notes and 0 strays."
   expect tab.is_visible(css(".sheet"))
-  var player = begin_run(tab, slow)
+  var player = begin(tab, slow)
   player.ring_on([3.0, 10.0])
   expect tab.is_visible(css(".stage")) and tab.count(css(".light")) == 8
   expect tab.count(css(".rung")) == 1 and tab.count(css(".stray")) == 1
@@ -258,19 +250,19 @@ test "a run shows the choir and its lights, and neither sheet music nor the last
 test "a run that's stopped counts just if its phrase had ended" {
   set_time_limit(120s)
   tab = drill_phrase_7()
-  var player = begin_run(tab, slow)
+  var player = begin(tab, slow)
   player.ring_on([26.0])
   tab.press("escape")
   expect heading(tab) == "Phrase 7, slowly" and result(tab) == "" and tab.is_visible(stopped)
 
-  player = begin_run(tab, slow)
+  player = begin(tab, slow)
   expect tab.texts(css(".progress li")) == ["1", "2", "6", "7"]
   player.ring_on([26.0, 29.0])
   player.wait_until(33.2)
   tab.press("escape")
   expect result(tab) == was_clean and not tab.is_visible(stopped)
 
-  player = begin_run(tab, full)
+  player = begin(tab)
   player.ring_on([3.0])
   tab.hide()
   tab.show()
@@ -286,7 +278,7 @@ test "each way of stopping silences a run, and even one with all its notes count
   set_time_limit(120s)
   tab = drill_phrase_7()
   for way in 0..4 {
-    var player = begin_run(tab, slow)
+    var player = begin(tab, slow)
     player.ring_on([26.0, 29.0])
     hushes = Speaker.hush.calls.size
     match way {
@@ -312,7 +304,7 @@ test "each way of stopping silences a run, and even one with all its notes count
 }
 
 test "opening a drill silences what the score was playing" {
-  tab = play_fair([])
+  tab = score_after([])
   tab.click("Ring along")
   wait(5s)
   tab.click("Drill my mistakes")
@@ -338,7 +330,7 @@ test "at the end the bell sounds, but begins nothing and presses no button" {
 test "a drill works by keyboard alone, with either key" {
   set_time_limit(120s)
   key = each("space", "enter")
-  tab = play_fair([])
+  tab = score_after([])
   for _ in 0..2 { tab.press("tab") }
   tab.press(key)
   expect heading(tab) == "Phrase 4, slowly" and tab.is_focused("Ring to begin")

@@ -1,9 +1,6 @@
 // A go that's stopped near the tune's last note.
 import test_tabs { BrowserTab, css, open_tab, wait }
-import ./helpers {
-  Interruption, Player, SilentSpeaker, begin_run, cut_short, fair_address, fair_owed,
-  stars_by_level,
-}
+import ./helpers { Interruption, Player, SilentSpeaker, begin, cut_short, fair, stars_by_level }
 import ./rules/composer
 import ./rules/levels { Level }
 import ./sound/speaker { Speaker }
@@ -13,21 +10,15 @@ with test_tabs, Speaker = SilentSpeaker {}
 // Beat 7 of the fair tune's phrase 11.
 const last_note = 86.0
 
-// Plays a tune up to this long after a beat. There are many frames at either end, so that the
-// test's time is within 20 ms of the choir's.
-fn play_up_to(address: Str, beat_length: Int, presses: [F64], beat: F64, after: Int) -> BrowserTab {
-  var player = Player { tab: open_tab(address), beat_length }
-  player.tab.press("space")
-  wait(1s)
-  player.tab.set_frame_rate(2)
-  wait(Duration.from_ms(beat_length) * 4)
-  end = beat + F64(after) / F64(beat_length)
+// Rings on these beats until `after` milliseconds past the beat `near`. The last two beats have
+// many frames, so that the choir's time is then within 20 ms of the test's.
+fn approach(take player: Player, near: F64, after: Int, presses: [F64]) {
+  end = near + F64(after) / F64(player.beat_length)
   player.ring_on(presses.filter(press => press < end - 2.0))
   player.wait_until(end - 2.0)
   player.tab.set_frame_rate(60)
   player.ring_on(presses.filter(press => end - 2.0 <= press < end))
   player.wait_until(end)
-  player.tab
 }
 
 fn stars_after_reload(tab: BrowserTab) -> List<Int> {
@@ -37,7 +28,8 @@ fn stars_after_reload(tab: BrowserTab) -> List<Int> {
 
 test "Escape or hiding the tab just after the last note gives the score, and keeps the stars" {
   set_time_limit(120s)
-  tab = play_up_to(fair_address, 540, fair_owed, last_note, 100)
+  tab = open_tab(fair.address)
+  approach(begin(tab), last_note, 100, fair.owed)
   if each(true, false) {
     tab.press("escape")
   } else {
@@ -51,7 +43,8 @@ test "Escape or hiding the tab just after the last note gives the score, and kee
 
 test "Escape just before the last note gives no score and no stars" {
   set_time_limit(120s)
-  tab = play_up_to(fair_address, 540, fair_owed, last_note, -100)
+  tab = open_tab(fair.address)
+  approach(begin(tab), last_note, -100, fair.owed)
   tab.press("escape")
   wait(10s)
   expect tab.is_visible("The choir has stopped.") and tab.count(css(".tally")) == 0
@@ -60,7 +53,8 @@ test "Escape just before the last note gives no score and no stars" {
 
 test "a press in the last rest is a stray, whether or not Escape follows it" {
   set_time_limit(120s)
-  tab = play_up_to(fair_address, 540, fair_owed.list() + [87.0 + 100.0 / 540.0], 87.0, 200)
+  tab = open_tab(fair.address)
+  approach(begin(tab), 87.0, 200, fair.owed + [87.0 + 100.0 / 540.0])
   if each(true, false) { tab.press("escape") } else { wait(3s) }
   expect tab.texts(css(".tally")) == ["You rang 6 of your 6 notes, with 1 stray ring."]
   expect tab.texts(css(".stray text")) == ["a rest"] and stars_after_reload(tab)[2] == 2
@@ -69,7 +63,8 @@ test "a press in the last rest is a stray, whether or not Escape follows it" {
 test "a last note that's yours, and isn't rung before Escape, is missed" {
   set_time_limit(120s)
   presses = [52.0, 54.0, 58.0, 60.0, 83.0, 86.0, 91.0]
-  tab = play_up_to("/?level=midnight&tune=23353", 480, presses, 94.0, 100)
+  tab = open_tab("/?level=midnight&tune=23353")
+  approach(begin(tab, 480), 94.0, 100, presses)
   tab.press("escape")
   expect tab.texts(css(".tally")) == ["You rang 7 of your 8 notes, with no stray rings."]
   expect stars_after_reload(tab)[5] == 2
@@ -90,7 +85,8 @@ test "whatever cuts a go short, it keeps its stars just if its last note was due
 
   // A test tab's freeze begins at some time in the next second. test/freeze.mjs times it exactly.
   delay = if way == :freeze and after < 0 { after - 1000 } else { after }
-  tab = play_up_to("/?level={level.name}&tune={seed}", level.beat_length, presses, F64(last), delay)
+  tab = open_tab("/?level={level.name}&tune={seed}")
+  approach(begin(tab, level.beat_length), F64(last), delay, presses)
   cut_short(tab, way)
   if way is :escape | :hiding | :freeze {
     expect tab.is_visible(css(".sheet")) == (after > 0)
@@ -106,7 +102,7 @@ test "going back in the history after the last note keeps the stars too" {
   tab.click(css(".levels button", showing: "The Village Fair"))
   seed = tab.address().cut_last('=').1?.to_int() else panic("the address ends with the tune")
   tune = composer.compose(:fair, seed)
-  var player = begin_run(tab, 540)
+  var player = begin(tab)
   for beat in 0..tune.beat_count() {
     if tune.is_owed(beat) { player.ring_on([F64(beat)]) }
   }

@@ -27,32 +27,55 @@ pub fn choir_bells(calls: [(Sound, F64)]) -> List<(Int, Int)> {
   )
 }
 
-// Most page tests play this tune, with a digit for each pitch and a dot for each rest. The player
-// has bell 6, and a beat lasts 540 ms.
-pub const fair_address = "/?level=fair&tune=1"
+// `owed` has the player's beats, which count from 0. The score is out by the beat `end`.
+pub data Sample { address: Text, beat_length: Int, owed: List<F64>, end: F64 }
+
+// Most page tests play this tune. The player has bell 6.
+pub const fair = Sample {
+  address: "/?level=fair&tune=1",
+  beat_length: full,
+  owed: [26.0, 30.0, 50.0, 53.0, 76.0, 78.0],
+  end: 93.0,
+}
+
+// It has a digit for each pitch, and a dot for each rest.
 pub const fair_notes = "210.110. 234.334. 345.445. 456.556. 789.a98. 89a.ba9. 876.567. 35421.1. 31245.5. 42356.6. 210.110."
-pub const fair_owed = [26.0, 30.0, 50.0, 53.0, 76.0, 78.0]
 
-pub data Player { tab: BrowserTab, beat: F64 = 0.0, beat_length: Int = 540 }
+// Its beats in a slow run, and at full speed.
+pub const slow = 810
+pub const full = 540
 
-pub fn begin_fair() -> Player {
-  var player = Player { tab: open_tab(fair_address) }
-  player.begin()
+// With 13 phrases, this is as long as a tune gets.
+pub const midnight = Sample {
+  address: "/?level=midnight&tune=1",
+  beat_length: 480,
+  owed: [53.0, 54.0, 60.0, 62.0, 83.0, 91.0, 94.0],
+  end: 110.0,
+}
+
+// A player keeps the test in time with the choir. `time` is in milliseconds from beat 0.
+pub data Player { tab: BrowserTab, beat_length: Int, time: Int }
+
+// Follows a choir that has just been set going. A second's breath and the count-in are to come.
+pub fn follow(tab: BrowserTab, beat_length: Int = full) -> Player {
+  Player { tab, beat_length, time: -1000 - 4 * beat_length }
+}
+
+// Begins a tune or a run with Space, and waits for its beat 0. A press is timed by its own clock,
+// so few frames are needed from then on, unless the test looks at a single beat.
+pub fn begin(tab: BrowserTab, beat_length: Int = full, frame_rate: Int = 2) -> Player {
+  tab.set_frame_rate(10)
+  tab.press("space")
+  var player = follow(tab, beat_length)
+  player.wait_until(0.0)
+  tab.set_frame_rate(frame_rate)
   player
 }
 
-// Rings to begin, and waits out the breath and the count-in.
-pub fn Player.begin(edit self) {
-  @tab.set_frame_rate(10)
-  @tab.press("space")
-  wait(1s + Duration.from_ms(@beat_length) * 4)
-  @beat = 0.0
-}
-
 pub fn Player.wait_until(edit self, beat: F64) {
-  delay = F64(@beat_length) * (beat - @beat)
-  wait(Duration.from_ms(delay.round().to_int() else panic("it's finite")))
-  @beat = beat
+  due = (beat * F64(@beat_length)).round().to_int() else panic("it's finite")
+  wait(Duration.from_ms(due - @time))
+  @time = due
 }
 
 pub fn Player.ring_on(edit self, beats: [F64]) {
@@ -62,40 +85,32 @@ pub fn Player.ring_on(edit self, beats: [F64]) {
   }
 }
 
-pub fn Player.finish(edit self) { @wait_until(93.0) }
-
-// Plays the whole tune, ringing on these beats.
-pub fn play_fair(beats: [F64]) -> BrowserTab {
-  var player = begin_fair()
-
-  // A press is timed by its own clock, so few frames are needed.
-  player.tab.set_frame_rate(2)
+// Plays a whole tune as far as its score, ringing on these beats.
+pub fn play(tab: BrowserTab, beats: [F64], tune: Sample = fair) {
+  var player = begin(tab, tune.beat_length)
   player.ring_on(beats)
-  player.finish()
-  player.tab
+  player.wait_until(tune.end)
 }
 
-// The fair tune's beats in a slow run and in one at full speed.
-pub const slow = 810
-pub const full = 540
-
-// Opens a drill, after a go that misses only the last note of phrase 7.
-pub fn drill_phrase_7() -> BrowserTab {
-  tab = play_fair([26.0, 30.0, 50.0, 76.0, 78.0])
-  tab.click("Drill my mistakes")
+// The same, in a new tab.
+pub fn score_after(beats: [F64], tune: Sample = fair) -> BrowserTab {
+  tab = open_tab(tune.address)
+  play(tab, beats, tune)
   tab
 }
 
-pub fn begin_run(tab: BrowserTab, beat_length: Int) -> Player {
-  var player = Player { tab, beat_length }
-  player.begin()
-  tab.set_frame_rate(2)
-  player
+// Opens a drill, after a go that misses only the last note of phrase 7.
+pub fn drill_phrase_7() -> BrowserTab {
+  tab = score_after([26.0, 30.0, 50.0, 76.0, 78.0])
+  tab.click("Drill my mistakes")
+  tab
 }
 
 pub fn late(beats: [F64], by: F64, beat_length: Int) -> List<F64> {
   beats.map(beat => beat + by / F64(beat_length))
 }
+
+pub fn stars_shown(tab: BrowserTab) -> Text { tab.name_of(css(".award .stars")) }
 
 pub fn stars_by_level(tab: BrowserTab) -> List<Int> {
   expect tab.count(css(".levels li")) == 6

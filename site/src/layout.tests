@@ -2,8 +2,8 @@
 // waits for its device, and that doesn't keep to a test's clock.
 import test_tabs { BrowserTab, css, open_blank_tab, open_tab, role, wait }
 import ./helpers {
-  Player, SilentSpeaker, begin_run, choir_bells, drill_phrase_7, fair_address, full, play_fair,
-  slow, window_sizes,
+  Player, SilentSpeaker, begin, choir_bells, drill_phrase_7, fair, follow, full, midnight, play,
+  score_after, slow, window_sizes,
 }
 import ./sound/speaker { Speaker }
 
@@ -16,7 +16,7 @@ test "the whole choir and the bell are in view during a tune, on any screen"
   tab = open_tab("/")
   tab.resize(width, height)
   expect not tab.overflows_horizontally(css("html"))
-  tab.visit("/?level=midnight&tune=1")
+  tab.visit(midnight.address)
   tab.set_frame_rate(2)
   tab.click("Ring to begin")
   wait(5s)
@@ -31,7 +31,7 @@ test "the fullest start screen fits, and the bell doesn't move as the tune begin
     with Speaker = SilentSpeaker {} {
   set_time_limit(120s)
   (width, height) = each((320, 568), (740, 360), (1280, 640))
-  tab = open_tab("/?level=midnight&tune=1")
+  tab = open_tab(midnight.address)
   tab.store(:local, "diary", `{"entries":[{"level":"midnight","seed":1,"stars":0}]}`)
   tab.resize(width, height)
   button = tab.bounding_box("Ring to begin")
@@ -54,7 +54,7 @@ test "at 320 pixels each ringer's label stays in its own place" {
 test "on a phone the score fits, and its rows are level with the arcs' ends"
     with Speaker = SilentSpeaker {} {
   set_time_limit(120s)
-  tab = play_fair([26.0, 27.0])
+  tab = score_after([26.0, 27.0])
   tab.resize(360, 640)
   expect not tab.overflows_horizontally(css("html"))
   arcs = tab.bounding_box(css(".phrases > svg"))
@@ -79,7 +79,7 @@ test "no screen scrolls sideways at any width, even with the longest tune"
   set_time_limit(120s)
   tab = open_tab("/")
   expect widths_that_overflow(tab) == []
-  tab.visit("/?level=midnight&tune=1")
+  tab.visit(midnight.address)
   expect widths_that_overflow(tab) == []
   tab.set_frame_rate(2)
   tab.press("space")
@@ -104,11 +104,9 @@ fn are_in_view(tab: BrowserTab, height: Int, targets: List<Text>) -> Bool {
     and not tab.overflows_horizontally(css("html"))
 }
 
-// Taps the bell to begin, and waits out the breath and the count-in.
 fn tap_to_begin(tab: BrowserTab, beat_length: Int) -> Player {
   tab.tap("Ring to begin")
-  wait(1s + Duration.from_ms(beat_length) * 4)
-  Player { tab, beat_length }
+  follow(tab, beat_length)
 }
 
 test "a drill works by touch at 320 pixels, and leaves the score playing as it did"
@@ -117,15 +115,13 @@ test "a drill works by touch at 320 pixels, and leaves the score playing as it d
   tab = open_blank_tab()
   tab.add_touch_screen()
   tab.resize(320, 640)
-  tab.visit(fair_address)
-  var player = begin_run(tab, full)
-  player.ring_on([26.0, 30.0, 50.0, 76.0, 78.0])
-  player.finish()
+  tab.visit(fair.address)
+  play(tab, [26.0, 30.0, 50.0, 76.0, 78.0])
   score = tab.screen()
   performance = Speaker.schedule.calls.map(call => (call.args.sound, call.args.time))
 
   tab.tap("Drill my mistakes")
-  player = tap_to_begin(tab, slow)
+  var player = tap_to_begin(tab, slow)
   player.wait_until(26.0)
   tab.tap("Ring")
   player.wait_until(36.0)
@@ -154,7 +150,7 @@ test "between runs the drilled phrase is in view, and its lead-up can be scrolle
   tab = drill_phrase_7()
   tab.resize(width, height)
   wanted = [role(:status), css("h2"), css(".drilled li")].list()
-  var player = begin_run(tab, slow)
+  var player = begin(tab, slow)
   player.ring_on([26.0, 27.0])
   player.wait_until(35.0)
   expect tab.texts(css(".drilled .numeral")) == ["7"] and tab.count(css(".drilled .mark")) == 2
@@ -165,7 +161,7 @@ test "between runs the drilled phrase is in view, and its lead-up can be scrolle
   expect are_in_view(tab, height, [css(".lead-up")])
 
   // That scrolling doesn't hide the phrase after the next run, and nor does a stop or the end.
-  begin_run(tab, slow).wait_until(19.0)
+  begin(tab, slow).wait_until(19.0)
   expect are_in_view(tab, height, wanted)
   tab.press("space")
   tab.press("escape")
@@ -180,7 +176,7 @@ fn drill_by_touch(address: Str, beat_length: Int, beats: [F64]) -> BrowserTab {
   tab.add_touch_screen()
   tab.resize(640, 320)
   tab.visit(address)
-  var player = begin_run(tab, beat_length)
+  var player = begin(tab, beat_length)
   player.ring_on(beats)
   player.wait_until(110.0)
   tab.tap("Drill my mistakes")
@@ -194,7 +190,7 @@ test "on a small phone held sideways, the drilled phrase's marks are in view, ev
     ([26.0, 30.0, 50.0, 76.0, 78.0].list(), [26.0, 27.0], 4, "Phrase 7, slowly"),
     (List.filled_by(11, at => F64(8 * at + 1)), [2.0, 3.0], 1, "Phrase 1, slowly"),
   )
-  tab = drill_by_touch(fair_address, full, go)
+  tab = drill_by_touch(fair.address, full, go)
   var player = tap_to_begin(tab, slow)
   player.ring_on(run)
   player.wait_until(F64(8 * phrases + 3))
@@ -235,15 +231,12 @@ fn windows_that_hide(tab: BrowserTab, selector: Str) -> List<(Int, Int)> {
 test "between the longest drill's runs, all that matters is in view in any window from 640 by 320"
     with Speaker = SilentSpeaker {} {
   set_time_limit(120s)
-  tab = open_tab("/?level=midnight&tune=1")
-  var player = begin_run(tab, 480)
-  player.ring_on(List.filled_by(13, at => F64(8 * at + 1)))
-  player.wait_until(110.0)
+  tab = score_after(List.filled_by(13, at => F64(8 * at + 1)), midnight)
   tab.click("Drill my mistakes")
   for _ in 0..11 { tab.click("Skip this phrase") }
 
   // Phrase 12 has the longest caption, and gets a word at each end of its staff.
-  player = begin_run(tab, 720)
+  var player = begin(tab, 720)
   player.ring_on([23.8, 27.0, 31.2])
   player.wait_until(35.0)
   expect tab.texts(css(".drilled text")) == ["not yours", "a rest"]
@@ -278,17 +271,14 @@ test "the switch works by touch at 320 pixels, and is in view with the bell"
 test "the longest drill fits any screen, and its bell never moves" with Speaker = SilentSpeaker {} {
   set_time_limit(120s)
   (width, height) = each((320, 568), (740, 360), (1280, 640))
-  tab = open_tab("/?level=midnight&tune=1")
-  var player = begin_run(tab, 480)
-  player.ring_on(List.filled_by(13, at => F64(8 * at + 1)))
-  player.wait_until(110.0)
+  tab = score_after(List.filled_by(13, at => F64(8 * at + 1)), midnight)
   tab.resize(width, height)
   tab.click("Drill my mistakes")
   expect tab.count(css(".checklist li")) == 13
   bell = tab.bounding_box(css("#bell"))
   for _ in 0..11 { tab.click("Skip this phrase") }
 
-  begin_run(tab, 720).wait_until(26.0)
+  begin(tab, 720).wait_until(26.0)
   expect tab.is_visible("Phrase 12: phrase 10, two steps higher.")
   expect are_in_view(tab, height, ["Back to the score", css("h2"), css(".stage")])
   expect tab.bounding_box(css("#bell")) == bell

@@ -1,7 +1,5 @@
-import test_tabs { BrowserTab, css, open_tab, role, wait }
-import ./helpers {
-  Player, SilentSpeaker, begin_fair, choir_bells, fair_address, fair_owed, play_fair,
-}
+import test_tabs { css, open_tab, role, wait }
+import ./helpers { SilentSpeaker, begin, choir_bells, fair, follow, play, score_after, stars_shown }
 import ./sound/speaker { Speaker }
 
 with test_tabs, Speaker = SilentSpeaker {}
@@ -9,15 +7,15 @@ with test_tabs, Speaker = SilentSpeaker {}
 fn in_phrase(number: Int, selector: Str) -> Text { css(".sheet li:nth-child({number}) {selector}") }
 
 test "the score stays hidden until the tune is over" {
-  var player = begin_fair()
+  var player = begin(open_tab(fair.address), frame_rate: 10)
   player.wait_until(87.0)
   expect player.tab.count(css(".sheet li")) == 0
-  player.finish()
+  player.wait_until(fair.end)
   expect player.tab.count(css(".sheet li")) == 11
 }
 
 test "a staff shows each note at its pitch, and which of the player's were rung" {
-  tab = play_fair([26.0])
+  tab = score_after([26.0])
   expect tab.name_of(in_phrase(4, "[role=img]"))
     == "low G, A, your B (rung), rest, A, A, your B (missed), rest"
 
@@ -34,7 +32,7 @@ test "a staff shows each note at its pitch, and which of the player's were rung"
 }
 
 test "a screen reader is told which of the score's notes are low and which are high" {
-  tab = play_fair([])
+  tab = score_after([])
   expect [1, 5].map(number => tab.name_of(in_phrase(number, "[role=img]"))) == [
     "low E, low D, low C, rest, low D, low D, low C, rest",
     "high C, high D, high E, rest, high F, high E, high D, rest",
@@ -51,7 +49,7 @@ test "the score gives the player's bell its whole name" {
 }
 
 test "each press is marked where it fell, and a stray one says why" {
-  tab = play_fair([25.0, 26.0, 26.2, 26.3, 27.0, 29.55, 50.45])
+  tab = score_after([25.0, 26.0, 26.2, 26.3, 27.0, 29.55, 50.45])
   expect tab.texts(in_phrase(4, "text")) == ["not yours", "twice", "a rest", "early"]
   expect tab.texts(in_phrase(7, "text")) == ["late"]
   expect tab.count(css(".mark.stray")) == 6
@@ -62,31 +60,29 @@ test "each press is marked where it fell, and a stray one says why" {
 test "the stars follow the notes that were rung" {
   set_time_limit(120s)
   (rung, stars) = each((6, 3), (4, 2), (3, 1), (0, 0))
-  tab = play_fair(fair_owed[..rung])
-  expect tab.name_of(css(".award .stars")) == "{stars} of 3 stars"
+  tab = score_after(fair.owed[..rung])
+  expect stars_shown(tab) == "{stars} of 3 stars"
 }
 
 test "one press too many doesn't dismiss the score or change it" {
-  tab = play_fair(fair_owed)
+  tab = score_after(fair.owed)
   tab.press("space")
   expect tab.texts(css(".tally")) == ["You rang 6 of your 6 notes, with no stray rings."]
 }
 
 test "the same tune can be tried again from nothing, or a new one at the same level" {
-  var player = Player { tab: play_fair([3.0, 26.0]) }
-  player.tab.click("This tune again")
-  expect player.tab.count(css(".sheet")) == 0
-  player.begin()
-  player.ring_on([30.0, 50.0])
-  player.finish()
-  expect player.tab.texts(css(".tally")) == ["You rang 2 of your 6 notes, with no stray rings."]
-  player.tab.click("A new tune")
-  expect player.tab.address().starts_with("/?level=fair&") and player.tab.address() != fair_address
-  expect player.tab.is_focused("Ring to begin")
+  tab = score_after([3.0, 26.0])
+  tab.click("This tune again")
+  expect tab.count(css(".sheet")) == 0
+  play(tab, [30.0, 50.0])
+  expect tab.texts(css(".tally")) == ["You rang 2 of your 6 notes, with no stray rings."]
+  tab.click("A new tune")
+  expect tab.address().starts_with("/?level=fair&") and tab.address() != fair.address
+  expect tab.is_focused("Ring to begin")
 }
 
 test "each phrase names the one that it came from, and an arc joins the two" {
-  tab = play_fair([])
+  tab = score_after([])
   expect tab.texts(css(".caption strong")) == [
     "A new theme", "Phrase 1, upside down", "Phrase 2, a step higher", "Phrase 3, a step higher",
     "A new theme", "Phrase 5, a step higher", "Phrase 6, upside down",
@@ -100,7 +96,7 @@ test "each phrase names the one that it came from, and an arc joins the two" {
 }
 
 test "a phrase that needed the player shows its source's shape, and says where it was taught" {
-  tab = play_fair([])
+  tab = score_after([])
   expect tab.attribute(in_phrase(4, ".source"), "points")
     == "76,61 134,56 192,51 308,56 366,56 424,51"
   expect [2, 4, 6, 7].flat_map(number => tab.texts(in_phrase(number, "small"))) == [
@@ -112,7 +108,7 @@ test "a phrase that needed the player shows its source's shape, and says where i
 }
 
 test "a phrase can be heard after its source, with a cursor, and still without the player's bell" {
-  tab = play_fair([])
+  tab = score_after([])
   sounds = Speaker.schedule.calls.size
   tab.set_frame_rate(10)
   tab.click("Hear phrase 3, then 4")
@@ -133,15 +129,15 @@ test "a phrase can be heard after its source, with a cursor, and still without t
 }
 
 test "ringing along with the score sounds the bell, and leaves the result alone" {
-  var player = Player { tab: play_fair([26.0]) }
+  tab = score_after([26.0])
   performance = Speaker.schedule.calls.map(call => (call.args.sound, call.args.time))
-  player.tab.click("Ring along")
-  wait(1s + 540ms * 4)
+  tab.click("Ring along")
+  var player = follow(tab)
   player.ring_on([3.0, 30.0])
-  expect Speaker.play_now.calls.size == 4 and player.tab.is_visible("Stop the choir")
-  player.finish()
-  expect player.tab.texts(css(".tally")) == ["You rang 1 of your 6 notes, with no stray rings."]
-  expect player.tab.is_visible("Ring along") and player.tab.count(css(".practice")) == 0
+  expect Speaker.play_now.calls.size == 4 and tab.is_visible("Stop the choir")
+  player.wait_until(fair.end)
+  expect tab.texts(css(".tally")) == ["You rang 1 of your 6 notes, with no stray rings."]
+  expect tab.is_visible("Ring along") and tab.count(css(".practice")) == 0
 
   // The choir plays just what it did before, so it still leaves out the player's pitch.
   encore = Speaker.schedule.calls[performance.size..].map(call => (call.args.sound, call.args.time))
@@ -149,7 +145,7 @@ test "ringing along with the score sounds the bell, and leaves the result alone"
 }
 
 test "trying again while the score is playing stops the choir" {
-  tab = play_fair([])
+  tab = score_after([])
   tab.click("Hear phrase 1")
   wait(1s)
   tab.click("This tune again")
@@ -158,7 +154,7 @@ test "trying again while the score is playing stops the choir" {
 }
 
 test "while a phrase plays, Space rings the bell and not the focused button" {
-  tab = play_fair([])
+  tab = score_after([])
   tab.click("Hear phrase 1")
   wait(4s)
   tab.press("space")
@@ -167,17 +163,17 @@ test "while a phrase plays, Space rings the bell and not the focused button" {
 }
 
 test "a copied link gives a friend the same tune, without its score" {
-  tab = play_fair([])
+  tab = score_after([])
   tab.click("Copy a link")
   link = tab.copied() else ""
-  expect link.starts_with("http") and link.ends_with(fair_address)
-  friend = open_tab(fair_address, browser: "friend")
+  expect link.starts_with("http") and link.ends_with(fair.address)
+  friend = open_tab(fair.address, browser: "friend")
   expect friend.texts(css("h1")) == tab.texts(css("h1")) and friend.count(css(".sheet")) == 0
 }
 
 test "one Escape stops the choir while a tip is showing" {
   set_time_limit(120s)
-  tab = play_fair([])
+  tab = score_after([])
   tab.click("Ring along")
   tab.hover("Hear phrase 1")
   wait(1s)
@@ -197,7 +193,7 @@ type Distraction =
 
 test "whatever is playing on the score, and whatever else is showing, one Escape stops it" {
   set_time_limit(120s)
-  tab = play_fair([])
+  tab = score_after([])
   for button in ["Ring along", "Hear phrase 3, then 4"] {
     for distraction in Distraction.all {
       hushes = Speaker.hush.calls.size
@@ -225,7 +221,7 @@ test "whatever is playing on the score, and whatever else is showing, one Escape
 // A screen reader's click comes with no key or pointer, so it leaves the tip where it is.
 test "one Escape stops the choir even if the tip was showing before it began" {
   set_time_limit(120s)
-  tab = play_fair([])
+  tab = score_after([])
   tab.hover("Hear phrase 1")
   wait(1s)
   tab.fire_event(role(:button, "Hear phrase 1"), "click")

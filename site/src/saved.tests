@@ -1,8 +1,8 @@
 import json
-import test_tabs { BrowserTab, css, open_blank_tab, open_tab, wait }
+import test_tabs { css, open_blank_tab, open_tab, wait }
 import ./helpers {
-  Interruption, Player, SilentSpeaker, begin_fair, cut_short, fair_address, fair_owed, play_fair,
-  stars_by_level,
+  Interruption, SilentSpeaker, begin, cut_short, fair, follow, play, score_after, stars_by_level,
+  stars_shown,
 }
 import ./rules/diary { Diary }
 import ./sound/speaker { Speaker }
@@ -14,18 +14,8 @@ fn diary_of(entries: [Str]) -> Text { `{"entries":[` + entries.join(",") + "]}" 
 const next_is_practice = "This tune has had its one go for stars, so your next go is practice."
 const stars_not_kept = "Another go at this tune was the one for stars, so these aren’t kept."
 
-// Plays the fair tune in a tab that's ready to begin it.
-fn play_perfectly(tab: BrowserTab) {
-  var player = Player { tab }
-  player.begin()
-  tab.set_frame_rate(2)
-  player.ring_on(fair_owed)
-  player.finish()
-  expect tab.name_of(css(".award .stars")) == "3 of 3 stars"
-}
-
 test "stars outlast a reload, and the first screen then offers the next level" {
-  tab = play_fair(fair_owed[..4])
+  tab = score_after(fair.owed[..4])
   tab.click("On to The Belfry Stairs")
   expect tab.address().starts_with("/?level=belfry&")
   tab.visit("/")
@@ -36,18 +26,16 @@ test "stars outlast a reload, and the first screen then offers the next level" {
 
 test "a tune whose score has been seen is only practice, even after a reload" {
   set_time_limit(120s)
-  var player = Player { tab: play_fair(fair_owed[..3]) }
-  expect player.tab.count(css(".practice")) == 0
-  expect player.tab.texts(css(".choices .primary")) == ["A new tune"]
-  player.tab.reload()
-  player.begin()
-  player.ring_on(fair_owed)
-  player.finish()
-  expect player.tab.name_of(css(".award .stars")) == "3 of 3 stars"
-  expect player.tab.count(css(".practice")) == 1
-  expect player.tab.texts(css(".choices .primary")) == ["A new tune"]
-  player.tab.click("Levels")
-  expect stars_by_level(player.tab) == [0, 0, 1, 0, 0, 0]
+  tab = score_after(fair.owed[..3])
+  expect tab.count(css(".practice")) == 0
+  expect tab.texts(css(".choices .primary")) == ["A new tune"]
+  tab.reload()
+  play(tab, fair.owed)
+  expect stars_shown(tab) == "3 of 3 stars"
+  expect tab.count(css(".practice")) == 1
+  expect tab.texts(css(".choices .primary")) == ["A new tune"]
+  tab.click("Levels")
+  expect stars_by_level(tab) == [0, 0, 1, 0, 0, 0]
 }
 
 test "tabs that play at once each keep their own tune's stars, and one tune counts once" {
@@ -67,9 +55,8 @@ test "tabs that play at once each keep their own tune's stars, and one tune coun
 }
 
 test "Escape during the closing chord goes to the score, and keeps the stars" {
-  var player = begin_fair()
-  player.tab.set_frame_rate(2)
-  player.ring_on(fair_owed)
+  var player = begin(open_tab(fair.address))
+  player.ring_on(fair.owed)
   player.wait_until(90.0)
   expect player.tab.is_visible("And that’s the tune.")
   player.tab.press("escape")
@@ -83,10 +70,9 @@ test "however the choir is cut short, a tune counts just if its last phrase was 
   set_time_limit(120s)
   way = each(Interruption.escape, :hiding, :freeze, :leaving)
   (beat, is_over, stars) = each((84.0, false, 0), (89.0, true, 3))
-  var player = begin_fair()
+  var player = begin(open_tab(fair.address))
   tab = player.tab
-  tab.set_frame_rate(2)
-  player.ring_on(fair_owed)
+  player.ring_on(fair.owed)
   player.wait_until(beat)
   expect tab.is_visible("And that’s the tune.") == is_over
 
@@ -99,9 +85,9 @@ test "however the choir is cut short, a tune counts just if its last phrase was 
 }
 
 test "the score is revealed even if the stars can't be saved" {
-  var player = begin_fair()
+  var player = begin(open_tab(fair.address), frame_rate: 10)
   player.tab.set_storage_full(true)
-  player.finish()
+  player.wait_until(fair.end)
   expect player.tab.count(css(".sheet li")) == 11
   expect player.tab.is_visible("Your last go couldn’t be saved on this device.")
 }
@@ -125,7 +111,7 @@ test "entries that can't be read count for nothing, and stay in the diary beside
   home.store(:local, "diary", diary_of(entries))
   home.visit("/")
   expect stars_by_level(home) == [0, 3, 0, 0, 0, 0]
-  tab = play_fair(fair_owed)
+  tab = score_after(fair.owed)
   tab.visit("/")
   expect stars_by_level(tab) == [0, 3, 3, 0, 0, 0]
   expect tab.stored(:local, "diary") == diary_of(entries + [`{"level":"fair","seed":1,"stars":3}`])
@@ -135,21 +121,22 @@ test "a diary with no list of entries is set aside whole" {
   set_time_limit(120s)
   damaged = each(`{"entries":[{"level":"mirror",`, `{"entries":{"mirror":3}}`, `{"mirror":3}`)
   open_blank_tab().store(:local, "diary", damaged)
-  tab = play_fair([])
+  tab = score_after([])
   expect tab.stored(:local, "diary.unread") == damaged
   expect tab.stored(:local, "diary") == diary_of([`{"level":"fair","seed":1,"stars":0}`])
 }
 
 test "after a go that rang a note and was stopped, a perfect go is only practice" {
   set_time_limit(120s)
-  var player = begin_fair()
+  var player = begin(open_tab(fair.address), frame_rate: 10)
   tab = player.tab
   player.ring_on([26.0])
   player.wait_until(34.0)
   tab.press("escape")
   stopped_screen = tab.screen()
   expect tab.is_visible("The choir has stopped.") and tab.count(css(".sheet")) == 0
-  play_perfectly(tab)
+  play(tab, fair.owed)
+  expect stars_shown(tab) == "3 of 3 stars"
   expect tab.texts(css(".choices button")) == ["A new tune", "This tune again", "Copy a link"]
   expect tab.texts(css(".practice")) == [stars_not_kept]
   expect stopped_screen.contains(next_is_practice) and stopped_screen.contains("[A new tune]")
@@ -161,12 +148,12 @@ test "however a go is cut short, the next keeps stars just if that one had no co
   set_time_limit(120s)
   way = each(Interruption.all)
   (beats, stars) = each((List<F64>(), 3), ([3.0], 0))
-  var player = begin_fair()
-  player.tab.set_frame_rate(2)
+  var player = begin(open_tab(fair.address))
   player.ring_on(beats)
   cut_short(player.tab, way)
-  tab = open_tab(fair_address)
-  play_perfectly(tab)
+  tab = open_tab(fair.address)
+  play(tab, fair.owed)
+  expect stars_shown(tab) == "3 of 3 stars"
   tab.click("Levels")
   expect stars_by_level(tab)[2] == stars
 }
@@ -174,42 +161,41 @@ test "however a go is cut short, the next keeps stars just if that one had no co
 test "of goes that overlap, the one for stars is the first to have a counted press" {
   set_time_limit(120s)
   first = each(0, 1)
-  tabs = [0, 1].map(_ => open_tab(fair_address))
+  tabs = [0, 1].map(_ => open_tab(fair.address))
   for tab in tabs { tab.press("space") }
-  wait(1s + 540ms * 4)
+  var player = follow(tabs[first])
+  player.wait_until(0.0)
   for tab in tabs { tab.set_frame_rate(2) }
 
   // The first rings a stray, and then both ring every note.
-  var player = Player { tab: tabs[first] }
   player.ring_on([3.0])
-  for beat in fair_owed {
+  for beat in fair.owed {
     player.wait_until(beat)
     for tab in tabs { tab.press("space") }
   }
 
-  player.finish()
-  expect tabs[1 - first].name_of(css(".award .stars")) == "3 of 3 stars"
+  player.wait_until(fair.end)
+  expect stars_shown(tabs[1 - first]) == "3 of 3 stars"
   expect stars_by_level(open_tab("/"))[2] == 2
   expect [first, 1 - first].map(at => tabs[at].count(css(".practice"))) == [0, 1]
 }
 
 test "a go with only free presses costs nothing, and practice doesn't lower the stars" {
   set_time_limit(120s)
-  tab = open_tab(fair_address)
+  tab = open_tab(fair.address)
   tab.press("space")
-  wait(1s)
-  var player = Player { tab, beat: -4.0 }
-  tab.set_frame_rate(2)
+  var player = follow(tab)
   player.ring_on([-4.0])
+  tab.set_frame_rate(2)
   player.wait_until(58.0)
   tab.press("escape")
   expect tab.is_visible("The choir has stopped.") and not tab.screen().contains("practice")
-  play_perfectly(tab)
+  play(tab, fair.owed)
+  expect stars_shown(tab) == "3 of 3 stars"
   expect tab.count(css(".practice")) == 0
   tab.click("This tune again")
   expect tab.is_visible(next_is_practice) and tab.is_visible("A new tune")
-  player.begin()
-  player.ring_on([3.0])
+  begin(tab).ring_on([3.0])
   expect not tab.is_visible(next_is_practice)
   tab.press("escape")
   tab.click("Levels")
@@ -218,18 +204,19 @@ test "a go with only free presses costs nothing, and practice doesn't lower the 
 
 test "a stray in a tab that's then closed makes just that tune practice in every other" {
   set_time_limit(120s)
-  second = open_tab(fair_address)
-  var player = begin_fair()
+  second = open_tab(fair.address)
+  var player = begin(open_tab(fair.address), frame_rate: 10)
   expect not second.is_visible(next_is_practice)
   player.ring_on([3.0])
 
   // Nothing is left to be saved as the tab closes.
   expect second.is_visible(next_is_practice)
   cut_short(player.tab, :closing)
-  play_perfectly(second)
+  play(second, fair.owed)
+  expect stars_shown(second) == "3 of 3 stars"
   expect second.texts(css(".practice")) == [stars_not_kept]
   expect stars_by_level(open_tab("/")) == [0, 0, 0, 0, 0, 0]
-  expect open_tab(fair_address).is_visible(next_is_practice)
+  expect open_tab(fair.address).is_visible(next_is_practice)
   for other in ["/?level=fair&tune=2", "/?level=mirror&tune=1"] {
     expect not open_tab(other).screen().contains("practice")
   }
@@ -237,24 +224,25 @@ test "a stray in a tab that's then closed makes just that tune practice in every
 
 test "a tab that hasn't heard of another's go still keeps no stars" {
   set_time_limit(120s)
-  tab = open_tab(fair_address)
+  tab = open_tab(fair.address)
   kept = diary_of([`{"level":"fair","seed":1,"stars":0}`])
   tab.store(:local, "diary", kept, is_heard: false)
-  play_perfectly(tab)
+  play(tab, fair.owed)
+  expect stars_shown(tab) == "3 of 3 stars"
   expect tab.texts(css(".practice")) == [stars_not_kept] and tab.stored(:local, "diary") == kept
 }
 
 test "in place of practice, a click or either key gives a new tune of the level" {
-  tab = open_tab(fair_address)
+  tab = open_tab(fair.address)
   tab.store(:local, "diary", diary_of([`{"level":"fair","seed":1,"stars":0}`]))
   key = each(none, some("enter"), some("space"))
   if key is some(name) { tab.press_in("A new tune", name) } else { tab.click("A new tune") }
-  expect tab.address().starts_with("/?level=fair&") and tab.address() != fair_address
+  expect tab.address().starts_with("/?level=fair&") and tab.address() != fair.address
   expect tab.is_focused("Ring to begin") and not tab.is_visible(next_is_practice)
 }
 
 test "a go that couldn't be saved still counts in its own tab, which says so as the choir stops" {
-  var player = begin_fair()
+  var player = begin(open_tab(fair.address), frame_rate: 10)
   player.tab.set_storage_full(true)
   player.ring_on([3.0])
   expect not player.tab.screen().contains("be saved")

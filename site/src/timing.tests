@@ -1,6 +1,6 @@
 import test_tabs { BrowserTab, css, open_tab, role, wait }
 import ./helpers {
-  SilentSpeaker, begin_run, fair_address, fair_owed, full, late, slow, stars_by_level,
+  SilentSpeaker, begin, fair, full, late, midnight, play, slow, stars_by_level, stars_shown,
 }
 import ./sound/speaker { Speaker }
 
@@ -10,20 +10,11 @@ const switch = "Relaxed timing"
 const judged_relaxed = "Judged with relaxed timing."
 const all_rung = "You rang 6 of your 6 notes, with no stray rings."
 
-fn open_relaxed(address: Str = fair_address) -> BrowserTab {
+fn open_relaxed(address: Str = fair.address) -> BrowserTab {
   tab = open_tab(address)
   tab.click(switch)
   tab
 }
-
-// Plays the fair tune in a tab that's ready to begin it.
-fn play(tab: BrowserTab, beats: [F64]) {
-  var player = begin_run(tab, full)
-  player.ring_on(beats)
-  player.finish()
-}
-
-fn stars(tab: BrowserTab) -> Text { tab.name_of(css(".award .stars")) }
 
 fn in_phrase(number: Int, selector: Str) -> Text { css(".sheet li:nth-child({number}) {selector}") }
 
@@ -31,15 +22,17 @@ fn mentions_timing(tab: BrowserTab) -> Bool { tab.screen().lower_ascii().contain
 
 test "the switch is off at first, and turning it on doesn't give a tune another go for stars" {
   set_time_limit(120s)
-  tab = open_tab(fair_address)
+  tab = open_tab(fair.address)
   expect not tab.is_checked(role(:switch, switch))
-  play(tab, late(fair_owed, 250.0, full))
+  play(tab, late(fair.owed, 250.0, full))
   expect tab.is_visible("You rang 0 of your 6 notes, with 6 stray rings.")
   expect tab.texts(css(".mark text")) == List.filled(6, "late") and not mentions_timing(tab)
   tab.click("This tune again")
   tab.click(switch)
-  play(tab, late(fair_owed, 250.0, full))
-  expect stars(tab) == "3 of 3 stars" and tab.count(css(".practice")) == 1 and mentions_timing(tab)
+  play(tab, late(fair.owed, 250.0, full))
+  expect stars_shown(tab) == "3 of 3 stars"
+    and tab.count(css(".practice")) == 1
+    and mentions_timing(tab)
   tab.click("Levels")
   expect stars_by_level(tab) == [0, 0, 0, 0, 0, 0]
 }
@@ -47,15 +40,15 @@ test "the switch is off at first, and turning it on doesn't give a tune another 
 test "with the switch on, presses that are nearer the next beat earn their notes and the stars" {
   set_time_limit(120s)
   tab = open_relaxed()
-  var player = begin_run(tab, full)
-  for order, beat in late(fair_owed, 300.0, full) {
+  var player = begin(tab)
+  for order, beat in late(fair.owed, 300.0, full) {
     player.ring_on([beat])
 
     // A phrase's lights have gone by the time that the player is next needed.
     expect tab.count(css(".rung")) == 1 + order % 2 and tab.count(css(".stray")) == 0
   }
 
-  player.finish()
+  player.wait_until(fair.end)
   expect tab.is_visible(all_rung) and tab.is_visible(judged_relaxed)
   expect not tab.is_visible("Drill my mistakes")
 
@@ -66,9 +59,9 @@ test "with the switch on, presses that are nearer the next beat earn their notes
   tab.click("Copy a link")
   link = tab.copied() else ""
   expect link.starts_with("http")
-    and link.ends_with(fair_address)
+    and link.ends_with(fair.address)
     and link.split('?').list().size == 2
-  expect not open_tab(fair_address, browser: "friend").is_checked(switch)
+  expect not open_tab(fair.address, browser: "friend").is_checked(switch)
   tab.click("Levels")
   expect stars_by_level(tab) == [0, 0, 3, 0, 0, 0]
 }
@@ -78,20 +71,20 @@ test "exactly three fifths counts, and a score and its drill keep their timing" 
   tab = open_relaxed()
   play(tab, [25.4, 30.6, 50.0 + 325.0 / 540.0, 53.0, 76.0, 78.0])
   expect tab.is_visible("You rang 5 of your 6 notes, with 1 stray ring.")
-  expect stars(tab) == "2 of 3 stars" and tab.is_visible(judged_relaxed)
+  expect stars_shown(tab) == "2 of 3 stars" and tab.is_visible(judged_relaxed)
   expect tab.texts(in_phrase(7, "text")) == ["a rest"] and tab.count(css(".mark.stray")) == 1
 
   score = tab.screen()
-  other = open_tab(fair_address)
+  other = open_tab(fair.address)
   other.click(switch)
   expect not other.is_checked(switch) and tab.screen() == score
   tab.click("Drill my mistakes")
   expect tab.texts(css(".checklist li")) == ["7"]
-  var player = begin_run(tab, slow)
+  var player = begin(tab, slow)
   player.ring_on(late([26.0, 29.0], 480.0, slow))
   player.wait_until(35.0)
   expect tab.is_visible("Your last finished run was clean.")
-  player = begin_run(tab, full)
+  player = begin(tab)
   player.ring_on(late([10.0, 13.0], 330.0, full))
   player.wait_until(19.0)
   expect tab.is_visible("Your last finished run had 2 missed notes and 2 strays.")
@@ -107,23 +100,21 @@ test "with the switch on, a press that earns nothing is marked by its nearest be
   tab = open_relaxed()
   play(tab, [26.0, 26.0 + 200.0 / 540.0, 30.0, 50.0, 53.0, 76.0, 76.0 + 300.0 / 540.0, 78.0])
   expect tab.is_visible("You rang 6 of your 6 notes, with 2 stray rings.")
-  expect stars(tab) == "2 of 3 stars" and tab.texts(css(".mark text")) == ["twice", "a rest"]
+  expect stars_shown(tab) == "2 of 3 stars" and tab.texts(css(".mark text")) == ["twice", "a rest"]
   tab.click("Drill my mistakes")
   expect tab.texts(css(".checklist li")) == ["4", "10"]
 }
 
 test "at midnight, steadily late or early presses earn two notes that come together" {
   set_time_limit(120s)
-  tab = open_relaxed("/?level=midnight&tune=1")
-  var player = begin_run(tab, 480)
-  player.ring_on(late([53.0, 54.0, 60.0, 62.0, 83.0, 91.0, 94.0], each(288.0, -288.0), 480))
-  player.wait_until(110.0)
+  tab = open_relaxed(midnight.address)
+  play(tab, late(midnight.owed, each(288.0, -288.0), midnight.beat_length), midnight)
   expect tab.is_visible("You rang 7 of your 7 notes, with no stray rings.")
 }
 
 test "the switch works by keyboard, is remembered, and is offered only while the choir waits" {
   set_time_limit(120s)
-  tab = open_tab(fair_address)
+  tab = open_tab(fair.address)
   tab.press("shift+tab")
   for is_on in [true, false, true] {
     tab.press("space")
@@ -137,14 +128,14 @@ test "the switch works by keyboard, is remembered, and is offered only while the
   tab.visit("/?level=evensong&tune=1")
   expect tab.is_checked(switch)
 
-  tab.visit(fair_address)
-  begin_run(tab, full).wait_until(3.0)
+  tab.visit(fair.address)
+  begin(tab).wait_until(3.0)
   expect not mentions_timing(tab)
   tab.press("escape")
   tab.click(switch)
   expect tab.is_visible("The choir has stopped.") and Speaker.play_now.calls.size == 1
-  play(tab, fair_owed)
-  expect stars(tab) == "3 of 3 stars" and not mentions_timing(tab)
+  play(tab, fair.owed)
+  expect stars_shown(tab) == "3 of 3 stars" and not mentions_timing(tab)
   tab.click("Levels")
   expect stars_by_level(tab) == [0, 0, 3, 0, 0, 0]
 }
@@ -152,17 +143,17 @@ test "the switch works by keyboard, is remembered, and is offered only while the
 test "a go and its drill keep their timing, though another tab works the switch meanwhile" {
   set_time_limit(120s)
   is_relaxed = each(true, false)
-  (tab, other) = (open_tab(fair_address), open_tab(fair_address))
+  (tab, other) = (open_tab(fair.address), open_tab(fair.address))
   if is_relaxed { other.click(switch) }
-  var player = begin_run(tab, full)
+  var player = begin(tab)
   other.click(switch)
-  player.ring_on(late(fair_owed[2..], 250.0, full))
-  player.finish()
+  player.ring_on(late(fair.owed[2..], 250.0, full))
+  player.wait_until(fair.end)
   expect tab.count(css(".note.rung")) == if is_relaxed { 4 } else { 0 }
   expect tab.is_visible(judged_relaxed) == is_relaxed
 
   tab.click("Drill my mistakes")
-  player = begin_run(tab, slow)
+  player = begin(tab, slow)
   player.ring_on(late([18.0, 22.0], 400.0, slow))
   player.wait_until(27.0)
   expect tab.is_visible("Your last finished run was clean.") == is_relaxed
@@ -170,13 +161,13 @@ test "a go and its drill keep their timing, though another tab works the switch 
 
 test "a switch that can't be saved works for every tune until a reload" {
   set_time_limit(120s)
-  tab = open_tab(fair_address)
+  tab = open_tab(fair.address)
   tab.set_storage_full(true)
   tab.click(switch)
   expect tab.is_checked(switch) and not tab.screen().contains("save")
   tab.hide()
   tab.show()
-  play(tab, late(fair_owed, 300.0, full))
+  play(tab, late(fair.owed, 300.0, full))
   expect tab.is_visible(all_rung) and tab.is_visible(judged_relaxed)
   tab.click("Levels")
   tab.click("Take the empty place")
@@ -186,7 +177,7 @@ test "a switch that can't be saved works for every tune until a reload" {
 }
 
 test "a saved switch that can't be read is off, and still works" {
-  tab = open_tab(fair_address)
+  tab = open_tab(fair.address)
   tab.store(:local, "relaxed", "maybe")
   tab.reload()
   expect not tab.is_checked(switch)
