@@ -1,8 +1,8 @@
 // Where the bell is, as a tune or a run begins and goes on. These tests run in Chromium.
-import test_tabs { BoundingBox, BrowserTab, css, open_blank_tab, open_tab, role, wait }
+import test_tabs { BoundingBox, BrowserTab, css, open_tab, role, wait }
 import ./helpers {
-  SilentSpeaker, begin, drill_phrase_7, fair, follow, midnight, play, slow, stars_by_level,
-  window_sizes,
+  SilentSpeaker, begin, drill_after, fair, follow, midnight, open_touch_screen, play,
+  slip_in_phrase_7, slow, stars_by_level, window_sizes,
 }
 import ./sound/speaker { Speaker }
 
@@ -42,10 +42,7 @@ test "in a short window, clicks on the spot that began the tune earn three stars
 
 test "on a short touch screen, the tap that begins the tune also allows its sound" {
   set_time_limit(120s)
-  tab = open_blank_tab()
-  tab.add_touch_screen()
-  tab.resize(1024, 530)
-  tab.visit(fair.address)
+  tab = open_touch_screen(fair.address, 1024, 530)
   tab.finger_down("Ring to begin", 192.0, 32.0)
   wait(100ms)
   wakings = Speaker.wake.calls.size
@@ -112,7 +109,7 @@ test "in any window, the bell keeps its place on the fullest start screen, even 
 
 test "in any window, the bell is in view and in one place before, during and after a run" {
   set_time_limit(120s)
-  tab = drill_phrase_7()
+  tab = drill_after(slip_in_phrase_7)
   first = places(tab)
   var player = begin(tab, slow)
   player.wait_until(26.0)

@@ -1,6 +1,7 @@
 import test_tabs { BrowserTab, css, open_tab, wait }
 import ./helpers {
-  SilentSpeaker, begin, choir_bells, fair, fair_notes, follow, midnight, play, score_after,
+  Interruption, SilentSpeaker, begin, choir_bells, cut_short, fair, fair_notes, follow, midnight,
+  play, score_after,
 }
 import ./rules/choir { Sound }
 import ./rules/composer
@@ -137,13 +138,7 @@ test "an interrupted tune reveals nothing, and starts again with a clean slate" 
   set_time_limit(120s)
   var player = begin(open_tab(fair.address), frame_rate: 10)
   player.ring_on([3.0, 26.0])
-  if each(true, false) {
-    player.tab.press("escape")
-  } else {
-    player.tab.hide()
-    player.tab.show()
-  }
-
+  cut_short(player.tab, each(Interruption.escape, :hiding))
   sounds = Speaker.schedule.calls.size
   wait(2m)
   expect player.tab.is_visible("The choir has stopped.") and player.tab.count(css(".tally")) == 0

@@ -1,7 +1,7 @@
 import test_tabs { BrowserTab, css, open_tab, role, wait }
 import ./helpers {
-  SilentSpeaker, begin, drill_phrase_7, fair, fair_notes, follow, full, late, midnight, play,
-  score_after, slow, stars_shown,
+  Interruption, SilentSpeaker, begin, cut_short, drill_after, fair, fair_notes, follow, full,
+  in_phrase, late, midnight, play, score_after, slip_in_phrase_7, slow, stars_shown,
 }
 import ./rules/choir { Sound }
 import ./sound/speaker { Speaker }
@@ -34,12 +34,6 @@ fn play_run(tab: BrowserTab, phrases: [Int], beat_length: Int, beats: [F64]) {
   }
 
   expect heard_since(sent) == expected
-}
-
-fn drill_after(beats: [F64]) -> BrowserTab {
-  tab = score_after(beats)
-  tab.click("Drill my mistakes")
-  tab
 }
 
 test "only a score with a mistake offers a drill, even after a practice go" {
@@ -121,8 +115,7 @@ test "a skipped phrase isn't learned and demonstrates nothing, and another drill
 
 test "at midnight a drill has calls and lights, and the next go has neither" {
   set_time_limit(120s)
-  tab = score_after([], midnight)
-  tab.click("Drill my mistakes")
+  tab = drill_after([], midnight)
   expect checklist(tab) == ["7", "8", "11", "12"]
   drilled: List<(List<Text>, List<F64>)> = [
     (
@@ -184,13 +177,11 @@ const was_clean = "Your last finished run was clean."
 
 fn result(tab: BrowserTab) -> Text { tab.texts(role(:status)).join("|") }
 
-fn in_row(row: Int, selector: Str) -> Text { css(".sheet li:nth-child({row}) {selector}") }
-
 fn in_drilled(selector: Str) -> Text { css(".drilled {selector}") }
 
 test "a press is judged by the run's own beat, and a failed run goes back to slow" {
   set_time_limit(120s)
-  tab = drill_phrase_7()
+  tab = drill_after(slip_in_phrase_7)
   expect result(tab) == "" and tab.count(css(".sheet")) == 0
   play_run(tab, [1, 2, 6, 7], slow, late([26.0, 29.0], 300.0, slow))
   expect result(tab) == was_clean and heading(tab) == "Phrase 7, at full speed"
@@ -210,16 +201,16 @@ test "a press is judged by the run's own beat, and a failed run goes back to slo
   expect result(tab) == was_clean and heading(tab) == "You learned 1 of 1 phrase in 4 runs."
   tab.click("Back to the score")
   expect stars_shown(tab) == "2 of 3 stars"
-  expect tab.count(css(".note.missed")) == 1 and tab.count(in_row(7, ".note.missed")) == 1
+  expect tab.count(css(".note.missed")) == 1 and tab.count(in_phrase(7, ".note.missed")) == 1
 }
 
 test "a press in the lead-up is a stray, and those before and after the phrases are free" {
   set_time_limit(120s)
-  tab = drill_phrase_7()
+  tab = drill_after(slip_in_phrase_7)
   play_run(tab, [1, 2, 6, 7], slow, [19.0, 26.0, 29.0])
   expect result(tab) == "Your last finished run had 0 missed notes and 1 stray."
   expect tab.texts(css(".sheet .numeral")) == ["7", "1", "2", "6"]
-  expect tab.texts(in_row(3, "text")) == ["a rest"] and tab.count(css(".mark.stray")) == 1
+  expect tab.texts(in_phrase(3, "text")) == ["a rest"] and tab.count(css(".mark.stray")) == 1
   expect heading(tab) == "Phrase 7, slowly"
 
   tab.set_frame_rate(10)
@@ -236,7 +227,7 @@ test "a press in the lead-up is a stray, and those before and after the phrases 
 
 test "a run shows the choir and its lights, and neither sheet music nor the last result" {
   set_time_limit(120s)
-  tab = drill_phrase_7()
+  tab = drill_after(slip_in_phrase_7)
   play_run(tab, [1, 2, 6, 7], slow, [])
   expect result(tab) == "Your last finished run had 2 missed notes and 0 strays."
   expect tab.is_visible(css(".sheet"))
@@ -249,7 +240,7 @@ test "a run shows the choir and its lights, and neither sheet music nor the last
 
 test "a run that's stopped counts just if its phrase had ended" {
   set_time_limit(120s)
-  tab = drill_phrase_7()
+  tab = drill_after(slip_in_phrase_7)
   var player = begin(tab, slow)
   player.ring_on([26.0])
   tab.press("escape")
@@ -264,8 +255,7 @@ test "a run that's stopped counts just if its phrase had ended" {
 
   player = begin(tab)
   player.ring_on([3.0])
-  tab.hide()
-  tab.show()
+  cut_short(tab, :hiding)
   expect heading(tab) == "Phrase 7, at full speed" and result(tab) == was_clean
   expect tab.texts(css(".sheet .numeral")).size == 4 and tab.count(css(".mark.stray")) == 0
   play_run(tab, [6, 7], full, [10.0, 13.0])
@@ -274,32 +264,25 @@ test "a run that's stopped counts just if its phrase had ended" {
 
 const stopped = "The choir has stopped. An unfinished run doesn’t count."
 
+// Rings all the notes of phrase 7's first run, and expects `stop` to silence the choir.
+fn stop_perfect_run(tab: BrowserTab, stop: fn()) {
+  begin(tab, slow).ring_on([26.0, 29.0])
+  hushes = Speaker.hush.calls.size
+  stop()
+  sent = Speaker.schedule.calls.size
+  wait(12s)
+  expect Speaker.hush.calls.size == hushes + 1 and Speaker.schedule.calls.size == sent
+}
+
 test "each way of stopping silences a run, and even one with all its notes counts for nothing" {
   set_time_limit(120s)
-  tab = drill_phrase_7()
-  for way in 0..4 {
-    var player = begin(tab, slow)
-    player.ring_on([26.0, 29.0])
-    hushes = Speaker.hush.calls.size
-    match way {
-      0 => tab.press("escape")
-      1 => {
-        tab.hide()
-        tab.show()
-      }
-      2 => tab.set_frame_rate(1)
-      else => tab.click("Back to the score")
-    }
-
-    wait(2s)
-    sent = Speaker.schedule.calls.size
-    wait(10s)
-    expect Speaker.hush.calls.size == hushes + 1 and Speaker.schedule.calls.size == sent
-    if way < 3 {
-      expect heading(tab) == "Phrase 7, slowly" and result(tab) == ""
-    }
+  tab = drill_after(slip_in_phrase_7)
+  for way in [Interruption.escape, :hiding, :freeze] {
+    stop_perfect_run(tab, () => cut_short(tab, way))
+    expect heading(tab) == "Phrase 7, slowly" and result(tab) == ""
   }
 
+  stop_perfect_run(tab, () => tab.click("Back to the score"))
   expect tab.is_visible("Drill my mistakes")
 }
 
@@ -316,7 +299,7 @@ test "opening a drill silences what the score was playing" {
 
 test "at the end the bell sounds, but begins nothing and presses no button" {
   set_time_limit(120s)
-  tab = drill_phrase_7()
+  tab = drill_after(slip_in_phrase_7)
   tab.click("Skip this phrase")
   (sent, rung) = (Speaker.schedule.calls.size, Speaker.play_now.calls.size)
   tab.press("space")

@@ -30,13 +30,7 @@ test "Escape or hiding the tab just after the last note gives the score, and kee
   set_time_limit(120s)
   tab = open_tab(fair.address)
   approach(begin(tab), last_note, 100, fair.owed)
-  if each(true, false) {
-    tab.press("escape")
-  } else {
-    tab.hide()
-    tab.show()
-  }
-
+  cut_short(tab, each(Interruption.escape, :hiding))
   expect tab.texts(css(".tally")) == ["You rang 6 of your 6 notes, with no stray rings."]
   expect Speaker.hush.calls.size == 1 and stars_after_reload(tab)[2] == 3
 }
@@ -88,6 +82,7 @@ test "whatever cuts a go short, it keeps its stars just if its last note was due
   tab = open_tab("/?level={level.name}&tune={seed}")
   approach(begin(tab, level.beat_length), F64(last), delay, presses)
   cut_short(tab, way)
+  wait(10s)
   if way is :escape | :hiding | :freeze {
     expect tab.is_visible(css(".sheet")) == (after > 0)
     expect tab.is_visible("The choir has stopped.") == (after < 0)

@@ -1,5 +1,5 @@
 import random
-import test_tabs { BrowserTab, css, open_tab, wait }
+import test_tabs { BrowserTab, css, open_blank_tab, open_tab, wait }
 import ./rules/choir { Sound }
 import ./sound/speaker { Speaker }
 
@@ -99,22 +99,39 @@ pub fn score_after(beats: [F64], tune: Sample = fair) -> BrowserTab {
   tab
 }
 
-// Opens a drill, after a go that misses only the last note of phrase 7.
-pub fn drill_phrase_7() -> BrowserTab {
-  tab = score_after([26.0, 30.0, 50.0, 76.0, 78.0])
+// Opens the drill of that score.
+pub fn drill_after(beats: [F64], tune: Sample = fair) -> BrowserTab {
+  tab = score_after(beats, tune)
   tab.click("Drill my mistakes")
   tab
 }
 
+// This go at the fair tune misses only the last note of phrase 7.
+pub const slip_in_phrase_7: List<F64> = [26.0, 30.0, 50.0, 76.0, 78.0]
+
+// This one has a mistake in each of a tune's phrases, since nobody ever owes a second beat.
+pub fn stray_in_each(phrases: Size) -> List<F64> { List.filled_by(phrases, at => F64(8 * at + 1)) }
+
 pub fn late(beats: [F64], by: F64, beat_length: Int) -> List<F64> {
   beats.map(beat => beat + by / F64(beat_length))
 }
+
+// Looks in one row of the sheet music. On a tune's score, that's the phrase with this number.
+pub fn in_phrase(row: Int, selector: Str) -> Text { css(".sheet li:nth-child({row}) {selector}") }
 
 pub fn stars_shown(tab: BrowserTab) -> Text { tab.name_of(css(".award .stars")) }
 
 pub fn stars_by_level(tab: BrowserTab) -> List<Int> {
   expect tab.count(css(".levels li")) == 6
   List.filled_by(6, at => tab.count(css(".levels li:nth-child({at + 1}) .earned")))
+}
+
+pub fn open_touch_screen(address: Str, width: Int, height: Int) -> BrowserTab {
+  tab = open_blank_tab()
+  tab.add_touch_screen()
+  tab.resize(width, height)
+  tab.visit(address)
+  tab
 }
 
 // Windows from 320 by 568, or 568 by 320, up. A layout is tightest at the least sizes and on either
@@ -143,7 +160,10 @@ pub fn cut_short(tab: BrowserTab, way: Interruption) {
       tab.hide()
       tab.show()
     }
-    :freeze => tab.set_frame_rate(1)
+    :freeze => {
+      tab.set_frame_rate(1)
+      wait(2s)
+    }
     :leaving => tab.press_in("Levels", "enter")
 
     // A browser hides a page as it unloads. An unloading page can't call a test's fake speaker.
@@ -156,6 +176,4 @@ pub fn cut_short(tab: BrowserTab, way: Interruption) {
       tab.close()
     }
   }
-
-  wait(10s)
 }

@@ -1,9 +1,9 @@
 // These tests run in Chromium. Those that play a tune can't use the real speaker, since the choir
 // waits for its device, and that doesn't keep to a test's clock.
-import test_tabs { BrowserTab, css, open_blank_tab, open_tab, role, wait }
+import test_tabs { BrowserTab, css, open_tab, role, wait }
 import ./helpers {
-  Player, SilentSpeaker, begin, choir_bells, drill_phrase_7, fair, follow, full, midnight, play,
-  score_after, slow, window_sizes,
+  Player, SilentSpeaker, begin, choir_bells, drill_after, fair, follow, midnight, open_touch_screen,
+  play, score_after, slip_in_phrase_7, slow, stray_in_each, window_sizes,
 }
 import ./sound/speaker { Speaker }
 
@@ -112,11 +112,8 @@ fn tap_to_begin(tab: BrowserTab, beat_length: Int) -> Player {
 test "a drill works by touch at 320 pixels, and leaves the score playing as it did"
     with Speaker = SilentSpeaker {} {
   set_time_limit(120s)
-  tab = open_blank_tab()
-  tab.add_touch_screen()
-  tab.resize(320, 640)
-  tab.visit(fair.address)
-  play(tab, [26.0, 30.0, 50.0, 76.0, 78.0])
+  tab = open_touch_screen(fair.address, 320, 640)
+  play(tab, slip_in_phrase_7)
   score = tab.screen()
   performance = Speaker.schedule.calls.map(call => (call.args.sound, call.args.time))
 
@@ -147,7 +144,7 @@ test "between runs the drilled phrase is in view, and its lead-up can be scrolle
     with Speaker = SilentSpeaker {} {
   set_time_limit(120s)
   (width, height) = each((1280, 800), (320, 640))
-  tab = drill_phrase_7()
+  tab = drill_after(slip_in_phrase_7)
   tab.resize(width, height)
   wanted = [role(:status), css("h2"), css(".drilled li")].list()
   var player = begin(tab, slow)
@@ -170,27 +167,16 @@ test "between runs the drilled phrase is in view, and its lead-up can be scrolle
   expect are_in_view(tab, height, wanted + ["This tune again"])
 }
 
-// Opens a drill on a touch screen, after a go that rang on these beats.
-fn drill_by_touch(address: Str, beat_length: Int, beats: [F64]) -> BrowserTab {
-  tab = open_blank_tab()
-  tab.add_touch_screen()
-  tab.resize(640, 320)
-  tab.visit(address)
-  var player = begin(tab, beat_length)
-  player.ring_on(beats)
-  player.wait_until(110.0)
-  tab.tap("Drill my mistakes")
-  tab
-}
-
 test "on a small phone held sideways, the drilled phrase's marks are in view, even after a stop"
     with Speaker = SilentSpeaker {} {
   set_time_limit(120s)
   (go, run, phrases, next) = each(
-    ([26.0, 30.0, 50.0, 76.0, 78.0].list(), [26.0, 27.0], 4, "Phrase 7, slowly"),
-    (List.filled_by(11, at => F64(8 * at + 1)), [2.0, 3.0], 1, "Phrase 1, slowly"),
+    (slip_in_phrase_7, [26.0, 27.0], 4, "Phrase 7, slowly"),
+    (stray_in_each(11), [2.0, 3.0], 1, "Phrase 1, slowly"),
   )
-  tab = drill_by_touch(fair.address, full, go)
+  tab = open_touch_screen(fair.address, 640, 320)
+  play(tab, go)
+  tab.tap("Drill my mistakes")
   var player = tap_to_begin(tab, slow)
   player.ring_on(run)
   player.wait_until(F64(8 * phrases + 3))
@@ -231,8 +217,7 @@ fn windows_that_hide(tab: BrowserTab, selector: Str) -> List<(Int, Int)> {
 test "between the longest drill's runs, all that matters is in view in any window from 640 by 320"
     with Speaker = SilentSpeaker {} {
   set_time_limit(120s)
-  tab = score_after(List.filled_by(13, at => F64(8 * at + 1)), midnight)
-  tab.click("Drill my mistakes")
+  tab = drill_after(stray_in_each(13), midnight)
   for _ in 0..11 { tab.click("Skip this phrase") }
 
   // Phrase 12 has the longest caption, and gets a word at each end of its staff.
@@ -254,10 +239,7 @@ test "the switch works by touch at 320 pixels, and is in view with the bell"
     with Speaker = SilentSpeaker {} {
   set_time_limit(120s)
   level = each("fair", "midnight")
-  tab = open_blank_tab()
-  tab.add_touch_screen()
-  tab.resize(320, 640)
-  tab.visit("/?level={level}&tune=1")
+  tab = open_touch_screen("/?level={level}&tune=1", 320, 640)
   expect are_in_view(tab, 640, [css(".timing")])
   tab.store(:local, "diary", `{"entries":[{"level":"` + level + `","seed":1,"stars":0}]}`)
   expect are_in_view(tab, 640, [css(".timing"), css(".next-go")])
@@ -271,7 +253,7 @@ test "the switch works by touch at 320 pixels, and is in view with the bell"
 test "the longest drill fits any screen, and its bell never moves" with Speaker = SilentSpeaker {} {
   set_time_limit(120s)
   (width, height) = each((320, 568), (740, 360), (1280, 640))
-  tab = score_after(List.filled_by(13, at => F64(8 * at + 1)), midnight)
+  tab = score_after(stray_in_each(13), midnight)
   tab.resize(width, height)
   tab.click("Drill my mistakes")
   expect tab.count(css(".checklist li")) == 13

@@ -1,10 +1,10 @@
 import test_tabs { css, open_tab, role, wait }
-import ./helpers { SilentSpeaker, begin, choir_bells, fair, follow, play, score_after, stars_shown }
+import ./helpers {
+  SilentSpeaker, begin, choir_bells, fair, follow, in_phrase, play, score_after, stars_shown,
+}
 import ./sound/speaker { Speaker }
 
 with test_tabs, Speaker = SilentSpeaker {}
-
-fn in_phrase(number: Int, selector: Str) -> Text { css(".sheet li:nth-child({number}) {selector}") }
 
 test "the score stays hidden until the tune is over" {
   var player = begin(open_tab(fair.address), frame_rate: 10)

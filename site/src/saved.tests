@@ -79,6 +79,7 @@ test "however the choir is cut short, a tune counts just if its last phrase was 
   // This is what closing or reloading the tab would leave. A closing tab can't call a test's fake.
   expect stars_by_level(open_tab("/"))[2] == stars
   cut_short(tab, way)
+  wait(10s)
   expect tab.is_visible(css(".sheet")) == (is_over and way != :leaving)
   tab.visit("/")
   expect stars_by_level(tab)[2] == stars
@@ -151,6 +152,7 @@ test "however a go is cut short, the next keeps stars just if that one had no co
   var player = begin(open_tab(fair.address))
   player.ring_on(beats)
   cut_short(player.tab, way)
+  wait(10s)
   tab = open_tab(fair.address)
   play(tab, fair.owed)
   expect stars_shown(tab) == "3 of 3 stars"

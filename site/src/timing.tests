@@ -1,6 +1,7 @@
 import test_tabs { BrowserTab, css, open_tab, role, wait }
 import ./helpers {
-  SilentSpeaker, begin, fair, full, late, midnight, play, slow, stars_by_level, stars_shown,
+  SilentSpeaker, begin, fair, full, in_phrase, late, midnight, play, slow, stars_by_level,
+  stars_shown,
 }
 import ./sound/speaker { Speaker }
 
@@ -15,8 +16,6 @@ fn open_relaxed(address: Str = fair.address) -> BrowserTab {
   tab.click(switch)
   tab
 }
-
-fn in_phrase(number: Int, selector: Str) -> Text { css(".sheet li:nth-child({number}) {selector}") }
 
 fn mentions_timing(tab: BrowserTab) -> Bool { tab.screen().lower_ascii().contains("relaxed") }
 
