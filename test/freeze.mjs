@@ -12,10 +12,7 @@ const lastNote = due(86);
 
 // Plays every note, and then has things go wrong. Returns the stars that were kept.
 async function playUntil(studio, presses, time, { freeze = 0, key, isInterrupted }) {
-  for (const press of [0, ...presses]) {
-    await studio.waitUntil(press);
-    studio.press("Space");
-  }
+  await studio.ringAt([0, ...presses]);
   await studio.waitUntil(time);
   if (freeze) await studio.freezeUntil(time + freeze);
   if (key) studio.press(key);

@@ -5,7 +5,9 @@ import assert from "node:assert/strict";
 import { after, test } from "node:test";
 import { startChromium } from "./studio/chromium.mjs";
 import { bellHertz, loudness, strength, strikes } from "./studio/ear.mjs";
-import { assertHeard, choirsPart, due, fair, ringAt, yourBell } from "./studio/fair.mjs";
+import {
+  assertHeard, choirsPart, due, fair, ringAndListen, startingAt, yourBell,
+} from "./studio/fair.mjs";
 
 const chromium = await startChromium(process.env.SITE);
 after(() => chromium.stop());
@@ -34,7 +36,8 @@ for (const [kind, device] of [
   ["in a browser that doesn't tell its latency", { tellsLatency: false }],
 ]) {
   test(`the choir is on the beat ${kind}`, async () => {
-    assertHeard(await chromium.record(fair, device, ringAt, [0], due(7)), due(-2), firstPhrase);
+    const recording = await chromium.record(fair, device, ringAndListen, [0], due(7));
+    assertHeard(recording, due(-2), firstPhrase);
   });
 }
 
@@ -67,18 +70,17 @@ test("the page's first example keeps its rhythm on a device that's slow to start
   assertHeard(recording, 0, [2, 3, 4].map((bell, beat) => ({ bell, time: first.time + 500 * beat })));
 });
 
-// Begins a tune, and has something go wrong after its first note. Returns when that note was shown.
+// Begins a tune, and has something go wrong after its first note. Returns when that note was due.
 async function playThrough(studio, { freeze, isInterrupted }) {
   studio.press("Space");
-  let shown = 0;
-  while (!document.querySelector(".sounding")) await studio.waitUntil((shown += 40));
+  const start = await studio.findFirstBeat();
 
   // With no latency, the third note is just about to be sent.
-  await studio.waitUntil(shown + 320);
-  if (freeze) await studio.freezeUntil(shown + 320 + freeze);
+  await studio.waitUntil(start + 340);
+  if (freeze) await studio.freezeUntil(studio.now() + freeze);
   if (isInterrupted) studio.interrupt();
-  await studio.waitUntil(shown + 7 * 540);
-  return shown;
+  await studio.waitUntil(start + 20 + 7 * 540);
+  return start;
 }
 
 for (const device of [
@@ -94,10 +96,8 @@ for (const device of [
     const kind = JSON.stringify({ ...device, ...mishap });
     test(`each note is heard on the beat that's shown, until the choir stops: ${kind}`, async () => {
       const recording = await chromium.record(fair, device, playThrough, mishap);
-
-      // The first beat fell at some time during the frame before it was shown.
-      const start = recording.seen - 20;
-      const notes = firstPhrase.map(note => ({ ...note, time: note.time - due(0) + start }));
+      const start = recording.seen;
+      const notes = startingAt(start, firstPhrase);
       const heard = strikes(recording).filter(strike => strike.bell !== yourBell);
       const hasStopped = recording.screen.includes("The choir has stopped.");
       assert.ok(mishap.mayStop || !hasStopped, "the choir stopped for no reason");
@@ -135,7 +135,7 @@ test("the choir begins on Chromium's own device, in real time", async () => {
 });
 
 test("the count-in is four taps, on the beat", async () => {
-  const recording = await chromium.record(fair, {}, ringAt, [0], due(0));
+  const recording = await chromium.record(fair, {}, ringAndListen, [0], due(0));
   for (const time of [-4, -3, -2, -1].map(due)) {
     assert.ok(loudness(recording, time - 200, time) < 0.05, `it isn't quiet before ${time}`);
     assert.ok(loudness(recording, time, time + 20) > 0.2, `there's no tap at ${time}`);

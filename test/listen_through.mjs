@@ -5,14 +5,14 @@ import { after, test } from "node:test";
 import { startChromium } from "./studio/chromium.mjs";
 import { bellHertz, peak, strength } from "./studio/ear.mjs";
 import {
-  assertHeard, choirsPart, closingChord, due, fair, ringAt, score, yourBell, yourPart,
+  assertHeard, choirsPart, closingChord, due, fair, ringAndListen, score, yourBell, yourPart,
 } from "./studio/fair.mjs";
 
 const chromium = await startChromium(process.env.SITE);
 after(() => chromium.stop());
 
 test("the choir sounds each of its notes on the beat, and never your pitch", async () => {
-  const recording = await chromium.record(fair, {}, ringAt, [0], due(93));
+  const recording = await chromium.record(fair, {}, ringAndListen, [0], due(93));
   assertHeard(recording, due(-4), [...choirsPart, ...closingChord]);
   assert.ok(recording.ears.every(samples => peak(samples) < 1), "it clips");
 
@@ -29,7 +29,8 @@ test("the choir sounds each of its notes on the beat, and never your pitch", asy
 test("on slow headphones, a press on the beat that's heard earns its note", async () => {
   // This is more than a press may be out by.
   const latency = 240;
-  const recording = await chromium.record(fair, { latency }, ringAt, [0, ...yourPart], due(93));
+  const presses = [0, ...yourPart];
+  const recording = await chromium.record(fair, { latency }, ringAndListen, presses, due(93));
   const rung = yourPart.map(time => ({ bell: yourBell, time: time + latency }));
   assertHeard(recording, due(-4), [...choirsPart, ...rung, ...closingChord]);
   assert.match(recording.screen, /You rang 6 of your 6 notes, with no stray rings/);
@@ -48,10 +49,7 @@ test("a drill's slow run is heard on its own beat, with your pitch only where yo
     studio.press("Space");
     await studio.waitUntil(opened);
     studio.click("Drill my mistakes");
-    for (const time of [opened, ...presses]) {
-      await studio.waitUntil(time);
-      studio.press("Space");
-    }
+    await studio.ringAt([opened, ...presses]);
     await studio.waitUntil(end);
   }, opened, presses, slowly(28));
   assertHeard(recording, slowly(-4), notes);

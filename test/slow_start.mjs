@@ -4,7 +4,7 @@ import assert from "node:assert/strict";
 import { after, test } from "node:test";
 import { startChromium } from "./studio/chromium.mjs";
 import { loudness, strikes } from "./studio/ear.mjs";
-import { assertHeard, choirsPart, due, fair, yourPart } from "./studio/fair.mjs";
+import { assertHeard, choirsPart, due, fair, startingAt, yourPart } from "./studio/fair.mjs";
 
 const chromium = await startChromium(process.env.SITE);
 after(() => chromium.stop());
@@ -16,17 +16,8 @@ async function beginSlowly(studio, { at = 0, length, holdsFrame, isImpatient }, 
   await studio.waitUntil(at);
   await (holdsFrame ? studio.holdFrameUntil(at + length) : studio.freezeUntil(at + length));
   if (isImpatient) studio.press("Space");
-  let shown = at + length;
-  while (!document.querySelector(".sounding") && shown < at + length + 8000) {
-    await studio.waitUntil((shown += 40));
-  }
-
-  // The first beat fell at some time during the frame before it was shown.
-  const start = shown - 20;
-  for (const time of presses) {
-    await studio.waitUntil(start + time);
-    studio.press("Space");
-  }
+  const start = await studio.findFirstBeat(8000);
+  await studio.ringAt(presses.map(time => start + time));
   await studio.waitUntil(start + end);
   return { start, diary: localStorage.diary };
 }
@@ -66,8 +57,7 @@ for (const [order, stall] of stalls.entries()) {
     const recording = await chromium.record(fair, device, beginSlowly, stall, [], 540 * 3);
     assertCountedIn(recording);
     const { start, diary } = recording.seen;
-    const notes = choirsPart.slice(0, 3).map(note => ({ ...note, time: note.time - due(0) + start }));
-    assertHeard(recording, start - 540, notes);
+    assertHeard(recording, start - 540, startingAt(start, choirsPart.slice(0, 3)));
     assert.equal(diary, undefined);
   });
 }

@@ -159,6 +159,24 @@ function takeOverClocks({
       }
     },
 
+    async ringAt(times) {
+      for (const time of times) {
+        await this.waitUntil(time);
+        this.press("Space");
+      }
+    },
+
+    // Waits for the choir's first bell to be raised, and returns when its beat fell. That was at
+    // some time during the frame before.
+    async findFirstBeat(patience = 12_000) {
+      const deadline = this.now() + patience;
+      while (!document.querySelector(".sounding")) {
+        if (this.now() >= deadline) throw new Error("The choir didn't begin.");
+        await this.waitUntil(this.now() + frameLength);
+      }
+      return this.now() - frameLength / 2;
+    },
+
     click(label) {
       const controls = [...document.querySelectorAll("a, button")];
       controls.find(control => (control.ariaLabel ?? control.textContent) === label).click();

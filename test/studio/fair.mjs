@@ -19,6 +19,10 @@ export const choirsPart = melody.filter(note => note.bell !== yourBell);
 export const yourPart = melody.filter(note => note.bell === yourBell).map(note => note.time);
 export const closingChord = [0, 2, 4, 7].map(bell => ({ bell, time: due(88) }));
 
+// These notes of the tune, if its first beat falls at `start`.
+export const startingAt = (start, notes) =>
+  notes.map(note => ({ ...note, time: note.time - due(0) + start }));
+
 // The ear places most strikes within 5 ms, but a bell that's still ringing only within 30. A press
 // may be out by 216.
 const tolerance = 40;
@@ -35,10 +39,8 @@ export function assertHeard(recording, from, notes) {
   );
 }
 
-export async function ringAt(studio, times, end) {
-  for (const time of times) {
-    await studio.waitUntil(time);
-    studio.press("Space");
-  }
+// A scene that rings at these times, and listens until `end`.
+export async function ringAndListen(studio, times, end) {
+  await studio.ringAt(times);
   await studio.waitUntil(end);
 }
