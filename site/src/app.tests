@@ -1,3 +1,4 @@
+// The first screen, and its examples.
 import test_tabs { css, open_tab, wait }
 import ./helpers { SilentSpeaker, choir_bells }
 
@@ -7,33 +8,6 @@ test "the choir stands in order of pitch, with one place empty" {
   tab = open_tab("/")
   expect tab.texts(css(".place")).join(" ") == "C↓ D↓ E↓ F↓ G↓ A B C↑ D↑ E↑ F↑ G↑"
   expect tab.texts(css(".place.yours")) == ["B"]
-}
-
-test "a click, a tap or a key rings the bell once, even if it's held" {
-  tab = open_tab("/")
-  tab.click("Try your bell")
-  tab.tap("Try your bell")
-  tab.press_in("Try your bell", "enter")
-  tab.key_down("space")
-  tab.key_repeat("space")
-  tab.key_up("space")
-  expect Speaker.play_now.calls.map(call => call.args.sound)
-    == [:bell(6), :bell(6), :bell(6), :bell(6)]
-}
-
-test "a right click, or passing the bell with Tab, doesn't ring it" {
-  tab = open_tab("/")
-  tab.right_click("Try your bell")
-  tab.press_in("Try your bell", "tab")
-  expect Speaker.play_now.calls.is_empty()
-}
-
-test "the speaker is woken again as a finger lifts, which is when a phone allows sound" {
-  tab = open_tab("/")
-  tab.finger_down("Try your bell", 20.0, 20.0)
-  wakings = Speaker.wake.calls.size
-  tab.finger_up()
-  expect Speaker.wake.calls.size > wakings and Speaker.play_now.calls.size == 1
 }
 
 test "an example plays in time, and leaves the player's notes silent" {

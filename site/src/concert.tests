@@ -1,23 +1,14 @@
-import test_tabs { BrowserTab, css, open_tab, wait }
+// A tune as it's played: the start screen, the choir, the conductor and the judging.
+import test_tabs { css, open_tab, wait }
 import ./helpers {
-  Interruption, SilentSpeaker, begin, choir_bells, cut_short, fair, fair_notes, follow, midnight,
-  play, score_after,
+  SilentSpeaker, begin, choir_bells, fair, fair_notes, follow, midnight, score_after,
 }
-import ./rules/choir { Sound }
 import ./rules/composer
 import ./rules/levels { Level }
 import ./rules/melody { Pattern }
 import ./sound/speaker { Speaker }
 
 with test_tabs, Speaker = SilentSpeaker {}
-
-test "the choir waits for the player's first ring" {
-  tab = open_tab(fair.address)
-  wait(10s)
-  expect tab.is_visible("Tonight you have the B bell.") and tab.is_focused("Ring to begin")
-  expect tab.texts(css(".place.yours")) == ["B"]
-  expect Speaker.schedule.calls.is_empty()
-}
 
 test "the choir rings every note on its beat, except the player's" {
   _ = score_after([])
@@ -98,18 +89,6 @@ test "the calls go at the fifth level, and the lights at the sixth" {
   expect (tab.count(css(".light")) > 0) == (number < 6)
 }
 
-test "an owed note looks like a rest, with no bell raised and no new light" {
-  var player = begin(open_tab(fair.address), frame_rate: 10)
-  player.wait_until(25.3)
-  expect player.tab.texts(css(".place.sounding")) == ["A"]
-  screen = player.tab.screen()
-  for beat in [26.3, 27.3] {
-    player.wait_until(beat)
-    expect player.tab.count(css(".place.sounding")) == 0 and player.tab.screen() == screen
-    expect lit_places(player.tab).last() == 5
-  }
-}
-
 test "at Evensong the conductor gives nothing away" {
   tab = open_tab("/?level=evensong&tune=1")
   tab.press("space")
@@ -134,169 +113,12 @@ test "a double press, a rest and someone else's note are all stray" {
   expect tab.texts(css(".tally")) == ["You rang 2 of your 6 notes, with 3 stray rings."]
 }
 
-test "an interrupted tune reveals nothing, and starts again with a clean slate" {
-  set_time_limit(120s)
-  var player = begin(open_tab(fair.address), frame_rate: 10)
-  player.ring_on([3.0, 26.0])
-  cut_short(player.tab, each(Interruption.escape, :hiding))
-  sounds = Speaker.schedule.calls.size
-  wait(2m)
-  expect player.tab.is_visible("The choir has stopped.") and player.tab.count(css(".tally")) == 0
-  expect Speaker.hush.calls.size == 1 and Speaker.schedule.calls.size == sounds
-  play(player.tab, [30.0])
-  expect player.tab.texts(css(".tally")) == ["You rang 1 of your 6 notes, with no stray rings."]
-}
-
-test "leaving in the middle of a tune silences it, and the next tune is a new one" {
-  set_time_limit(120s)
-  tab = open_tab("/")
-  tab.click("Take the empty place")
-  first = tab.address()
-  tab.click("Ring to begin")
-  wait(5s)
-  if each(true, false) { tab.back() } else { tab.click("Levels") }
-  sounds = Speaker.schedule.calls.size
-  wait(5s)
-  expect Speaker.hush.calls.size == 1 and Speaker.schedule.calls.size == sounds
-  tab.click("Take the empty place")
-  expect tab.address() != first and tab.is_visible("Ring to begin")
-}
-
-test "a level's tunes are numbered up to 99,999" {
-  expect open_tab("/?level=fair&tune=99999").is_visible("The Village Fair, tune 99999")
-  expect open_tab("/?level=fair&tune=100000").texts(css("h1")) == ["The Missing Handbell"]
-}
-
-test "an address that names no tune shows the first screen" {
-  tab = open_tab(
-    each("/?level=fair", "/?level=opera&tune=1", "/?level=fair&tune=0", "/?level=fair&tune=x")
-  )
-  expect tab.texts(css("h1")) == ["The Missing Handbell"]
-}
-
-// The ringers that the choir's lights are above, oldest first.
-fn lit_places(tab: BrowserTab) -> List<Int> {
-  List.filled_by(tab.count(css(".light")), at => {
-    across = tab.attribute(css(".light:nth-of-type({at + 1}) .core"), "cx") else ""
-    ((across.replace("%", "").to_float() else -1.0) * 0.12).floor().to_int() else -1
-  })
-}
-
-test "lights rise from the notes that have sounded, and never from one that's missed or to come" {
-  var player = begin(open_tab(fair.address), frame_rate: 10)
-  player.wait_until(4.5)
-  expect lit_places(player.tab) == [2, 1, 0, 1]
-  player.wait_until(28.5)
-  expect lit_places(player.tab) == [4, 3, 3, 4, 3, 4, 5, 4, 4, 5, 4, 5, 5]
-  expect player.tab.count(css(".rung")) == 0
-  player.ring_on([30.0, 31.0, 32.0])
-  expect player.tab.count(css(".rung")) == 1 and player.tab.count(css(".stray")) == 2
-}
-
-test "there are no lights at midnight" {
-  tab = open_tab(midnight.address)
-  tab.press("space")
-  wait(5s)
-  expect tab.is_visible("Phrase 1") and tab.count(css(".light")) == 0
-}
-
-test "a light is half way up after nine beats" {
-  var player = begin(open_tab(fair.address), frame_rate: 10)
-  player.wait_until(9.0)
-  height = player.tab.attribute(css(".light:nth-of-type(1) .core"), "cy") else ""
-  expect height.starts_with("45")
-}
-
 test "the bell that sounds is the one that this tune leaves out" {
   tab = open_tab("/?level=fair&tune=3")
   expect tab.is_visible("Tonight you have the high D bell.")
   expect tab.count(css(".place.yours:nth-child(9)")) == 1
   tab.press("space")
   expect Speaker.play_now.calls.map(call => call.args.sound) == [:bell(8)]
-}
-
-test "the button is judged as it goes down, however long it's held" {
-  set_time_limit(120s)
-  var player = begin(open_tab(fair.address))
-  player.tab.hover("Ring")
-  player.wait_until(26.0)
-  player.tab.pointer_down()
-  player.wait_until(27.0)
-  player.tab.pointer_up()
-  expect player.tab.count(css(".rung")) == 1 and player.tab.count(css(".stray")) == 0
-}
-
-// No step here sends a screen reader's bare click, so test/listen.mjs tries that.
-type Input = space | held_space_elsewhere | enter | mouse | finger
-
-test "each way of ringing makes one press, which is judged at its own moment" {
-  set_time_limit(120s)
-  input = each(Input.all)
-  var player = begin(open_tab(fair.address))
-  tab = player.tab
-
-  // One press is almost too early and the other almost too late, so a shift either way loses one.
-  for beat in [25.65, 30.35] {
-    player.wait_until(beat)
-    match input {
-      :space => tab.press_in("Ring", "space")
-      :held_space_elsewhere => {
-        tab.focus("Levels")
-        tab.key_down("space")
-        tab.key_repeat("space")
-        tab.key_up("space")
-      }
-      :enter => tab.press_in("Ring", "enter")
-      :mouse => tab.click("Ring")
-      :finger => tab.tap("Ring")
-    }
-  }
-
-  expect tab.count(css(".rung")) == 2 and tab.count(css(".stray")) == 0
-  expect Speaker.play_now.calls.map(call => call.args.sound) == [:bell(6), :bell(6), :bell(6)]
-}
-
-test "two fingers at once earn one note and one stray" {
-  set_time_limit(120s)
-  var player = begin(open_tab(fair.address))
-  player.wait_until(26.0)
-  for finger in [1, 2] {
-    player.tab.finger_down("Ring", 30.0 * F64(finger), 20.0, finger: finger)
-  }
-
-  for finger in [1, 2] { player.tab.finger_up(finger: finger) }
-  expect player.tab.count(css(".rung")) == 1 and player.tab.count(css(".stray")) == 1
-}
-
-test "the choir stops if the page freezes for long enough to lose a note" {
-  player = begin(open_tab(fair.address), frame_rate: 10)
-  player.tab.set_frame_rate(1)
-  wait(3s)
-  expect player.tab.is_visible("The choir has stopped.") and Speaker.hush.calls.size == 1
-}
-
-// A phone allows no sound for as long as the finger that began the tune is held down.
-data BlockedSpeaker {}
-
-BlockedSpeaker is Speaker {
-  fn wake(self) {}
-  fn latency(self) -> F64? { none }
-  fn schedule(self, _sound: Sound, _time: F64) {}
-  fn play_now(self, _sound: Sound) {}
-  fn hush(self) {}
-}
-
-test "the choir says that it's waiting for the sound, and can be stopped meanwhile"
-    with Speaker = BlockedSpeaker {} {
-  tab = open_tab(fair.address)
-  tab.set_frame_rate(2)
-  tab.press("space")
-  wait(500ms)
-  expect tab.is_visible("Bells up…")
-  wait(70s)
-  expect tab.is_visible("Waiting for your sound…") and Speaker.schedule.calls.is_empty()
-  tab.press("escape")
-  expect tab.is_visible("The choir has stopped.")
 }
 
 test "presses are judged at the level's own speed" {

@@ -1,8 +1,6 @@
+// The drill, from its first run to its end.
 import test_tabs { BrowserTab, css, open_tab, role, wait }
-import ./helpers {
-  Interruption, SilentSpeaker, begin, cut_short, drill_after, fair, fair_notes, follow, full,
-  in_phrase, late, midnight, play, score_after, slip_in_phrase_7, slow, stars_shown,
-}
+import ./helpers { Interruption, SilentSpeaker, begin, cut_short, drill_after, fair, fair_notes, follow, full, in_phrase, late, midnight, play, score_after, slip_in_phrase_7, slow, stars_shown }
 import ./rules/choir { Sound }
 import ./sound/speaker { Speaker }
 

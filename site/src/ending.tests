@@ -1,4 +1,4 @@
-// A go that's stopped near the tune's last note.
+// When a go is finished: as its last phrase ends, or at any stop once its last note is due.
 import test_tabs { BrowserTab, css, open_tab, wait }
 import ./helpers { Interruption, Player, SilentSpeaker, begin, cut_short, fair, stars_by_level }
 import ./rules/composer
@@ -105,4 +105,35 @@ test "going back in the history after the last note keeps the stars too" {
   player.wait_until(F64(tune.beat_count() - 1))
   tab.back()
   expect stars_by_level(tab)[2] == 3 and Speaker.hush.calls.size == 1
+}
+
+test "Escape during the closing chord goes to the score, and keeps the stars" {
+  var player = begin(open_tab(fair.address))
+  player.ring_on(fair.owed)
+  player.wait_until(90.0)
+  expect player.tab.is_visible("And that’s the tune.")
+  player.tab.press("escape")
+  expect player.tab.texts(css(".tally")) == ["You rang 6 of your 6 notes, with no stray rings."]
+  expect player.tab.count(css(".practice")) == 0
+  player.tab.click("Levels")
+  expect stars_by_level(player.tab) == [0, 0, 3, 0, 0, 0]
+}
+
+test "the stars are kept by the closing chord and not before the last note, whatever follows" {
+  set_time_limit(120s)
+  way = each(Interruption.escape, :hiding, :freeze, :leaving)
+  (beat, is_over, stars) = each((84.0, false, 0), (89.0, true, 3))
+  var player = begin(open_tab(fair.address))
+  tab = player.tab
+  player.ring_on(fair.owed)
+  player.wait_until(beat)
+  expect tab.is_visible("And that’s the tune.") == is_over
+
+  // This is what closing or reloading the tab would leave. A closing tab can't call a test's fake.
+  expect stars_by_level(open_tab("/"))[2] == stars
+  cut_short(tab, way)
+  wait(10s)
+  expect tab.is_visible(css(".sheet")) == (is_over and way != :leaving)
+  tab.visit("/")
+  expect stars_by_level(tab)[2] == stars
 }

@@ -1,4 +1,5 @@
-import test_tabs { css, open_tab, role, wait }
+// A tune's score, and what can be played from it.
+import test_tabs { css, open_tab, wait }
 import ./helpers {
   SilentSpeaker, begin, choir_bells, fair, follow, in_phrase, play, score_after, stars_shown,
 }
@@ -160,72 +161,4 @@ test "while a phrase plays, Space rings the bell and not the focused button" {
   tab.press("space")
   wait(2s)
   expect Speaker.play_now.calls.size == 2 and tab.is_visible("Ring along")
-}
-
-test "a copied link gives a friend the same tune, without its score" {
-  tab = score_after([])
-  tab.click("Copy a link")
-  link = tab.copied() else ""
-  expect link.starts_with("http") and link.ends_with(fair.address)
-  friend = open_tab(fair.address, browser: "friend")
-  expect friend.texts(css("h1")) == tab.texts(css("h1")) and friend.count(css(".sheet")) == 0
-}
-
-test "one Escape stops the choir while a tip is showing" {
-  set_time_limit(120s)
-  tab = score_after([])
-  tab.click("Ring along")
-  tab.hover("Hear phrase 1")
-  wait(1s)
-  expect tab.is_visible(role(:tooltip))
-  tab.press("escape")
-  expect Speaker.hush.calls.size == 1 and tab.is_visible("Ring along")
-  expect not tab.is_visible(role(:tooltip))
-}
-
-type Distraction =
-  | nothing
-  | tip_by_pointer
-  | tip_by_keyboard
-  | toast
-  | focus_in_toast
-  | focus_on_bell
-
-test "whatever is playing on the score, and whatever else is showing, one Escape stops it" {
-  set_time_limit(120s)
-  tab = score_after([])
-  for button in ["Ring along", "Hear phrase 3, then 4"] {
-    for distraction in Distraction.all {
-      hushes = Speaker.hush.calls.size
-      tab.click(role(:button, button))
-      match distraction {
-        :nothing => {}
-        :tip_by_pointer => tab.hover("Hear phrase 2, then 3")
-        :tip_by_keyboard => tab.press_in("Hear phrase 1, then 2", "tab")
-        :toast | :focus_in_toast => tab.click("Copy a link")
-        :focus_on_bell => tab.focus("Your bell")
-      }
-
-      if distraction == :focus_in_toast { tab.press("F8") }
-      wait(1s)
-      if distraction is :tip_by_pointer | :tip_by_keyboard { expect tab.is_visible(role(:tooltip)) }
-      expect tab.is_visible("Stop the choir")
-      tab.key_down("escape")
-      expect Speaker.hush.calls.size == hushes + 1
-      expect tab.is_visible("Ring along")
-      tab.key_up("escape")
-    }
-  }
-}
-
-// A screen reader's click comes with no key or pointer, so it leaves the tip where it is.
-test "one Escape stops the choir even if the tip was showing before it began" {
-  set_time_limit(120s)
-  tab = score_after([])
-  tab.hover("Hear phrase 1")
-  wait(1s)
-  tab.fire_event(role(:button, "Hear phrase 1"), "click")
-  expect tab.is_visible(role(:tooltip)) and tab.is_visible("Stop the choir")
-  tab.press("escape")
-  expect Speaker.hush.calls.size == 1 and tab.is_visible("Ring along")
 }

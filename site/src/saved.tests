@@ -1,3 +1,4 @@
+// A tune's one go for stars, and the diary that keeps them.
 import json
 import test_tabs { css, open_blank_tab, open_tab, wait }
 import ./helpers {
@@ -52,37 +53,6 @@ test "tabs that play at once each keep their own tune's stars, and one tune coun
   expect tabs[2].count(css(".practice")) == 0
   kept = json.decode<Diary>(tabs[0].stored(:local, "diary") else "")
   expect kept.entries.map(entry => entry.seed).sorted() == [1, 3]
-}
-
-test "Escape during the closing chord goes to the score, and keeps the stars" {
-  var player = begin(open_tab(fair.address))
-  player.ring_on(fair.owed)
-  player.wait_until(90.0)
-  expect player.tab.is_visible("And that’s the tune.")
-  player.tab.press("escape")
-  expect player.tab.texts(css(".tally")) == ["You rang 6 of your 6 notes, with no stray rings."]
-  expect player.tab.count(css(".practice")) == 0
-  player.tab.click("Levels")
-  expect stars_by_level(player.tab) == [0, 0, 3, 0, 0, 0]
-}
-
-test "however the choir is cut short, a tune counts just if its last phrase was over" {
-  set_time_limit(120s)
-  way = each(Interruption.escape, :hiding, :freeze, :leaving)
-  (beat, is_over, stars) = each((84.0, false, 0), (89.0, true, 3))
-  var player = begin(open_tab(fair.address))
-  tab = player.tab
-  player.ring_on(fair.owed)
-  player.wait_until(beat)
-  expect tab.is_visible("And that’s the tune.") == is_over
-
-  // This is what closing or reloading the tab would leave. A closing tab can't call a test's fake.
-  expect stars_by_level(open_tab("/"))[2] == stars
-  cut_short(tab, way)
-  wait(10s)
-  expect tab.is_visible(css(".sheet")) == (is_over and way != :leaving)
-  tab.visit("/")
-  expect stars_by_level(tab)[2] == stars
 }
 
 test "the score is revealed even if the stars can't be saved" {
