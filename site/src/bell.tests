@@ -1,6 +1,9 @@
 // Where the bell is, as a tune or a run begins and goes on. These tests run in Chromium.
 import test_tabs { BoundingBox, BrowserTab, css, open_tab, role, wait }
-import ./helpers { SilentSpeaker, begin, drill_after, fair, follow, midnight, open_touch_screen, play, slip_in_phrase_7, slow, stars_by_level, window_sizes }
+import ./helpers {
+  SilentSpeaker, are_in_view, begin, drill_after, fair, follow, midnight, open_touch_screen, play,
+  slip_in_phrase_7, slow, stars_by_level, stray_in_each, window_sizes,
+}
 import ./sound/speaker { Speaker }
 
 with test_tabs, Speaker = SilentSpeaker {}
@@ -52,11 +55,9 @@ fn places(tab: BrowserTab) -> List<BoundingBox> {
   var found = List<BoundingBox>()
   for (width, height) in window_sizes() {
     tab.resize(width, height)
-    bell = tab.bounding_box(css("#bell"))
-    expect 0.0 <= bell.x and bell.x + bell.width <= F64(width)
-    expect 0.0 <= bell.y and bell.y + bell.height <= F64(height)
+    expect are_in_view(tab, (width, height), [])
+    found.push(tab.bounding_box(css("#bell")))
     tab.hover(css("#bell"))
-    found.push(bell)
   }
 
   found
@@ -115,4 +116,17 @@ test "in any window, the bell is in view and in one place before, during and aft
   expect tab.is_visible(css(".lead-up")) and moved_in(tab, first) == []
   tab.scroll_by(css("#bell"), 0.0, 2000.0)
   expect moved_in(tab, first) == []
+}
+
+test "in any window, the bell keeps its place to the end of the longest drill" {
+  set_time_limit(120s)
+  tab = drill_after(stray_in_each(13), midnight)
+  first = places(tab)
+  for _ in 0..11 { tab.click("Skip this phrase") }
+  begin(tab, 720).wait_until(26.0)
+  expect tab.is_visible("Phrase 12: phrase 10, two steps higher.") and places(tab) == first
+  wait(8s)
+  expect tab.is_visible(css(".drilled")) and places(tab) == first
+  for _ in 0..2 { tab.click("Skip this phrase") }
+  expect tab.is_visible("This tune again") and places(tab) == first
 }

@@ -1,5 +1,5 @@
 import random
-import test_tabs { BrowserTab, css, open_blank_tab, open_tab, wait }
+import test_tabs { BoundingBox, BrowserTab, css, open_blank_tab, open_tab, wait }
 import ./rules/choir { Sound }
 import ./sound/speaker { Speaker }
 
@@ -137,7 +137,9 @@ pub fn open_touch_screen(address: Str, width: Int, height: Int) -> BrowserTab {
 // Windows from 320 by 568, or 568 by 320, up. A layout is tightest at the least sizes and on either
 // side of where its styles change, so those are all here, along with some that are drawn at random.
 pub fn window_sizes() -> List<(Int, Int)> {
-  var sizes: List<(Int, Int)> = [(320, 568), (320, 640), (567, 568), (568, 320), (568, 512)]
+  var sizes: List<(Int, Int)> = [
+    (320, 568), (320, 640), (567, 568), (568, 320), (568, 512), (740, 360), (1280, 640),
+  ]
   for width in [640, 703, 704, 1920] {
     for height in [320, 511, 512, 639, 640] { sizes.push((width, height)) }
   }
@@ -149,6 +151,21 @@ pub fn window_sizes() -> List<(Int, Int)> {
   }
 
   sizes
+}
+
+// Whether the bell and all of these are wholly inside the window, with none of these under the
+// bell's strip, on a page that doesn't scroll sideways.
+pub fn are_in_view(tab: BrowserTab, window: (Int, Int), targets: List<Text>) -> Bool {
+  strip = tab.bounding_box(css(".controls"))
+  boxes = targets.flat_map(target => tab.bounding_boxes(target))
+  is_inside(tab.bounding_box(css("#bell")), window)
+    and boxes.all(box => is_inside(box, window) and not box.overlaps(strip))
+    and not tab.overflows_horizontally(css("html"))
+}
+
+fn is_inside(box: BoundingBox, window: (Int, Int)) -> Bool {
+  (width, height) = window
+  box.x >= 0.0 and box.x + box.width <= F64(width) and box.y >= 0.0 and box.y + box.height <= F64(height)
 }
 
 pub type Interruption = escape | hiding | freeze | leaving | reload | closing

@@ -1,7 +1,10 @@
 // These tests run in Chromium. Those that play a tune can't use the real speaker, since the choir
 // waits for its device, and that doesn't keep to a test's clock.
 import test_tabs { BrowserTab, css, open_tab, role, wait }
-import ./helpers { Player, SilentSpeaker, begin, choir_bells, drill_after, fair, follow, midnight, open_touch_screen, play, score_after, slip_in_phrase_7, slow, stray_in_each, window_sizes }
+import ./helpers {
+  Player, SilentSpeaker, are_in_view, begin, choir_bells, drill_after, fair, follow, midnight,
+  open_touch_screen, play, score_after, slip_in_phrase_7, slow, stray_in_each, window_sizes,
+}
 import ./sound/speaker { Speaker }
 
 with test_tabs
@@ -17,26 +20,7 @@ test "the whole choir and the bell are in view during a tune, on any screen"
   tab.set_frame_rate(2)
   tab.click("Ring to begin")
   wait(5s)
-  button = tab.bounding_box("Ring")
-  stage = tab.bounding_box(css(".stage"))
-  expect button.y + button.height <= F64(height) and not button.overlaps(stage)
-  expect stage.y >= 0.0 and stage.y + stage.height <= F64(height)
-  expect not tab.overflows_horizontally(css("html"))
-}
-
-test "the fullest start screen fits, and the bell doesn't move as the tune begins"
-    with Speaker = SilentSpeaker {} {
-  set_time_limit(120s)
-  (width, height) = each((320, 568), (740, 360), (1280, 640))
-  tab = open_tab(midnight.address)
-  tab.store(:local, "diary", `{"entries":[{"level":"midnight","seed":1,"stars":0}]}`)
-  tab.resize(width, height)
-  button = tab.bounding_box("Ring to begin")
-  expect tab.is_visible("A new tune") and not tab.overflows_horizontally(css("html"))
-  expect button.y + button.height <= F64(height)
-  tab.click("Ring to begin")
-  playing = tab.bounding_box("Ring")
-  expect (playing.y + playing.height - button.y - button.height).abs() < 1.0
+  expect tab.is_visible("Ring") and are_in_view(tab, (width, height), [css(".stage")])
 }
 
 test "at 320 pixels each ringer's label stays in its own place" {
@@ -88,19 +72,6 @@ test "no screen scrolls sideways at any width, even with the longest tune"
   expect widths_that_overflow(tab) == []
 }
 
-// Whether all of these are in the window, along with a bell that covers none of them.
-fn are_in_view(tab: BrowserTab, height: Int, targets: List<Text>) -> Bool {
-  bell = tab.bounding_box(css("#bell"))
-  for target in targets {
-    box = tab.bounding_box(target)
-    if box.y < 0.0 or box.y + box.height > F64(height) or box.overlaps(bell) { return false }
-  }
-
-  bell.y >= 0.0
-    and bell.y + bell.height <= F64(height)
-    and not tab.overflows_horizontally(css("html"))
-}
-
 fn tap_to_begin(tab: BrowserTab, beat_length: Int) -> Player {
   tab.tap("Ring to begin")
   follow(tab, beat_length)
@@ -120,7 +91,7 @@ test "a drill works by touch at 320 pixels, and leaves the score playing as it d
   tab.tap("Ring")
   player.wait_until(36.0)
   expect tab.texts(role(:status)) == ["Your last finished run had 1 missed note and 0 strays."]
-  expect are_in_view(tab, 640, [role(:status), css("h2", text: "Phrase 7, slowly")])
+  expect are_in_view(tab, (320, 640), [role(:status), css("h2", text: "Phrase 7, slowly")])
 
   tap_to_begin(tab, slow).wait_until(3.0)
   expect tab.is_visible("Phrase 6: phrase 5, a step higher.")
@@ -148,20 +119,20 @@ test "between runs the drilled phrase is in view, and its lead-up can be scrolle
   player.ring_on([26.0, 27.0])
   player.wait_until(35.0)
   expect tab.texts(css(".drilled .numeral")) == ["7"] and tab.count(css(".drilled .mark")) == 2
-  expect are_in_view(tab, height, wanted + [css(".drilled .stray")])
+  expect are_in_view(tab, (width, height), wanted + [css(".drilled .stray")])
 
   expect tab.texts(css(".lead-up .numeral")) == ["1", "2", "6"]
   tab.scroll_by(role(:status), 0.0, 2000.0)
-  expect are_in_view(tab, height, [css(".lead-up")])
+  expect are_in_view(tab, (width, height), [css(".lead-up")])
 
   // That scrolling doesn't hide the phrase after the next run, and nor does a stop or the end.
   begin(tab, slow).wait_until(19.0)
-  expect are_in_view(tab, height, wanted)
+  expect are_in_view(tab, (width, height), wanted)
   tab.press("space")
   tab.press("escape")
-  expect are_in_view(tab, height, wanted + [css(".stopped")])
+  expect are_in_view(tab, (width, height), wanted + [css(".stopped")])
   tab.click("Skip this phrase")
-  expect are_in_view(tab, height, wanted + ["This tune again"])
+  expect are_in_view(tab, (width, height), wanted + ["This tune again"])
 }
 
 test "on a small phone held sideways, the drilled phrase's marks are in view, even after a stop"
@@ -180,32 +151,23 @@ test "on a small phone held sideways, the drilled phrase's marks are in view, ev
   expect tab.count(css(".drilled .mark")) == 2
   var wanted =
     [role(:status), css("h2", text: next), css(".drilled svg"), css("text", text: "a rest")].list()
-  expect are_in_view(tab, 320, wanted)
+  expect are_in_view(tab, (640, 320), wanted)
 
   tab.tap("Ring to begin")
   tab.press("escape")
   wanted.push(css(".stopped"))
-  expect are_in_view(tab, 320, wanted)
+  expect are_in_view(tab, (640, 320), wanted)
   tab.resize(667, 331)
-  expect are_in_view(tab, 331, wanted)
+  expect are_in_view(tab, (667, 331), wanted)
 }
 
-// The windows, from 640 by 320 up, in which any of these is cut off or is under the bell's strip.
+// The windows, from 640 by 320 up, in which any of these isn't in view.
 fn windows_that_hide(tab: BrowserTab, selector: Str) -> List<(Int, Int)> {
   var windows = List<(Int, Int)>()
   for (width, height) in window_sizes() {
     if width < 640 { continue }
     tab.resize(width, height)
-    strip = tab.bounding_box(css(".controls"))
-    is_hidden = tab.bounding_boxes(css(selector)).any(box => {
-      box.x < 0.0
-        or box.y < 0.0
-        or box.x + box.width > F64(width)
-        or box.y + box.height > F64(height)
-        or box.overlaps(strip)
-    })
-
-    if is_hidden { windows.push((width, height)) }
+    if not are_in_view(tab, (width, height), [css(selector)]) { windows.push((width, height)) }
   }
 
   windows
@@ -237,9 +199,9 @@ test "the switch works by touch at 320 pixels, and is in view with the bell"
   set_time_limit(120s)
   level = each("fair", "midnight")
   tab = open_touch_screen("/?level={level}&tune=1", 320, 640)
-  expect are_in_view(tab, 640, [css(".timing")])
+  expect are_in_view(tab, (320, 640), [css(".timing")])
   tab.store(:local, "diary", `{"entries":[{"level":"` + level + `","seed":1,"stars":0}]}`)
-  expect are_in_view(tab, 640, [css(".timing"), css(".next-go")])
+  expect are_in_view(tab, (320, 640), [css(".timing"), css(".next-go")])
   tab.tap(role(:switch))
   expect tab.is_checked("Relaxed timing") and tab.is_focused("Ring to begin")
   tab.tap(css(".timing"))
@@ -247,27 +209,25 @@ test "the switch works by touch at 320 pixels, and is in view with the bell"
   expect Speaker.play_now.calls.is_empty()
 }
 
-test "the longest drill fits any screen, and its bell never moves" with Speaker = SilentSpeaker {} {
+test "the longest drill fits any screen" with Speaker = SilentSpeaker {} {
   set_time_limit(120s)
   (width, height) = each((320, 568), (740, 360), (1280, 640))
   tab = score_after(stray_in_each(13), midnight)
   tab.resize(width, height)
   tab.click("Drill my mistakes")
   expect tab.count(css(".checklist li")) == 13
-  bell = tab.bounding_box(css("#bell"))
   for _ in 0..11 { tab.click("Skip this phrase") }
 
   begin(tab, 720).wait_until(26.0)
   expect tab.is_visible("Phrase 12: phrase 10, two steps higher.")
-  expect are_in_view(tab, height, ["Back to the score", css("h2"), css(".stage")])
-  expect tab.bounding_box(css("#bell")) == bell
+  expect are_in_view(tab, (width, height), ["Back to the score", css("h2"), css(".stage")])
   wait(8s)
-  expect are_in_view(tab, height, [role(:status), css("h2"), css(".checklist"), "Skip this phrase"])
-  expect are_in_view(tab, height, [css(".drilled li")])
-  expect tab.bounding_box(css("#bell")) == bell
+  expect are_in_view(tab, (width, height), [
+    role(:status), css("h2"), css(".checklist"), "Skip this phrase",
+  ])
+  expect are_in_view(tab, (width, height), [css(".drilled li")])
   for _ in 0..2 { tab.click("Skip this phrase") }
-  expect are_in_view(tab, height, [css("h2"), "This tune again", "A new tune"])
-  expect tab.bounding_box(css("#bell")) == bell
+  expect are_in_view(tab, (width, height), [css("h2"), "This tune again", "A new tune"])
 }
 
 test "nothing breaks under random use" {

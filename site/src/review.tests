@@ -1,8 +1,6 @@
 // A tune's score, and what can be played from it.
 import test_tabs { css, open_tab, wait }
-import ./helpers {
-  SilentSpeaker, begin, choir_bells, fair, follow, in_phrase, play, score_after, stars_shown,
-}
+import ./helpers { SilentSpeaker, begin, choir_bells, fair, follow, in_phrase, play, score_after, stars_shown }
 import ./sound/speaker { Speaker }
 
 with test_tabs, Speaker = SilentSpeaker {}

@@ -1,10 +1,7 @@
 // A tune's one go for stars, and the diary that keeps them.
 import json
 import test_tabs { css, open_blank_tab, open_tab, wait }
-import ./helpers {
-  Interruption, SilentSpeaker, begin, cut_short, fair, follow, play, score_after, stars_by_level,
-  stars_shown,
-}
+import ./helpers { Interruption, SilentSpeaker, begin, cut_short, fair, follow, play, score_after, stars_by_level, stars_shown }
 import ./rules/diary { Diary }
 import ./sound/speaker { Speaker }
 
