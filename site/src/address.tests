@@ -17,9 +17,11 @@ test "an address that names no tune shows the first screen" {
   expect tab.texts(css("h1")) == ["The Missing Handbell"]
 }
 
+// test/lacking.mjs has the browser that refuses to copy it.
 test "a copied link gives a friend the same tune, without its score" {
   tab = score_after([])
   tab.click("Copy a link")
+  expect tab.is_visible("Copied. A friend who opens it gets this tune, without the score.")
   link = tab.copied() else ""
   expect link.starts_with("http") and link.ends_with(fair.address)
   friend = open_tab(fair.address, browser: "friend")

@@ -1,6 +1,9 @@
 // The drill, from its first run to its end.
 import test_tabs { BrowserTab, css, open_tab, role, wait }
-import ./helpers { Interruption, SilentSpeaker, begin, cut_short, drill_after, fair, fair_notes, follow, full, in_phrase, late, midnight, play, score_after, slip_in_phrase_7, slow, stars_shown }
+import ./helpers {
+  Interruption, SilentSpeaker, begin, cut_short, drill_after, fair, fair_notes, follow, full,
+  in_phrase, late, midnight, play, score_after, slip_in_phrase_7, slow, stars_shown,
+}
 import ./rules/choir { Sound }
 import ./sound/speaker { Speaker }
 
@@ -258,6 +261,18 @@ test "a run that's stopped counts just if its phrase had ended" {
   expect tab.texts(css(".sheet .numeral")).size == 4 and tab.count(css(".mark.stray")) == 0
   play_run(tab, [6, 7], full, [10.0, 13.0])
   expect heading(tab) == "You learned 1 of 1 phrase in 2 runs."
+}
+
+test "unlike a tune, a run isn't finished by a stop in its last rest" {
+  set_time_limit(120s)
+  (delay, said, next) =
+    each((1000ms, stopped, "Phrase 4, slowly"), (1800ms, was_clean, "Phrase 4, at full speed"))
+  tab = drill_after([])
+  begin(tab, slow, frame_rate: 10).ring_on([18.0, 22.0])
+  wait(delay)
+  tab.press("escape")
+  expect [stopped, was_clean].filter(text => tab.is_visible(text)) == [said]
+  expect heading(tab) == next
 }
 
 const stopped = "The choir has stopped. An unfinished run doesn’t count."

@@ -1,6 +1,8 @@
 // A tune's score, and what can be played from it.
 import test_tabs { css, open_tab, wait }
-import ./helpers { SilentSpeaker, begin, choir_bells, fair, follow, in_phrase, play, score_after, stars_shown }
+import ./helpers {
+  SilentSpeaker, begin, choir_bells, fair, follow, in_phrase, play, score_after, stars_shown,
+}
 import ./sound/speaker { Speaker }
 
 with test_tabs, Speaker = SilentSpeaker {}
@@ -56,11 +58,16 @@ test "each press is marked where it fell, and a stray one says why" {
   expect tab.attribute(in_phrase(7, ".mark"), "transform") == "translate(218 88)"
 }
 
-test "the stars follow the notes that were rung" {
+test "the stars and the heading follow the notes that were rung" {
   set_time_limit(120s)
-  (rung, stars) = each((6, 3), (4, 2), (3, 1), (0, 0))
+  (rung, stars, heading) = each(
+    (6, 3, "Nobody would know a ringer was missing."),
+    (4, 2, "Very nearly seamless."),
+    (3, 1, "The tune held together."),
+    (0, 0, "Here’s where your bell belonged."),
+  )
   tab = score_after(fair.owed[..rung])
-  expect stars_shown(tab) == "{stars} of 3 stars"
+  expect stars_shown(tab) == "{stars} of 3 stars" and tab.texts(css("h2")) == [heading]
 }
 
 test "one press too many doesn't dismiss the score or change it" {
@@ -141,6 +148,23 @@ test "ringing along with the score sounds the bell, and leaves the result alone"
   // The choir plays just what it did before, so it still leaves out the player's pitch.
   encore = Speaker.schedule.calls[performance.size..].map(call => (call.args.sound, call.args.time))
   expect choir_bells(encore) == choir_bells(performance)
+}
+
+test "stopping after the last note of a ring-along doesn't finish another go" {
+  set_time_limit(120s)
+  tab = score_after([])
+  tab.click("Ring along")
+  var player = follow(tab)
+  player.ring_on([26.0])
+  player.wait_until(84.0)
+  tab.set_frame_rate(60)
+  player.wait_until(86.0)
+  wait(200ms)
+  expect tab.is_visible("Stop the choir")
+  tab.press("escape")
+  expect tab.texts(css(".tally")) == ["You rang 0 of your 6 notes, with no stray rings."]
+  expect tab.count(css(".practice")) == 0 and tab.is_visible("Ring along")
+  expect tab.stored(:local, "diary") == `{"entries":[{"level":"fair","seed":1,"stars":0}]}`
 }
 
 test "trying again while the score is playing stops the choir" {

@@ -1,7 +1,10 @@
 // A tune's one go for stars, and the diary that keeps them.
 import json
 import test_tabs { css, open_blank_tab, open_tab, wait }
-import ./helpers { Interruption, SilentSpeaker, begin, cut_short, fair, follow, play, score_after, stars_by_level, stars_shown }
+import ./helpers {
+  Interruption, SilentSpeaker, begin, cut_short, fair, follow, midnight, play, score_after,
+  stars_by_level, stars_shown,
+}
 import ./rules/diary { Diary }
 import ./sound/speaker { Speaker }
 
@@ -20,6 +23,24 @@ test "stars outlast a reload, and the first screen then offers the next level" {
   expect stars_by_level(tab) == [0, 0, 2, 0, 0, 0]
   tab.click("Take the empty place")
   expect tab.address().starts_with("/?level=belfry&")
+}
+
+test "two stars make the next level the suggested one, and one star doesn't" {
+  set_time_limit(120s)
+  (rung, suggested) = each((4, "The Belfry Stairs"), (3, "First Rehearsal"))
+  tab = score_after(fair.owed[..rung])
+  tab.click("Levels")
+  expect tab.texts(css(".suggested strong")) == [suggested]
+}
+
+test "the last level has none after it, so it's offered again" {
+  set_time_limit(120s)
+  tab = score_after(midnight.owed, midnight)
+  expect tab.texts(css(".choices button")) == ["A new tune", "This tune again", "Copy a link"]
+  expect tab.texts(css(".choices .primary")) == ["A new tune"]
+  tab.click("Levels")
+  expect stars_by_level(tab) == [0, 0, 0, 0, 0, 3]
+  expect tab.texts(css(".suggested strong")) == ["Midnight Concert"]
 }
 
 test "a tune whose score has been seen is only practice, even after a reload" {

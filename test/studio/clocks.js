@@ -5,9 +5,10 @@
 // device takes `warmUp` to start once it's been asked to. Unless it `tellsWarmUp`, it says that
 // it's running meanwhile, as Chromium's does. One that has a `buffer` renders that much at a time,
 // just as it's needed, so its clock moves in jumps. Its clock gains `drift` on each millisecond.
+// Unless the browser `hasWebAudio`, there's no device at all, and nothing is recorded.
 function takeOverClocks({
   latency = 0, warmUp = 0, tellsLatency = true, tellsWarmUp = true, longestRecording = 60_000,
-  buffer = 0, drift = 0,
+  buffer = 0, drift = 0, hasWebAudio = true,
 }) {
   // This isn't the rate that the bells are made at, since a real device's needn't be. A frame is a
   // whole number of Web Audio's blocks of 128 samples.
@@ -94,6 +95,8 @@ function takeOverClocks({
       });
     }
   };
+
+  if (!hasWebAudio) delete window.AudioContext;
 
   const settle = () => scheduler.postTask(() => {});
 
@@ -188,7 +191,7 @@ function takeOverClocks({
         await new Promise(wake => setTimeout(wake, 20));
       }
       const seen = await scene(this, ...values);
-      const ears = await Promise.all((await device.ears()).map(base64));
+      const ears = hasWebAudio ? await Promise.all((await device.ears()).map(base64)) : [];
       return { ears, samplesPerMs, beats, seen, screen: document.body.innerText };
     },
   };
