@@ -2,8 +2,6 @@
 // and times are in milliseconds from its beat 0.
 import ./choir { Passage }
 
-pub type BeatLength = Int where 200 <= it <= 2000
-
 // How many fifths of a beat a press may be out by, either way.
 pub table Timing | leeway: Int {
   strict         | 2
@@ -43,20 +41,20 @@ pub type Attempt {
   }
 
 // A press may be out by two fifths of a beat, either way, or by three with relaxed timing.
-spec fn is_on_time(time: Int, beat: Int, beat_length: Int, timing: Timing) -> Bool {
+pub spec fn is_on_time(time: Int, beat: Int, beat_length: Int, timing: Timing) -> Bool {
   5 * (time - beat * beat_length).abs()
     <= if timing == :relaxed { 3 * beat_length } else { 2 * beat_length }
 }
 
 // The note is owed, it isn't yet rung, and a press at this time is near enough to it.
-spec fn is_in_reach(attempt: Attempt, time: Int, beat: Int) -> Bool {
+pub spec fn is_in_reach(attempt: Attempt, time: Int, beat: Int) -> Bool {
   attempt.passage.is_owed(beat)
     and not attempt.is_rung(beat)
     and is_on_time(time, beat, attempt.passage.beat_length, attempt.timing)
 }
 
 // Each beat reaches half way to its neighbors.
-spec fn is_during(time: Int, passage: Passage) -> Bool {
+pub spec fn is_during(time: Int, passage: Passage) -> Bool {
   -passage.beat_length <= 2 * time < (2 * passage.beat_count() - 1) * passage.beat_length
 }
 
@@ -84,16 +82,8 @@ pub fn Attempt.press(edit self, time: Int) {
     }
   }
 
-  // With strict timing, a press that's on time does earn its note, and no press takes a note away.
-  claim if @timing == :strict {
-    every beat: Int {
-      @is_rung(beat)
-        == (old @is_rung(beat)
-          or (@passage.is_owed(beat) and is_on_time(time, beat, @passage.beat_length, :strict)))
-    }
-  }
-
-  // Relaxed timing is the same, but a press may have two notes in reach. It earns the earlier.
+  // With either timing, a press earns the note that's in reach, and takes none away. If two are in
+  // reach, which takes relaxed timing, it earns the earlier.
   claim every beat: Int {
     @is_rung(beat)
       == (old @is_rung(beat)
@@ -194,76 +184,4 @@ pub proof fn better_play_never_costs_stars(worse: Tally, better: Tally) {
   require worse.owed == better.owed
   require worse.rung <= better.rung <= better.owed and better.strays <= worse.strays
   claim better.stars() >= worse.stars()
-}
-
-// The same presses, in the order that they're made, never earn fewer stars with relaxed timing.
-// Only a proof and the tests need this, but a `proof fn` can't call `press`.
-pub fn tally_both_ways(passage: Passage, times: [Int]) -> (Tally, Tally) {
-  require every at in 1..times.size { times[at - 1] <= times[at] }
-  claim result.1.rung >= result.0.rung and result.1.strays <= result.0.strays
-  claim result.1.stars() >= result.0.stars()
-
-  var strict = Attempt(passage, :strict), relaxed = Attempt(passage, :relaxed)
-  for at, time in times {
-    invariant if at == 0 {
-      relaxed.presses.is_empty() and strict.presses.is_empty()
-    } else {
-      has_kept_up(relaxed, strict, times[at - 1])
-    }
-
-    spec (was_strict, was_relaxed) = (strict, relaxed)
-    spec length = passage.beat_length
-    spec near = time.floor_div(length)
-    strict.press(time)
-    relaxed.press(time)
-
-    // A free press from before the tune can't use up a note, since the first beat is never owed.
-    prove not passage.is_owed(0)
-    prove every beat: Int {
-      if is_on_time(time, beat, length, :relaxed) { beat == near or beat == near + 1 }
-    }
-
-    spec strict_earns =
-      is_in_reach(was_strict, time, near) or is_in_reach(was_strict, time, near + 1)
-    spec relaxed_earns =
-      is_in_reach(was_relaxed, time, near) or is_in_reach(was_relaxed, time, near + 1)
-    prove stray_count(strict)
-      == stray_count(was_strict) + if is_during(time, passage) and not strict_earns { 1 } else { 0 }
-    prove stray_count(relaxed)
-      == stray_count(was_relaxed)
-        + if is_during(time, passage) and not relaxed_earns { 1 } else { 0 }
-
-    // Only the coming beat can have been earned ahead of strict timing.
-    prove every beat: Int {
-      if relaxed.is_rung(beat)
-          and not strict.is_rung(beat)
-          and 5 * (time - beat * length) <= 2 * length {
-        beat == near + 1
-      }
-    }
-
-    prove if relaxed.is_rung(near + 1) and not strict.is_rung(near + 1) {
-      stray_count(strict) > stray_count(relaxed)
-    }
-  }
-
-  (strict.tally(), relaxed.tally())
-}
-
-// Relaxed timing may earn a note so early that strict timing could still earn it by a later press,
-// which would then be a stray. But whenever that's so, it has already saved a stray.
-spec fn has_kept_up(relaxed: Attempt, strict: Attempt, now: Int) -> Bool {
-  length = strict.passage.beat_length
-  saved = stray_count(strict) - stray_count(relaxed)
-  saved >= 0 and relaxed.presses.size >= strict.presses.size and every beat: Int {
-    if relaxed.is_rung(beat)
-        and not strict.is_rung(beat)
-        and 5 * (now - beat * length) <= 2 * length {
-      saved >= 1 and 2 * length < 5 * (beat * length - now) <= 3 * length
-    }
-  }
-}
-
-spec fn stray_count(attempt: Attempt) -> Int {
-  attempt.presses.size - attempt.presses.count(press => press.verdict == :rung)
 }

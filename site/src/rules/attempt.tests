@@ -1,5 +1,6 @@
 import ./choir
 import ./helpers { short_tune, theme, tune_of, variation }
+import ./relaxed_proof { tally_both_ways }
 
 // With half a second to a beat, the two owed notes fall at 9000 and 10500.
 fn attempt_at(times: [Int], timing: Timing = :strict) -> Attempt {

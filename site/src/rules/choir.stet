@@ -1,9 +1,11 @@
 // Every sound that the choir and its conductor make.
-import ./attempt { BeatLength }
 import ./melody { Melody, beats_per_phrase }
 import ./pitch { Pitch, steps_per_octave }
 import ./themes
 import ./tune { Tune }
+
+// This is in milliseconds.
+pub type BeatLength = Int where 200 <= it <= 2000
 
 // A hum is a step of the scale far below the bells, and a tap is the conductor's baton.
 pub type Sound = bell(Pitch) | hum(step: Int) | tap(is_loud: Bool)

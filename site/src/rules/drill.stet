@@ -1,6 +1,6 @@
 // A drill of the phrases that the player got wrong, each in short runs until it's learned.
-import ./attempt { Attempt, BeatLength, Timing }
-import ./choir { Passage }
+import ./attempt { Attempt, Timing }
+import ./choir { BeatLength, Passage }
 import ./levels { Level }
 import ./melody { Pattern, beats_per_phrase }
 import ./tune { Tune, is_heard_in_full }

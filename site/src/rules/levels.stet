@@ -1,6 +1,6 @@
 // The six levels, and the plans that their tunes are composed to.
 import json { Json }
-import ./attempt { BeatLength }
+import ./choir { BeatLength }
 import ./melody { Pattern }
 
 // With `has_calls`, the conductor says where each phrase comes from. With `has_lights`, each note
