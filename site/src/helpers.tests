@@ -8,7 +8,7 @@ pub data SilentSpeaker {}
 
 pub SilentSpeaker is Speaker {
   fn wake(self) {}
-  fn latency(self) -> F64? { 0.0 }
+  fn measure_latency(self) -> F64? { 0.0 }
   fn schedule(self, _sound: Sound, _time: F64) {}
   fn play_now(self, _sound: Sound) {}
   fn hush(self) {}

@@ -20,7 +20,7 @@ shared type FickleSpeaker { is_playing: Bool }
 FickleSpeaker is Speaker {
   fn wake(self) {}
 
-  fn latency(self) -> F64? {
+  fn measure_latency(self) -> F64? {
     if @is_playing { 0.0 } else { none }
   }
 

@@ -12,8 +12,11 @@ const memory = 2 * largest_buffer
 const longest_absence = 1000
 
 // A change of up to `tolerance` is made up by a `nudge` on each beat, which is too little to hear.
-pub const tolerance = 40
+const tolerance = 40
 const nudge = 4
+
+// With a buffer of up to this length, even a single reading is close enough for nudges to mend.
+const small_buffer = tolerance
 
 data Range { least: Int, most: Int } where least <= most
 
@@ -53,6 +56,8 @@ fn Gap.next(self, seen: Range) -> Gap {
 
 data Reading { page: Int, audio: Int }
 
+// `gap` timed `last_beat`. A beat's sounds are sent one by one, but have to be heard together, so
+// the gap moves on only for a new beat.
 pub type Clocks { readings: List<Reading>, gap: Gap? = none, last_beat: F64? = none }
 
 pub fn Clocks.new() -> Clocks { Clocks { readings: [] } }
@@ -63,8 +68,14 @@ pub fn Clocks.read(edit self, page: Int, audio: Int) {
   while @readings.size > 1 and page - @readings[1].page >= memory { _ = @readings.remove(0) }
 }
 
+// Whether there have been enough readings to time a beat by. A large buffer has to be watched for a
+// while, to tell which part of it is being heard.
+pub fn Clocks.are_ready(self, buffer: Int) -> Bool {
+  buffer <= small_buffer or @have_watched(buffer)
+}
+
 // Whether the readings span a buffer of this length, and so have seen the audio clock jump.
-pub fn Clocks.have_watched(self, buffer: Int) -> Bool {
+fn Clocks.have_watched(self, buffer: Int) -> Bool {
   [first, .., last] = @readings else return false
   last.page - first.page >= min(buffer, memory)
 }

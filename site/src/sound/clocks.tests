@@ -58,3 +58,11 @@ test "after a silence, the clocks are compared afresh" {
   clocks.read(9000, 9040)
   expect not clocks.have_watched(200) and clocks.audio_time(9500.0, 10) == 9530.0
 }
+
+test "a buffer of over 40 ms has to be watched for its whole length" {
+  var clocks = Clocks()
+  clocks.read(0, 70)
+  expect clocks.are_ready(40) and not clocks.are_ready(41)
+  clocks.read(41, 111)
+  expect clocks.are_ready(41) and not clocks.are_ready(42)
+}

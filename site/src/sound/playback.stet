@@ -160,7 +160,7 @@ fn since(origin: F64, page_time: F64) -> Int {
 fn start_of_stall(last_frame: Int) -> Int { last_frame + frame_length }
 
 // The soonest that a sound could reach the ear, by the page's clock.
-fn soonest_heard() -> F64? { window.performance.now() + (try Speaker.latency()) }
+fn soonest_heard() -> F64? { window.performance.now() + (try Speaker.measure_latency()) }
 
 // Returns false, and sends nothing, if the beat couldn't be heard on time.
 fn send_beat(passage: Passage, beat: Int, origin: F64) -> Bool {

@@ -9,9 +9,10 @@ pub port Speaker {
   // A browser allows sound only after a click or a key press, so this has to be called from one.
   wake()
 
-  // How many milliseconds a sound takes to reach the ear, or none while the device isn't playing.
-  // Ask on every frame while sounds are being scheduled, since that's how its clock is watched.
-  latency() -> F64?
+  // Takes a reading of the device's clock, and gives how many milliseconds a sound takes to reach the
+  // ear, or none while the device isn't ready. Sounds are timed by these readings, so take one on
+  // every frame while any are being scheduled.
+  measure_latency() -> F64?
 
   // Has the sound reach the ear at `time`, in milliseconds on the clock that frames and events use.
   schedule(sound: Sound, time: F64)
@@ -46,21 +47,17 @@ pub WebSpeaker is Speaker {
     if speaker.mixer is some(mixer) and mixer.context.state != :running { resume(mixer.context) }
   }
 
-  fn latency(self) -> F64? {
+  fn measure_latency(self) -> F64? {
     // In a browser that has no sound there's nothing to wait for, and the choir can be watched.
     edit device = speaker.mixer else return 0.0
-
-    // Chromium says that a context is running before its device has started.
-    if device.context.state != :running or device.context.current_time == 0.0 {
+    if not device.is_playing() {
+      // Its clock is standing still, so the readings so far will be of no use when it starts again.
       device.clocks = Clocks()
       return none
     }
 
-    // A large buffer has to be watched for a while, to tell which part of it is being heard.
     device.read_clocks()
-    buffer = device.buffer()
-    if buffer > clocks.tolerance and not device.clocks.have_watched(buffer) { return none }
-    F64(device.latency())
+    if device.clocks.are_ready(device.buffer()) { F64(device.latency()) } else { none }
   }
 
   fn schedule(self, sound: Sound, time: F64) {
@@ -99,9 +96,9 @@ fn Mixer.new() -> Mixer {
     context,
     room,
     choir,
-    bell: buffer_of([timbre.bell()], timbre.sample_rate),
-    hum: buffer_of([timbre.hum()], timbre.sample_rate),
-    tap: buffer_of([timbre.tap()], timbre.sample_rate),
+    bell: samples_of([timbre.bell()], timbre.sample_rate),
+    hum: samples_of([timbre.hum()], timbre.sample_rate),
+    tap: samples_of([timbre.tap()], timbre.sample_rate),
   }
 }
 
@@ -109,7 +106,7 @@ fn Mixer.new() -> Mixer {
 fn build_room(context: AudioContext) -> GainNode {
   rate = context.sample_rate
   echo =
-    ConvolverNode(context, buffer: buffer_of([timbre.echo(rate, 1), timbre.echo(rate, 2)], rate))
+    ConvolverNode(context, buffer: samples_of([timbre.echo(rate, 1), timbre.echo(rate, 2)], rate))
   limiter = DynamicsCompressorNode(context, threshold: -6, knee: 4, ratio: 16, attack: 0.001)
   room = GainNode(context)
   room.connect(limiter)
@@ -118,14 +115,18 @@ fn build_room(context: AudioContext) -> GainNode {
   room
 }
 
-fn buffer_of(channels: [List<F32>], rate: F64) -> AudioBuffer {
-  buffer =
+// Web Audio's name for a sound's samples is AudioBuffer. Here, a buffer is always the device's.
+fn samples_of(channels: [List<F32>], rate: F64) -> AudioBuffer {
+  samples =
     AudioBuffer(length: channels[0].size, number_of_channels: channels.size, sample_rate: rate)
-  for channel, samples in channels { buffer.copy_to_channel(Float32Array(samples), channel) }
-  buffer
+  for at, channel in channels { samples.copy_to_channel(Float32Array(channel), at) }
+  samples
 }
 
-// How many milliseconds of sound are rendered at a time.
+// Chromium says that a context is running before its device has started.
+fn Mixer.is_playing(self) -> Bool { @context.state == :running and @context.current_time != 0.0 }
+
+// The device's buffer, which is how many milliseconds of sound it renders at a time.
 fn Mixer.buffer(self) -> Int {
   if @context.supports("baseLatency") { milliseconds(@context.base_latency) } else { 0 }
 }
