@@ -1,6 +1,9 @@
 // Where the bell is, as a tune or a run begins and goes on. These tests run in Chromium.
 import test_tabs { BoundingBox, BrowserTab, css, open_tab, role, wait }
-import ./helpers { SilentSpeaker, are_in_view, begin, drill_after, fair, follow, midnight, open_touch_screen, play, slip_in_phrase_7, slow, stars_by_level, stray_in_each, window_sizes }
+import ./helpers {
+  SilentSpeaker, are_in_view, begin, drill_after, fair, follow, midnight, open_touch_screen, play,
+  slip_in_phrase_7, slow, stars_by_level, stray_in_each, window_sizes,
+}
 import ./sound/speaker { Speaker }
 
 with test_tabs, Speaker = SilentSpeaker {}

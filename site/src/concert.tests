@@ -1,6 +1,8 @@
 // A tune as it's played: the start screen, the choir, the conductor and the judging.
 import test_tabs { css, open_tab, wait }
-import ./helpers { SilentSpeaker, begin, choir_bells, fair, fair_notes, follow, midnight, score_after }
+import ./helpers {
+  SilentSpeaker, begin, choir_bells, fair, fair_notes, follow, midnight, score_after,
+}
 import ./rules/composer
 import ./rules/levels { Level }
 import ./rules/melody { Pattern }

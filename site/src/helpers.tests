@@ -165,7 +165,10 @@ pub fn are_in_view(tab: BrowserTab, window: (Int, Int), targets: List<Text>) -> 
 
 fn is_inside(box: BoundingBox, window: (Int, Int)) -> Bool {
   (width, height) = window
-  box.x >= 0.0 and box.x + box.width <= F64(width) and box.y >= 0.0 and box.y + box.height <= F64(height)
+  box.x >= 0.0
+    and box.x + box.width <= F64(width)
+    and box.y >= 0.0
+    and box.y + box.height <= F64(height)
 }
 
 pub type Interruption = escape | hiding | freeze | leaving | reload | closing

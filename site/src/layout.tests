@@ -1,7 +1,10 @@
 // These tests run in Chromium. Those that play a tune can't use the real speaker, since the choir
 // waits for its device, and that doesn't keep to a test's clock.
 import test_tabs { BrowserTab, css, open_tab, role, wait }
-import ./helpers { Player, SilentSpeaker, are_in_view, begin, choir_bells, drill_after, fair, follow, midnight, open_touch_screen, play, score_after, slip_in_phrase_7, slow, stray_in_each, window_sizes }
+import ./helpers {
+  Player, SilentSpeaker, are_in_view, begin, choir_bells, drill_after, fair, follow, midnight,
+  open_touch_screen, play, score_after, slip_in_phrase_7, slow, stray_in_each, window_sizes,
+}
 import ./sound/speaker { Speaker }
 
 with test_tabs

@@ -1,6 +1,9 @@
 // The switch for relaxed timing.
 import test_tabs { BrowserTab, css, open_tab, role, wait }
-import ./helpers { SilentSpeaker, begin, fair, full, in_phrase, late, midnight, play, slow, stars_by_level, stars_shown }
+import ./helpers {
+  SilentSpeaker, begin, fair, full, in_phrase, late, midnight, play, slow, stars_by_level,
+  stars_shown,
+}
 import ./sound/speaker { Speaker }
 
 with test_tabs, Speaker = SilentSpeaker {}

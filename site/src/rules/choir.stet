@@ -57,6 +57,11 @@ pub fn Passage.first_beat_time(self) -> Int { @first_beat() * @beat_length }
 // Every phrase has its last note on beat 7, and ends with a rest.
 pub fn Passage.last_note_time(self) -> Int { (@beat_count() - 2) * @beat_length }
 
+// The last phrase ends at this time, which is before any closing beats.
+pub fn Passage.finish_time(self) -> Int { @beat_count() * @beat_length }
+
+pub fn Passage.end_time(self) -> Int { @end_beat() * @beat_length }
+
 // The beat of the tune that's played on this beat of the passage.
 pub fn Passage.tune_beat(self, beat: Int) -> Int? {
   claim every order, at in @phrases {

@@ -17,16 +17,19 @@ const breath_before_count_in = 1000
 // However playing is cut short, the sounds that were sent ahead are silenced.
 unique type SoundsAhead {} cleanup Speaker.hush()
 
+// Why the choir can't go on. A stall is known by the time of the last frame before it.
+type Trouble = lost_device | stall(last_frame: Int)
+
 // `on.finish` is called as the last phrase ends, which is before any closing chord. `on.stop` is
 // called when the choir falls silent, whether or not it was cut short, with the time that it had
 // reached.
 pub helper playback(on.finish, on.stop: Int?) {
   pub var passage: Passage? = none
 
-  // This is in milliseconds from the passage's beat 0.
+  // When the latest frame was drawn, in milliseconds from the passage's beat 0.
   pub var time = 0
 
-  // When beat 0 falls, by the page's clock.
+  // When beat 0 falls, by the page's clock. This is none until the device is ready.
   var origin: F64? = none
   var times_started = 0
 
@@ -62,8 +65,11 @@ pub helper playback(on.finish, on.stop: Int?) {
   // How far the player has followed the choir, which is none if it isn't playing yet.
   pub fn time_reached() -> Int? {
     now = since(try @origin, window.performance.now())
-    if now - @time > longest_stall { start_of_stall(@time) } else { now }
+    if has_stalled(now) { start_of_stall(@time) } else { now }
   }
+
+  // In a long stall the player can't see the choir or hear their own bell, which isn't fair.
+  fn has_stalled(now: Int) -> Bool { now - @time > longest_stall }
 
   pub fn stop() { stop_at(time_reached()) }
 
@@ -72,12 +78,6 @@ pub helper playback(on.finish, on.stop: Int?) {
     @is_kept_waiting = false
     @origin = none
     on.stop(reached)
-  }
-
-  // A stall before the first beat costs the player nothing, so the choir just takes a new breath.
-  fn recover_from_stall(playing: Passage, last_frame: Int) {
-    if last_frame < playing.first_beat_time() { return play(playing) }
-    stop_at(start_of_stall(last_frame))
   }
 
   pub fn toggle(chosen: Passage) {
@@ -91,43 +91,60 @@ pub helper playback(on.finish, on.stop: Int?) {
 
     playing = @passage else return
     ahead = SoundsAhead {}
+    await play_through(playing) catch trouble { return handle(trouble, playing) }
+    ahead.cancel_cleanup()
+    stop()
+  }
+
+  fn play_through(playing: Passage) {
+    await start(playing)
+    var next_beat = playing.first_beat(), frame_before = @time
+    while @origin is some(origin) and @time < playing.end_time() {
+      // A shorter stall shows only now, as a beat that it has made too late. The frame that it held
+      // up is already `@time`, so it began after the one before.
+      if not send_beats_ahead(playing, origin, edit next_beat) { fail Trouble.stall(frame_before) }
+      frame_before = @time
+      move_on(playing, since(origin, await next_frame()))
+    }
+  }
+
+  // The pause runs from when the choir was asked to play. But however slow the device is, a breath
+  // is heard before the first beat.
+  fn start(playing: Passage) {
     asked = await next_frame()
+    ready = await wait_for_device(asked)
+    opening = (soonest_heard() else fail Trouble.lost_device) + breath
+    @origin = max(asked - F64(@time), opening - F64(playing.first_beat_time()))
+    if @origin is some(origin) { @time = since(origin, ready) }
+  }
+
+  // Gives the page's clock at the first frame that finds the device ready.
+  fn wait_for_device(asked: F64) -> F64 {
     var frame = asked
     while soonest_heard() is none {
       @is_kept_waiting = frame - asked > patience
       frame = await next_frame()
     }
 
-    // However slow the device is, a breath is heard before the first beat.
-    opening = (soonest_heard() else return stop()) + breath
-    start = max(asked - F64(@time), opening - F64(playing.first_beat_time()))
     @is_kept_waiting = false
-    @origin = start
-    @time = since(start, frame)
+    frame
+  }
 
-    finish = playing.beat_count() * playing.beat_length
-    var next_beat = playing.first_beat(), frame_before = @time
-    while @time < playing.end_beat() * playing.beat_length {
-      horizon = (soonest_heard() else return stop()) + lookahead
-      while start + F64(next_beat * playing.beat_length) <= horizon {
-        if not send_beat(playing, next_beat, start) {
-          return recover_from_stall(playing, frame_before)
-        }
+  // A long stall shows in the frame that it held up, before that becomes `@time`.
+  fn move_on(playing: Passage, now: Int) {
+    if has_stalled(now) { fail Trouble.stall(@time) }
+    if @time < playing.finish_time() <= now { on.finish() }
+    @time = now
+  }
 
-        next_beat += 1
-      }
+  fn handle(trouble: Trouble, playing: Passage) {
+    match trouble {
+      :lost_device => stop()
 
-      now = since(start, await next_frame())
-
-      // In a long stall the player can't see the choir or hear their own bell, which isn't fair.
-      if now - @time > longest_stall { return recover_from_stall(playing, @time) }
-      if @time < finish <= now { on.finish() }
-      frame_before = @time
-      @time = now
+      // A stall before the first beat costs the player nothing, so the choir takes a new breath.
+      :stall(last_frame) if last_frame < playing.first_beat_time() => play(playing)
+      :stall(last_frame) => stop_at(start_of_stall(last_frame))
     }
-
-    ahead.cancel_cleanup()
-    stop()
   }
 
   // A screen's key handler won't do for this, since a tip that's showing keeps Escape from it.
@@ -159,8 +176,19 @@ fn since(origin: F64, page_time: F64) -> Int {
 // A stall counts from when it began. That can be as late as the first frame that it held up.
 fn start_of_stall(last_frame: Int) -> Int { last_frame + frame_length }
 
-// The soonest that a sound could reach the ear, by the page's clock.
+// Measures the soonest that a sound could reach the ear, by the page's clock.
 fn soonest_heard() -> F64? { window.performance.now() + (try Speaker.measure_latency()) }
+
+// Sends each beat that's within the lookahead. Returns false if one couldn't be heard on time.
+fn send_beats_ahead(passage: Passage, origin: F64, edit next_beat: Int) -> Bool {
+  horizon = (soonest_heard() else fail Trouble.lost_device) + lookahead
+  while origin + F64(next_beat * passage.beat_length) <= horizon {
+    if not send_beat(passage, next_beat, origin) { return false }
+    next_beat += 1
+  }
+
+  true
+}
 
 // Returns false, and sends nothing, if the beat couldn't be heard on time.
 fn send_beat(passage: Passage, beat: Int, origin: F64) -> Bool {

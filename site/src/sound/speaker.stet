@@ -9,9 +9,9 @@ pub port Speaker {
   // A browser allows sound only after a click or a key press, so this has to be called from one.
   wake()
 
-  // Takes a reading of the device's clock, and gives how many milliseconds a sound takes to reach the
-  // ear, or none while the device isn't ready. Sounds are timed by these readings, so take one on
-  // every frame while any are being scheduled.
+  // Takes a reading of the device's clock, and gives how many milliseconds a sound takes to reach
+  // the ear, or none while the device isn't ready. Sounds are timed by these readings, so take one
+  // on every frame while any are being scheduled.
   measure_latency() -> F64?
 
   // Has the sound reach the ear at `time`, in milliseconds on the clock that frames and events use.
