@@ -51,6 +51,8 @@ h1, h2, h3, p { margin: 0 }
 h1, h2, h3 { font-family: var(--font-heading); font-weight: 500; letter-spacing: 0 }
 [tabindex="-1"]:focus { outline: none }
 .muted { color: var(--dim) }
+.headline { font-size: clamp(1.45rem, 4vw, 2rem); line-height: 1.2 }
+.choices { display: flex; flex-wrap: wrap; justify-content: center; gap: 0.5rem }
 .toast { background: var(--panel) }
 
 button, .button {

@@ -1,9 +1,5 @@
 .ways { display: flex; flex-wrap: wrap; justify-content: space-between; gap: 0.4rem }
-.choices { display: flex; flex-wrap: wrap; justify-content: center; gap: 0.5rem }
 button { min-height: 2.6rem }
-
-.conductor { display: grid; align-content: start; justify-items: center; gap: 0.5rem; text-align: center }
-h2 { font-size: clamp(1.45rem, 4vw, 2rem); line-height: 1.2 }
 
 .checklist { display: flex; flex-wrap: wrap; justify-content: center; gap: 0.3rem; margin: 0; padding: 0; list-style: none }
 .checklist li { min-width: 1.5rem; padding-inline: 0.45rem; border: 1px solid var(--edge); border-radius: 1rem; color: var(--dim); font-size: 0.75rem; line-height: 1.4rem }
@@ -13,16 +9,16 @@ h2 { font-size: clamp(1.45rem, 4vw, 2rem); line-height: 1.2 }
 .scene { display: flex; flex: 1; flex-direction: column; max-height: 42rem }
 
 @media (width < 36rem) {
-  .conductor { min-height: 6.2rem }
-  .conductor p, .ways button { font-size: 0.875rem }
+  main :global(.conductor) { min-height: 6.2rem }
+  .ways button { font-size: 0.875rem }
 }
 
 /* A short window has to hold all this and the drilled phrase, even with two rows of phrases. */
 @media (height < 40rem) and (orientation: landscape) {
   button { min-height: 2.2rem }
-  .conductor { gap: 0.2rem; min-height: 0 }
-  .conductor p { font-size: 0.8rem }
-  h2 { font-size: 1.3rem }
+  main :global(.conductor) { gap: 0.2rem; min-height: 0 }
+  main :global(.conductor p) { font-size: 0.8rem }
+  main :global(.headline) { font-size: 1.3rem }
   .checklist { gap: 0.2rem }
   .checklist li { padding-inline: 0.35rem; font-size: 0.7rem; line-height: 1.1rem }
 }

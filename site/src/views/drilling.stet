@@ -1,18 +1,18 @@
 // A drill, from its first run to its end. All of its state is here, and goes when the screen does.
 import ../address { Piece }
 import ../rules/attempt { Attempt }
-import ../rules/choir { Passage }
 import ../rules/drill { Drill }
-import ../rules/melody { beats_per_phrase }
 import ../sound/handbell
 import ../sound/playback { playback }
-import ./concert { Progress }
+import ./conductor { Conductor }
 import ./controls { Controls }
 import ./keys
 import ./lights { Lights }
 import ./score { RunScore }
 import ./stage { Stage }
 import ./words
+
+const stopped = "The choir has stopped. An unfinished run doesn’t count."
 
 // The children are the page's heading.
 pub view Drilling(piece: Piece, score: Attempt, children: view(), on.back, on.retry) {
@@ -25,6 +25,9 @@ pub view Drilling(piece: Piece, score: Attempt, children: view(), on.back, on.re
 
   // A run has no sheet music, so this is none until the choir stops.
   live reviewed = if @music.is_playing { none } else { @drill.runs.last() }
+
+  // This is empty during each run, so a screen reader speaks even a result that's the same.
+  live result: Text = if @reviewed is some(last) { words.result(last) } else { "" }
   live is_over = @drill.current() is none
   live label = if @music.is_playing {
     "Ring"
@@ -73,37 +76,21 @@ pub view Drilling(piece: Piece, score: Attempt, children: view(), on.back, on.re
         <button on.click={skip()}>"Skip this phrase"</button>
       }
     </div>
-    <div class="conductor">
-      // This is empty during each run, so a screen reader speaks even a result that's the same.
-      <p role="status">
-        if @reviewed is some(last) { {words.result(last)} }
-      </p>
-      <div aria-live="polite" aria-atomic="true">
-        if @is_unfinished and not @music.is_playing {
-          <p class="stopped muted">"The choir has stopped. An unfinished run doesn’t count."</p>
-        }
-        <h2>
-          if @music.is_kept_waiting {
-            "Waiting for your sound…"
-          } else if @music.passage is some(passage) and @music.beat is some(beat) {
-            {announcement(passage, beat)}
-          } else {
-            {words.prospect(@drill)}
-          }
-        </h2>
-      </div>
-      if @music.passage is some(passage) and @music.beat is some(beat) {
-        <Progress passage={passage} beat={beat}/>
-      } else {
-        if @is_over {
-          <div class="choices" on.keydown={keep_key(event)}>
-            <button on.click={on.retry()}>"This tune again"</button>
-            <button on.click={address.go_to_new_tune(piece.level)}>"A new tune"</button>
-          </div>
-        }
-        <Checklist drill={@drill}/>
+    <Conductor
+      level={piece.level}
+      music={@music}
+      prompt={words.prospect(@drill)}
+      result={@result}
+      remark={if @is_unfinished and not @music.is_playing { stopped } else { none }}
+    >
+      if @is_over {
+        <div class="choices" on.keydown={keep_key(event)}>
+          <button on.click={on.retry()}>"This tune again"</button>
+          <button on.click={address.go_to_new_tune(piece.level)}>"A new tune"</button>
+        </div>
       }
-    </div>
+      <Checklist drill={@drill}/>
+    </Conductor>
     if @reviewed is some(last) {
       <RunScore run={last}/>
     } else {
@@ -117,12 +104,6 @@ pub view Drilling(piece: Piece, score: Attempt, children: view(), on.back, on.re
     }
     <Controls label={@label} on.ring={ring(value)}/>
   </main>
-}
-
-fn announcement(run: Passage, beat: Int) -> Text {
-  if beat < 0 { return "Bells up…" }
-  at = run.phrases.get(beat / beats_per_phrase) else return "And bells down."
-  words.numbered_call(run.tune, at)
 }
 
 view Checklist(drill: Drill) {

@@ -32,7 +32,7 @@ pub view Review(
   // The focus lands here and not on a button, so that one last press of Space does no harm.
   <section class="result" tabindex="-1" autofocus>
     <p class="award"><StarRow stars={@tally.stars()}/></p>
-    <h2>{words.praise(@tally.stars())}</h2>
+    <h2 class="headline">{words.praise(@tally.stars())}</h2>
     <p class="tally muted">{words.summary(@tally)}</p>
     if attempt.timing == :relaxed { <p class="timing muted">"Judged with relaxed timing."</p> }
     if is_practice {
