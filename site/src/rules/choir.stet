@@ -55,12 +55,18 @@ pub fn Passage.end_beat(self) -> Int { @beat_count() + @kind.closing }
 pub fn Passage.first_beat_time(self) -> Int { @first_beat() * @beat_length }
 
 // Every phrase has its last note on beat 7, and ends with a rest.
-pub fn Passage.last_note_time(self) -> Int { (@beat_count() - 2) * @beat_length }
+fn Passage.last_note_time(self) -> Int { (@beat_count() - 2) * @beat_length }
 
 // The last phrase ends at this time, which is before any closing beats.
 pub fn Passage.finish_time(self) -> Int { @beat_count() * @beat_length }
 
 pub fn Passage.end_time(self) -> Int { @end_beat() * @beat_length }
+
+// A stop finishes a whole tune once its last note is due. A run has to get to the end of its
+// phrase.
+pub fn Passage.is_finished_by_stop(self, time: Int) -> Bool {
+  @kind == :whole and time >= @last_note_time()
+}
 
 // The beat of the tune that's played on this beat of the passage.
 pub fn Passage.tune_beat(self, beat: Int) -> Int? {

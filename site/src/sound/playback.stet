@@ -20,10 +20,9 @@ unique type SoundsAhead {} cleanup Speaker.hush()
 // Why the choir can't go on. A stall is known by the time of the last frame before it.
 type Trouble = lost_device | stall(last_frame: Int)
 
-// `on.finish` is called as the last phrase ends, which is before any closing chord. `on.stop` is
-// called when the choir falls silent, whether or not it was cut short, with the time that it had
-// reached.
-pub helper playback(on.finish, on.stop: Int?) {
+// `on.finish` is called at most once for a passage. That's as its last phrase ends, which is before
+// any closing chord, or else at a stop that's late enough to finish it.
+pub helper playback(on.finish) {
   pub var passage: Passage? = none
 
   // When the latest frame was drawn, in milliseconds from the passage's beat 0.
@@ -63,7 +62,7 @@ pub helper playback(on.finish, on.stop: Int?) {
   }
 
   // How far the player has followed the choir, which is none if it isn't playing yet.
-  pub fn time_reached() -> Int? {
+  fn time_reached() -> Int? {
     now = since(try @origin, window.performance.now())
     if has_stalled(now) { start_of_stall(@time) } else { now }
   }
@@ -74,10 +73,13 @@ pub helper playback(on.finish, on.stop: Int?) {
   pub fn stop() { stop_at(time_reached()) }
 
   fn stop_at(reached: Int?) {
+    if @passage is some(playing) and @time < playing.finish_time() and reached is some(time) {
+      if playing.is_finished_by_stop(time) { on.finish() }
+    }
+
     @passage = none
     @is_kept_waiting = false
     @origin = none
-    on.stop(reached)
   }
 
   pub fn toggle(chosen: Passage) {
@@ -160,6 +162,11 @@ pub helper playback(on.finish, on.stop: Int?) {
       await Window.wait_for(["visibilitychange"])
       if not Window.is_visible() { stop() }
     }
+  }
+
+  task stop_on_leaving {
+    on_exit(() => stop())
+    await until false
   }
 }
 

@@ -1,34 +1,26 @@
 // What the player sees before and during a tune. None of it shows a note that's still to come.
 import ../address
-import ../rules/attempt { Attempt }
 import ../rules/levels { Level }
-import ../rules/pitch
+import ../rules/pitch { Pitch }
 import ../saved
-import ../sound/playback { playback }
 import ./conductor { Conductor }
 import ./controls { Controls }
 import ./lights { Lights }
+import ./performance { performance }
 import ./stage { Stage }
 import ./words
 
-pub view Concert(
-  level: Level,
-  attempt: Attempt,
-  music: playback,
-  was_stopped: Bool,
-  is_next_go_practice: Bool,
-  on.ring: F64,
-) {
-  live label = if music.is_playing { "Ring" } else { "Ring to begin" }
-  live prompt: Text = if was_stopped {
+pub view Concert(level: Level, bell: Pitch, recital: performance, is_next_go_practice: Bool) {
+  live label = if recital.music.is_playing { "Ring" } else { "Ring to begin" }
+  live prompt: Text = if recital.was_stopped {
     "The choir has stopped."
   } else {
-    "Tonight you have the {pitch.name(attempt.passage.tune.bell)} bell."
+    "Tonight you have the {pitch.name(bell)} bell."
   }
 
-  <div class="concert" class.playing={music.is_playing}>
-    <Conductor level={level} music={music} prompt={@prompt}>
-      if was_stopped {
+  <div class="concert" class.playing={recital.music.is_playing}>
+    <Conductor level={level} music={recital.music} prompt={@prompt}>
+      if recital.was_stopped {
         <p class="muted">"They’ll take it from the top when you’re ready."</p>
       } else {
         <p class="muted">"{levels.summary(level)} Ring whenever the tune leads to your place."</p>
@@ -41,13 +33,13 @@ pub view Concert(
       if is_next_go_practice { <PracticeNotice level={level}/> }
       <TimingSwitch/>
     </Conductor>
-    <Stage missing={attempt.passage.tune.bell} ringing={music.ringing}>
-      if level.has_lights and music.passage is some(passage) {
-        <Lights passage={passage} time={music.time} presses={attempt.presses}/>
+    <Stage missing={bell} ringing={recital.music.ringing}>
+      if level.has_lights and recital.under_way is some(attempt) {
+        <Lights passage={attempt.passage} time={recital.music.time} presses={attempt.presses}/>
       }
     </Stage>
   </div>
-  <Controls label={@label} on.ring={on.ring(value)}/>
+  <Controls label={@label} on.ring={recital.ring(value)}/>
 }
 
 view PracticeNotice(level: Level) {

@@ -2,12 +2,11 @@
 import ../address { Piece }
 import ../rules/attempt { Attempt }
 import ../rules/drill { Drill }
-import ../sound/handbell
-import ../sound/playback { playback }
 import ./conductor { Conductor }
 import ./controls { Controls }
 import ./keys
 import ./lights { Lights }
+import ./performance { performance }
 import ./score { RunScore }
 import ./stage { Stage }
 import ./words
@@ -16,72 +15,50 @@ const stopped = "The choir has stopped. An unfinished run doesn’t count."
 
 // The children are the page's heading.
 pub view Drilling(piece: Piece, score: Attempt, children: view(), on.back, on.retry) {
-  live music = playback(on.finish: finish(), on.stop: {})
   var drill = Drill(score, piece.level)
-
-  // The run that was begun last.
-  var run: Attempt? = none
-  var is_unfinished = false
+  live run = performance(@drill.tune.bell, on.cue: begin(), on.finish: @drill.finish(value))
+  live is_playing = @run.music.is_playing
 
   // A run has no sheet music, so this is none until the choir stops.
-  live reviewed = if @music.is_playing { none } else { @drill.runs.last() }
+  live reviewed = if @is_playing { none } else { @drill.runs.last() }
 
   // This is empty during each run, so a screen reader speaks even a result that's the same.
   live result: Text = if @reviewed is some(last) { words.result(last) } else { "" }
+  live prompt = words.prospect(@drill)
   live is_over = @drill.current() is none
-  live label = if @music.is_playing {
-    "Ring"
-  } else if @is_over {
-    "Your bell"
-  } else {
-    "Ring to begin"
-  }
+  live label = if @is_playing { "Ring" } else if @is_over { "Your bell" } else { "Ring to begin" }
 
   fn begin() {
-    passage = @drill.next_run() else return
-    @run = Attempt(passage, @drill.timing)
-    @is_unfinished = true
-    @music.play(passage)
-  }
-
-  fn finish() {
-    @drill.finish(@run else panic("the choir plays only a run that was begun"))
-    @is_unfinished = false
+    if @drill.next_run() is some(passage) { @run.begin(passage, @drill.timing) }
   }
 
   fn skip() {
     @drill.skip()
-    @is_unfinished = false
+    @run.forget()
 
     // Otherwise the Space that's meant to begin a run would skip another phrase.
     Window.focus("bell")
   }
 
-  fn ring(page_time: F64) {
-    handbell.ring(@drill.tune.bell)
-    if not @music.is_playing { return begin() }
-    if @music.time_of(page_time) is some(time) and edit @run is some(run) { run.press(time) }
-  }
-
   // While the choir waits, Space presses the button that has the focus, and doesn't ring.
   fn keep_key(event: KeyEvent) {
-    if not @music.is_playing { event.stop_propagation() }
+    if not @is_playing { event.stop_propagation() }
   }
 
-  <main class="dark staged" on.keydown={if keys.rings_bell(event) { ring(event.time_stamp) }}>
+  <main class="dark staged" on.keydown={if keys.rings_bell(event) { @run.ring(event.time_stamp) }}>
     children()
     <div class="ways" on.keydown={keep_key(event)}>
       <button on.click={on.back()}>"Back to the score"</button>
-      if not @music.is_playing and not @is_over {
+      if not @is_playing and not @is_over {
         <button on.click={skip()}>"Skip this phrase"</button>
       }
     </div>
     <Conductor
       level={piece.level}
-      music={@music}
-      prompt={words.prospect(@drill)}
+      music={@run.music}
+      prompt={@prompt}
       result={@result}
-      remark={if @is_unfinished and not @music.is_playing { stopped } else { none }}
+      remark={if @run.was_stopped { stopped } else { none }}
     >
       if @is_over {
         <div class="choices" on.keydown={keep_key(event)}>
@@ -95,14 +72,14 @@ pub view Drilling(piece: Piece, score: Attempt, children: view(), on.back, on.re
       <RunScore run={last}/>
     } else {
       <div class="scene">
-        <Stage missing={@drill.tune.bell} ringing={@music.ringing}>
-          if @music.is_playing and @run is some(run) {
-            <Lights passage={run.passage} time={@music.time} presses={run.presses}/>
+        <Stage missing={@drill.tune.bell} ringing={@run.music.ringing}>
+          if @run.under_way is some(attempt) {
+            <Lights passage={attempt.passage} time={@run.music.time} presses={attempt.presses}/>
           }
         </Stage>
       </div>
     }
-    <Controls label={@label} on.ring={ring(value)}/>
+    <Controls label={@label} on.ring={@run.ring(value)}/>
   </main>
 }
 
