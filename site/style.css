@@ -1,4 +1,5 @@
 @import "stet/look";
+@import "./staged.css";
 
 @palette { color: #f3c45c }
 
@@ -29,22 +30,6 @@ main {
   max-width: 68rem;
   margin-inline: auto;
   padding: 1rem clamp(0.6rem, 3vw, 2rem) 1.5rem;
-}
-
-/* A tune or a drill fills the window, and its stage takes the room that's left over. */
-main.staged { --least-air: 2rem; gap: 0.75rem; min-height: min(100dvh, var(--tallest, 100dvh)); padding-bottom: 0 }
-
-/* A scrollbar that came and went would push the bell sideways. */
-html:has(main.staged) { overflow-y: scroll }
-
-/* In a short window the ringers are smaller, to leave air for the lights. */
-@media (height < 40rem) {
-  main.staged { --widest-choir: 42rem }
-}
-
-/* On a phone that's held sideways, the bell goes beside the rest. */
-@media (height < 32rem) and (orientation: landscape) {
-  main.staged { gap: 0.4rem; padding-block: 0.5rem; padding-inline-end: 9.5rem }
 }
 
 h1, h2, h3, p { margin: 0 }

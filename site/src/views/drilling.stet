@@ -45,7 +45,10 @@ pub view Drilling(piece: Piece, score: Attempt, children: view(), on.back, on.re
     if not @is_playing { event.stop_propagation() }
   }
 
-  <main class="dark staged" on.keydown={if keys.rings_bell(event) { @run.ring(event.time_stamp) }}>
+  <main
+    class="dark drill staged"
+    on.keydown={if keys.rings_bell(event) { @run.ring(event.time_stamp) }}
+  >
     children()
     <div class="ways" on.keydown={keep_key(event)}>
       <button on.click={on.back()}>"Back to the score"</button>

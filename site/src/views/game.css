@@ -1,6 +1,3 @@
-/* In a very tall window, the bell stays near the stage. */
-main.staged { --tallest: 59rem }
-
 header { display: flex; align-items: center; justify-content: space-between; gap: 1rem }
 hgroup { text-align: end }
 h1 { color: var(--gold); font-size: 1.25rem; font-style: italic }

@@ -64,7 +64,7 @@ pub view Game(piece: Piece) {
     return
   }
 
-  <main class="dark" class.staged={@score is none} on.keydown={press_key(event)}>
+  <main class="dark tune" class.staged={@score is none} on.keydown={press_key(event)}>
     <Heading piece={piece}/>
     if saved.has_failed and not @recital.music.is_playing {
       <p role="alert">"Your last go couldn’t be saved on this device."</p>

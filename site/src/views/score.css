@@ -92,15 +92,3 @@ li button:focus-visible { outline-color: var(--pattern) }
 
   .caption small { font-size: 0.7rem }
 }
-
-/* A short window has no room for a tall staff, or for a title that the result has just said. */
-@media (height < 40rem) and (orientation: landscape) {
-  .run { padding-top: 0.25rem }
-  .run h3 { position: absolute; clip-path: inset(50%) }
-  .run .staff { max-width: 26rem }
-}
-
-/* With the bell at the side, a staff that's beside its caption would be too small to read. */
-@media (height < 32rem) and (orientation: landscape) and (width < 58rem) {
-  .run li { grid-template: "numeral caption" "numeral staff" / 1.6rem minmax(0, 1fr) }
-}

@@ -6,7 +6,7 @@
   flex-direction: column;
   overflow: hidden;
   isolation: isolate;
-  padding-inline: max(2%, (100% - var(--widest-choir, 100%)) / 2);
+  padding-inline: 2%;
   border: 1px solid var(--edge);
   border-radius: 20px;
   background: radial-gradient(80% 55% at 50% 100%, #5b3a4a, transparent), linear-gradient(#15122c, #241c42);
@@ -35,7 +35,7 @@
 
 .windows div:nth-child(3) { width: 14%; height: 100% }
 
-.air { position: relative; flex: 1; min-height: var(--least-air, 9rem) }
+.air { position: relative; flex: 1; min-height: 9rem }
 
 .choir { position: relative; display: grid; grid-template-columns: repeat(12, minmax(0, 1fr)) }
 
