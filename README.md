@@ -1,117 +1,140 @@
 # The Missing Handbell
 
-A handbell choir is one ringer short, and you have that ringer's bell but no music. The choir plays a newly composed tune, whose phrases repeat, climb by one or two steps, or turn upside down. Some of its silences are rests, and some are your note. Hear the pattern, and ring where you belong. Afterward you get the score, with each phrase linked to the one that it came from, and each press marked.
+This is a game for the browser, in which you learn to hear how a melody is built. A handbell choir is one ringer short, and you have that ringer's bell but no music. The choir plays a newly composed tune, whose phrases repeat, climb by one or two steps, or turn upside down. Some of its silences are rests, and some are your note. You have to hear the pattern, and ring where you belong.
 
-Turn your sound on. Ring with Space or the gold button, and stop the choir with Escape. There are six levels. At first the conductor calls each pattern, and each note leaves a light in the air, but by the last level both are gone. If you ring a little behind, as on wireless headphones, turn on "Relaxed timing". From the score you can hear any phrase after its source, ring along, drill the phrases that you got wrong, or copy a link to the tune. Your stars are kept in your browser. The page synthesizes all of its sound.
+## Playing a tune
 
-It's written in Stet, whose pages are experimental. It has been tried only in Chromium.
+The page is written in Stet, and synthesizes all of its sound. Serve it from this folder:
 
-    stet run --watch                  # serves the page
-    stet prove --thorough
-    stet test --thorough --scripts
-    stet release                      # writes the site to site/dist
+    stet run --watch
 
-## The rules, and what's proved
+Turn your sound on, and open <http://127.0.0.1:8080/?level=fair&tune=1>.
 
-A *go* is one try at a tune, and a *stray* is a press that earns no note. The *diary* is your browser's list of the tunes that you've played for stars. A *run* is one try at a phrase in a drill.
+1. The page says "Tonight you have the B bell." Press Space to ring it, and the conductor counts in four beats.
+2. Listen to the first three phrases, which have eight beats each.
+3. For phrase 4, the conductor calls "The same, a step higher." Each A of phrase 3 becomes a B, which nobody else will ring. So press Space on beats 3 and 7, and keep still on the rests.
 
-Nothing is proved about what the page draws, or about starting and stopping the choir. So it's only tested that the bell stays put, that a slow start costs nothing, and that a go that has reached its last note gets its score. The layout is tested in 35 windows.
+       beat        1   2   3    4      5   6   7    8
+       phrase 3    F   G   A    rest   G   G   A    rest
+       phrase 4    G   A   you  rest   A   A   you  rest
 
-**Nobody else ever rings your pitch.**
+4. In the same way, ring beats 3 and 6 of phrase 7, and beats 5 and 7 of phrase 10.
+5. After phrase 11 you get three stars, and the words "You rang 6 of your 6 notes, with no stray rings." Below them is the score, with each phrase linked to the one that it came from, and each press marked where it fell.
 
-- Proved: The choir never rings your bell or hums its note. It rings every other note of the melody, and your missing note sounds just like a rest. When a beat is sent to the speaker, exactly its sounds are sent, timed for that beat. A beat is held back only if the speaker isn't playing, or is too late for it. You never get the highest bell, whose pitch can be heard in the lowest bell's ring.
-- Checked by the compiler: Only the choir's beats and your own bell send sounds to the speaker, and nothing else uses the browser's audio.
-- Only tested: That every beat is sent, or else the choir stops. That your bell sounds just when you press, and is the right bell. All that the speaker does, including the sounds themselves and knowing how soon they'll be heard.
+The gold button rings too, and Escape stops the choir. If you ring a little behind, as on wireless headphones, turn on "Relaxed timing". From the score you can hear any phrase after its source, ring along, drill your mistakes, or copy a link to the tune. "Levels" leads to all six levels, which are open from the start. At first the conductor calls each pattern, and each note leaves a light in the air, but by the last level both are gone.
 
-**Every note you owe follows from a phrase already heard in full and a pattern already demonstrated.** Each phrase is checked as the tune is composed, and is left out if it fails.
+## The rules: what's proved, and what's only tested
 
-- Proved: That check accepts only fair phrases, so the rule holds for every tune. Each pattern moves a note as its name says, and each phrase does come from the one that it's linked to.
-- Proved: You needn't guess. You owe nothing in a phrase's first two beats. After those, take any phrase heard in full and any demonstrated pattern. If together they give the notes and silences played so far, without your bell in the first two beats, they're right about whether the next beat is yours.
-- Only tested: That the composer always finds a tune, with at least three notes for you. That the conductor's calls and the start screen's list of patterns are true. That you aren't misled by a pattern that you notice between two phrases that aren't linked, since the proof counts only linked ones as a demonstration.
+The composing, the judging and the stars are mostly proved, for every tune and every press. What the page draws, how it starts and stops, and the sound itself are only tested. Each rule is given below, under the way that it's checked.
 
-**One press can be credited to only one note.**
+### Nobody else ever rings your pitch
 
-- Proved: A press earns at most one note, and no note is earned twice. It earns a note exactly when that note is owed, not yet earned and within two fifths of a beat. With relaxed timing that's three fifths, and of two such notes it earns the earlier. Every other press during the phrases is one stray, which belongs to its nearest beat. The score's totals count exactly those notes and strays.
-- Only tested: The word that a stray is marked with. That one key, click, tap or screen reader's click makes one press, at the right time. That you hear each beat at the moment that your press is judged against.
+It's proved that:
 
-**A tune has one go for stars.**
+- The choir never rings your bell or hums its note, even from the score, so the only way to hear a tune whole is to ring it. It rings every other note of the melody, including the one an octave below yours. Your missing note sounds just like a rest.
+- When a beat is sent to the speaker, exactly its sounds are sent, timed for that beat. It's held back only if the speaker isn't playing, or is too late for it.
+- You never get the highest bell, whose pitch can be heard in the lowest bell's ring.
+- No two bells share a name, and no two ringers share a label.
 
-- Proved: Notes and strays earn the stars given under "Other rules", and better play never earns fewer. A level's stars are the best of its tunes'. A go is the one for stars just when its tune isn't yet in the diary, and it then puts the tune there. Practice changes nothing in the diary, and no go removes a tune from it or changes stars that were kept.
-- Only tested: That the page records a go at its first note or stray, and again at its finish. That the diary is saved and read back, even with a damaged entry, and that other tabs see it. "Known limits" says when a save can be lost. That ringing in every silence earns no star.
+The compiler checks that only the choir's beats and your own bell send sounds to the speaker, and that nothing else uses the browser's audio.
 
-**Relaxed timing never costs a star.**
+It's only tested that:
 
-- Proved: The same presses, taken in the order of their times, never earn fewer notes, more strays or fewer stars than with the switch off. A go keeps its timing from one press to the next, and a drill takes its score's timing.
-- Checked on every run: A drill counts a run only if it was judged with that timing.
-- Only tested: That a go takes its timing from the switch as it begins, that the score says so, and all that the switch itself does. That relaxed timing earns as many notes as any way of matching presses to notes would.
+- Every beat is sent, or else the choir stops. The right bell sounds just when you press, and the speaker makes the right sounds.
+- In words, C to G are "low" or "high", and A and B are plain. Under the ringers, ↓ marks the low bell of a pair and ↑ the high one.
 
-**The drill.** Its runs are played and judged by the same code as a tune, so what's said above of your pitch and your presses holds for them too.
+### Every note that you owe can be worked out
 
-- Proved: The drill takes just the phrases that had a missed note or a stray, once each and in order. A phrase is learned exactly when its last two finished runs were a clean slow one and then a clean one at full speed. Every note that you owe in a run follows from the phrase just before it, which is heard in full. Its pattern was demonstrated in that run, or in one that you've finished in this drill. The choir plays nothing after a run's phrase.
-- Only tested: Just which phrases lead up to each, and that a clean slow run is followed by one at full speed. That the page plays the run that's next, and counts it just when its phrase ends. That a drill never changes your score, your stars or your diary.
+Each phrase is checked as the tune is composed, and is left out if it fails. It's proved that:
 
-**The beat is even.** The page has to work out how far the sound device's clock is from its own, and each reading gives only a range.
+- The check passes a phrase only if every note that you owe in it follows from a phrase already heard in full, by a pattern already demonstrated in that tune. Each pattern moves a note as its name says, and each phrase does come from the one that it's linked to.
+- A phrase that has one of your notes is never "heard in full", even if you rang them all, and no phrase is made from it. So a plain repeat never owes a note.
+- You needn't guess. You owe nothing in a phrase's first two beats. After those, take any phrase heard in full and any demonstrated pattern. If together they give the notes and silences played so far, without your bell in the first two beats, they're right about whether the next beat is yours.
 
-- Proved: While those ranges agree, that gap moves by at most 10 ms from one beat to the next. A range that misses what's known by over 40 ms, as after a move to headphones, is followed at once.
-- Only tested: That a steady device's ranges do agree, and that the beats are timed by that gap. That it comes close to the true one.
+It's only tested that:
 
-**No two bells share a name.** That's proved, of both the names and the ringers' labels. It's only tested that they're the right ones.
+- The composer always finds a tune, with at least three notes for you.
+- The conductor's calls are true. On the two levels without calls, the start screen says exactly which patterns can owe a note, in the same words for every tune of the level.
+- You aren't misled by a pattern between two phrases that aren't linked. The proof counts only linked ones as a demonstration.
+- A link always gives the same tune. Each level has 99,999 numbered tunes, which are composed when they're opened, and a thousand of them are held to their published title, bell, notes, links and speed. So new music needs a new level, at the end of the list.
 
-**A link always gives the same tune.** This is only tested. A thousand tunes of each level are held to the title, bell, notes, links and speed that they were published with.
+### One press can be credited to only one note
 
-### Listening to it
+It's proved that:
 
-test/listen.mjs plays the built page in Chromium, records what Web Audio renders, and works out from the samples which bells were struck and when. Each has to be within 40 ms of its beat, with none of your pitch unless you rang it. It tries slow headphones, a device that's slow to start or is taken away, short freezes and a drill's slow run, and checks that a stopped choir falls silent. Apart from one check that the choir begins, its clocks and its device are simulated. So it can't tell whether a real device reports its latency truly, or whether the bells sound good. Its longest recordings are in test/listen_through.mjs.
+- A press earns a note exactly when that note is owed, not yet earned and within two fifths of a beat, early or late. With relaxed timing that's three fifths, even if another beat is nearer. Of two such notes it earns only the earlier.
+- Any other press is one *stray*, which belongs to its nearest beat. But it's free if that beat is before or after the phrases. The score's totals count exactly those notes and strays.
+- The same presses, taken in the order of their times, never earn fewer notes, more strays or fewer stars with relaxed timing.
 
-The other scripts use the same simulation. steady_beat.mjs tries large buffers and a move to headphones, slow_start.mjs tries stalls before the count-in, freeze.mjs tries freezes around the last note, and scrollbar.mjs checks that a scrollbar doesn't move the bell. They all need node, and `chromium` on the PATH. To run one alone:
+It's only tested that:
 
-    stet build --dev && SITE=site/tmp/site test/listen.mjs
+- One key, click, tap or screen reader's click makes one press, at the right time, and a stray is marked with the right word.
+- Relaxed timing earns as many notes as any way of matching presses to notes would, so someone who's steadily late or early gets each of several in a row.
 
-## Other rules
+### A tune has one go for stars
 
-- A phrase that has one of your notes is never "heard in full", even if you rang them all, and no phrase is made from it. So a plain repeat never owes a note, and its silences are all real rests.
-- The choir leaves out your pitch after the score is out, too. The only way to hear a tune whole is to ring it.
-- The bell an octave below yours isn't your pitch, so someone else may ring it. Wherever words name a bell or a note, C to G are "low" or "high", and A and B are plain. Under the ringers, ↓ marks the low bell of a pair and ↑ the high one.
-- Only a tune's own demonstrations count, and not an earlier level's. So on the two levels without calls, the start screen says exactly which patterns can owe a note. It says the same for every tune of the level.
-- A press that earns no note is a stray. Presses before and after the tune are free.
-- Three stars need every note and no strays. Otherwise, divide the notes that you rang by those that you owed plus your strays: two thirds earns two stars, and two fifths earns one. Ringing in every silence earns none.
-- A tune has one go for stars: the first that has a counted press (a note or a stray) or is finished. If that go is left unfinished, even by a reload or a closed tab, the tune earns none. Stopping before any counted press costs nothing.
-- Every other go, in any tab, is practice. The start screen and the stopped screen say so beforehand, and offer a new tune of the level.
-- Stars that were kept are never lost or lowered by another go or another entry. Two of them bring an offer of the next level, though every level is open from the start.
-- A diary entry that can't be read, such as one for an unknown level, counts for nothing. It stays in the diary through later saves, and the other entries count as usual. A diary with no readable list of entries is set aside whole, under the key "diary.unread".
-- In any window from 320 by 568, or 568 by 320, up, with text of the usual size, the bell is wholly in view, and doesn't move from the press that begins a tune or a run until the choir ends. It's below the stage, or beside it in a wide window that's under 512 pixels high.
-- On a device that plays steadily, with a buffer of up to 200 ms, each beat lasts its length to within 10 ms. Presses are judged against the beat that you hear, and that follows the sound to headphones in the middle of a tune.
-- The choir waits until your sound has started. However long the page takes to answer the press that begins, you get the whole count-in. A long freeze that begins before the first beat only starts it over.
-- Escape, hiding the tab, losing the sound or any later long freeze stops the choir. Before its last note is due, the tune then starts again from the top, and its score stays hidden. One Escape is enough on any screen, even while a tip is showing.
-- A tune is finished, and its stars are kept, as soon as its last phrase ends. From the moment that its last note is due, on beat 7 of that phrase, whatever stops the choir finishes it too, and goes straight to the score of the presses so far. Leaving the tune or closing its tab then keeps those stars. A freeze counts from when it began, which is taken to be 20 ms after the last frame that was drawn.
-- Each level has 99,999 numbered tunes, which are composed when they're opened. So the composer and the levels' plans have to keep giving the same tunes, and new music needs a new level, at the end of the list.
+A *go* is one try at a tune, and the *diary* is your browser's list of the tunes that you've played for stars. It's proved that:
 
-## Relaxed timing
+- Three stars need every note and no strays. Otherwise, the notes that you rang are divided by those that you owed plus your strays: two thirds earns two stars, and two fifths earns one. Better play never earns fewer, and a level's stars are the best of its tunes'.
+- A go is the one for stars just when its tune isn't yet in the diary, and it then puts the tune there. Every other go is practice, which changes nothing in the diary. No go removes a tune, or changes stars that were kept.
 
-- A tune's start screen and stopped screen have a switch, "Relaxed timing", which is off at first. With it off, a press may be out by two fifths of a beat. With it on, a press may be out by three fifths, early or late, even if it's then nearer to another beat.
-- A press earns only one note. If it's within reach of two that aren't yet rung, it earns the earlier, which leaves the later one for the next press. So someone who's steadily late, or steadily early, gets both.
-- A press that earns nothing is a stray with either timing, and is marked by its nearest beat. Every press is drawn where it fell.
-- The same presses never earn fewer stars with relaxed timing. Stars are earned and kept as usual, and the switch never gives a tune another go for stars.
-- A go keeps the timing that it began with, and so do its score and that score's drill. Such a score says "Judged with relaxed timing."
-- Your browser remembers the switch, for every tune and tab. If it can't, the switch works until you reload, and nothing is said. A link doesn't carry it.
-- Using the switch never rings your bell or begins the tune. Space works it while it has the focus, so a click or a tap hands the focus back to the bell.
+It's only tested that:
 
-## The drill
+- A go is recorded at its first note or stray, and again at its finish. So stopping before either costs nothing, but after that an unfinished go earns no stars, even if a reload or a closed tab ended it.
+- The diary is saved, read back and seen by other tabs. Before a practice go, the start screen and the stopped screen say so, and offer a new tune of the level.
+- Two stars that are kept bring an offer of the next level. Ringing in every silence earns none.
+- An entry that can't be read, such as one for an unknown level, counts for nothing, costs no other entry its stars, and stays through later saves. A diary with no readable list of entries is set aside whole, under the key "diary.unread".
 
-- A score with a missed note or a stray offers "Drill my mistakes", even after a practice go. The drill takes each phrase that had one, once, in the tune's order. A stray belongs to the phrase of its nearest beat.
-- A run is a count-in of four beats, a lead-up, the phrase and two silent beats. The lead-up is the phrase's source, and a new theme has none. If the phrase owes a note, the lead-up opens with the phrase that showed its pattern, after that phrase's own source, until this drill has finished a run that owed by that pattern. A phrase that would come twice in a row is played once.
+### The switch for relaxed timing
+
+It's proved that a go keeps its timing from one press to the next, and that a drill takes its score's timing. That a run was judged with that timing is checked whenever one is counted.
+
+It's only tested that:
+
+- A tune's start screen and stopped screen have the switch, which is off at first. A go takes its timing from the switch as it begins, and a relaxed one's score says "Judged with relaxed timing."
+- Your browser remembers the switch for every tune and tab, and a link doesn't carry it. If it can't be saved, it works until you reload, and nothing is said.
+- Using it never rings your bell, begins the tune or gives it another go for stars. Space works it while it has the focus, so a click or a tap hands the focus back to the bell.
+
+### The drill
+
+A *run* is one try at a phrase. It has a count-in of four beats, a lead-up, the phrase and two silent beats. The rules for your pitch and your presses hold through the lead-up and the phrase, by the run's own beat. A run is *clean* if it has every owed note and no stray. It's proved that:
+
+- The drill takes just the phrases that had a missed note or a stray, once each and in order.
+- A phrase is learned exactly when its last two finished runs were a clean slow one, with beats half as long again as the level's, and then a clean one at full speed.
+- Every note that you owe in a run follows from the phrase just before it, which is heard in full. Its pattern was demonstrated in that run, or in one that you've finished in this drill. The choir plays nothing after a run's phrase.
+
+It's only tested that:
+
+- Any score with a mistake offers "Drill my mistakes", even after a practice go. "Back to the score" silences the choir and ends the drill. Nothing of it is saved, and it never changes your score, your stars or your diary.
+- Each phrase starts slow. A clean slow run leads to one at full speed, and any other finished run to a slow one. "Skip this phrase" moves on without learning it.
+- The lead-up is the phrase's source, and a new theme has none. If the phrase owes a note, the lead-up opens with the phrase that showed its pattern, after that phrase's own source, until this drill has finished a run that owed by that pattern. A phrase that would come twice in a row is played once.
+- The choir waits before each run, until you ring, and then plays the one that's next. Ringing begins nothing during the two silent beats, or at the end of the drill.
 - On every level a run has lights and no sheet music, and the conductor calls each phrase by its number and origin.
-- Presses are judged as in a tune, through the lead-up and the phrase, by the score's timing and the run's own beat. So a press is free if its nearest beat is in the count-in or is a silent one. A run is finished when its phrase ends, and is clean if it has every owed note and no stray.
-- Each phrase starts slow, with beats half as long again as the level's. A clean slow run leads to one at full speed, and if that's clean too, the phrase is learned. After any other finished run, the next is slow.
-- The choir waits before each run, until you ring. Ringing begins nothing during the two silent beats, or at the end of the drill. Between runs you see what's next, which phrases are learned or skipped, and the last finished run's result and sheet music, which stay after a skip or a stop. "Skip this phrase" moves on without learning it.
-- A run's sheet music begins with the phrase that was drilled, so that it's in view without scrolling. Its lead-up comes below, in the order that it was played.
-- Between runs, in any window from 640 by 320 up, the result, what's next, the bell and that phrase's whole staff, with its marks and their words, are all in view, however many phrases the drill has.
-- Whatever stops the choir in a tune stops a run. An unfinished run counts for nothing, and is offered again.
+- Between runs you see what's next, which phrases are learned or skipped, and the last finished run's result and sheet music, which stay after a skip or a stop. That music begins with the drilled phrase, and its lead-up comes below, in the order that it was played.
 - While the choir plays, Space rings, whatever has the focus. Otherwise it presses a button that has the focus, so a skip hands the focus back to the bell.
-- "Back to the score" silences the choir and ends the drill. Nothing of a drill is saved, and it never changes your score, your stars or your diary.
+
+### Starting, stopping and keeping time
+
+The page works out how far the sound device's clock is from its own, and each reading gives only a range. It's proved that while those ranges agree, that gap moves by at most 10 ms from one beat to the next. A range that misses what's known by over 40 ms, as after a move to headphones, is followed at once.
+
+It's only tested that:
+
+- On a device that plays steadily, with a buffer of up to 200 ms, the ranges do agree, and the beats are timed by a gap that's close to the true one. So each beat lasts its length to within 10 ms, and presses are judged against the beat that you hear, even after such a move.
+- The choir waits until your sound has started. However long the page takes to answer the press that begins, you get the whole count-in, since a long freeze that begins before its first tap is due only starts it over.
+- Escape, hiding the tab, losing the sound or any later long freeze stops the choir, in a tune or a run. One Escape is enough on any screen, even while a tip is showing. A freeze counts from when it began, which is taken to be 20 ms after the last frame that was drawn.
+- A tune is finished, and its stars are kept, as soon as its last phrase ends. Once its last note is due, on beat 7 of that phrase, any stop finishes it too, and goes straight to the score of the presses so far. Leaving the tune or closing its tab then keeps those stars. After an earlier stop, the score stays hidden, and the tune starts again from the top.
+- A run is finished just when its phrase ends. An unfinished one counts for nothing, and is offered again.
+
+### The layout
+
+With text of the usual size, it's tested in up to 37 windows that:
+
+- In any window from 320 by 568, or 568 by 320, up, the bell is wholly in view, and doesn't move from the press that begins a tune or a run until the choir ends. It's below the stage, or beside it in a wide window that's under 512 pixels high.
+- Between runs, in any window from 640 by 320 up, the result, what's next and the drilled phrase's whole staff, with its marks and their words, are in view too, however many phrases the drill has.
 
 ## Known limits
 
+- Stet's pages are experimental, and this one has been tried only in Chromium.
 - A few tunes are slow to compose. About one in a thousand at The Village Fair and Evensong takes a noticeable moment to open, and the worst, Evensong's tune 70680, takes eight seconds on a desktop. Having the composer give up sooner would change those tunes.
 - A device that hangs in the middle of a tune, while saying that it's running, isn't noticed.
 - On a small phone, the end screen of a drill of many phrases can push the last run's staff below the bell, where it takes scrolling to see.
@@ -123,8 +146,16 @@ The other scripts use the same simulation. steady_beat.mjs tries large buffers a
 - Tabs learn of each other's goes through the browser's storage. If that's full or blocked, the page says so, and only the tab that had the go knows of it, until it's reloaded. Nor is there a lock on it, so if two tabs save within a few milliseconds, one save may be lost.
 - An earlier release, in an old tab or after a rollback, still sets a whole diary aside for one unreadable entry. Nothing is read back from "diary.unread".
 
-## The code
+## Working on it
 
-In site/src, rules/ has the tunes, the composer, the judging and the drill, with no vars or views. sound/ makes the sound and keeps time, and views/ has the screens.
+    stet prove --thorough
+    stet test --thorough --scripts
+    stet release                      # writes the site to site/dist
+
+In site/src, rules/ has the tunes, the composer, the judging and the drill, with no vars or views. sound/ makes the sound and keeps time, and views/ has the screens. A tune and a run share views/performance.stet and views/conductor.stet, and site/staged.css fits both to the window. The page's tests are at the top of site/src, with a file for each subject, and play their tunes through helpers.tests.
+
+The scripts in test/ play the built page in Chromium, and each begins by saying what it tries. listen.mjs records what Web Audio renders, and works out from the samples which bells were struck. Each has to be within 40 ms of its beat, with none of your pitch unless you rang it. Apart from one check that the choir begins, the scripts' clocks and device are simulated. So they can't tell whether a real device reports its latency truly, or whether the bells sound good. They need node, and `chromium` on the PATH. This runs one alone:
+
+    stet build --dev && SITE=site/tmp/site test/listen.mjs
 
 The page uses Stet's look, icons, shortcuts, tooltips and toasts. It leaves out extra/data_table, since the score is sheet music in a fixed order and not a table, and extra/zoomable, since the score fits itself to the screen. Nothing in it needs a dialog or tabs.
