@@ -1,5 +1,5 @@
 #!/usr/bin/env node
-// Plays the built page in a browser that lacks something, which the page's own tests can't take away.
+// Plays the built page in a browser that lacks something, which a test tab always has.
 import assert from "node:assert/strict";
 import { after, test } from "node:test";
 import { startChromium } from "./studio/chromium.mjs";

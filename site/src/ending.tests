@@ -119,7 +119,7 @@ test "Escape during the closing chord goes to the score, and keeps the stars" {
   expect stars_by_level(player.tab) == [0, 0, 3, 0, 0, 0]
 }
 
-test "the stars are kept by the closing chord and not before the last note, whatever follows" {
+test "a go has no stars before its last note, and keeps them if its closing chord is cut short" {
   set_time_limit(120s)
   way = each(Interruption.escape, :hiding, :freeze, :leaving)
   (beat, is_over, stars) = each((84.0, false, 0), (89.0, true, 3))
