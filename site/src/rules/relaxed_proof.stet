@@ -23,6 +23,11 @@ pub fn tally_both_ways(passage: Passage, times: [Int]) -> (Tally, Tally) {
     strict.press(time)
     relaxed.press(time)
 
+    // Strict timing never has two notes in reach, so it earns any that is.
+    prove every beat: Int {
+      strict.is_rung(beat) == (was_strict.is_rung(beat) or is_in_reach(was_strict, time, beat))
+    }
+
     // A free press from before the tune can't use up a note, since the first beat is never owed.
     prove not passage.is_owed(0)
     prove every beat: Int {
